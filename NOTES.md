@@ -1,0 +1,37 @@
+# Notes
+
+## Open questions
+The brief leaves these open. Each says what the app does today.
+- **Who approves a company-wide meaning?** An admin. A department's editor can't, and being an admin gives no say over any department's meanings.
+- **Does a department that has no meaning of its own "use" the company-wide one?** Yes. So a reader is warned when a memo's department overrides the company-wide meaning that they're used to.
+- **What if only other departments have explained some letters?** Their meanings aren't put in the memo. The letters are listed as unexplained, with those meanings as hints.
+- **Who counts as staff?** Anyone who is invited, or who can read mail at the company's domain.
+
+## Rules that must always hold
+### Who may see and do what
+- A **visitor** sees nothing but the forms for signing in and joining.
+- A **member** reads memos and the dictionary, chooses their own department, and suggests meanings for any departments. They can reword or withdraw a suggestion of their own until it's approved.
+- An **editor** is a member who also approves, declines, rewords and retires her own department's meanings.
+- An **admin** keeps the list of departments, manages accounts, appoints editors, and is the editor of the company-wide meanings.
+
+### The dictionary
+- An editor can approve meanings only for her own department.
+- Nobody but its editor can change or remove an approved meaning.
+- A meaning never moves to another department, to other letters or into another person's name.
+- Only an admin can appoint an editor, so nobody becomes one by changing departments.
+- A department never has the same meaning twice for the same letters.
+- A department that has people or meanings can't be removed.
+- Only the author and the department's editors can read why a meaning was declined or retired.
+
+### A memo
+- A pasted memo is never saved or shown to anyone else.
+- Each acronym is spelled out at its first appearance, and only there. None of the memo's own text is lost or changed.
+- Only approved meanings are used.
+- The meaning of the department that wrote the memo comes before the company-wide one, and another department's is never put in its mouth.
+- When two meanings are equally entitled to apply, both are shown and neither is chosen.
+- A reader is warned whenever their own department would take the letters to mean something that isn't shown.
+- An acronym that has no meaning to apply is listed as unexplained.
+
+## Other rules
+- A person belongs to one department. A department may have several editors.
+- A suggestion for several departments is decided by each of them separately.
