@@ -1,0 +1,44 @@
+// The frame around the screens that need an account.
+import avatar { Avatar }
+import icons { Icon }
+import router
+import widgets/dialog
+import widgets/menus
+import widgets/toasts
+import ../../src/account
+import ./layout { Layout }
+
+pub view Shell(children: view()) in Layout {
+  live name = await Server.account.my_name()
+  live is_admin = await Server.account.is_admin()
+
+  task live { await Server.follow_changes() }
+
+  <div class="shell">
+    <header>
+      <a class="brand" href="/"><Icon name={icons.book_a}/>"Which Acronym Is That"</a>
+      <nav>
+        <a href="/departments" aria-current={current("departments")}>
+          <Icon name={icons.building}/>"Departments"
+        </a>
+      </nav>
+      <div class="row"><AccountMenu name={@name} is_admin={@is_admin}/></div>
+    </header>
+    <main class="flow">children()</main>
+  </div>
+  <dialog.ConfirmDialog/>
+  <toasts.ToastList/>
+}
+
+fn current(section: Str) -> Literal? {
+  if (router.segments().first() else "") == section { "page" } else { none }
+}
+
+view AccountMenu(name: Str, is_admin: Bool) {
+  <menus.Menu aria-label="Account" class="ghost">
+    view label() { <Avatar name={name}/><Icon name={icons.chevron_down}/> }
+    <menus.MenuLink href="/account">"Your account"</menus.MenuLink>
+    if is_admin { <menus.MenuLink href="/people">"People"</menus.MenuLink> }
+    <menus.MenuItem on.click={Server.sign_out("/")}>"Sign out"</menus.MenuItem>
+  </menus.Menu>
+}
