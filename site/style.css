@@ -13,3 +13,5 @@
 .sign-in-again > .row { order: -1 }
 .sign-in-again::backdrop { background: var(--background) }
 fieldset[name=code] { display: contents }
+
+.badges { display: inline-flex; flex-wrap: wrap; gap: 0.25rem }

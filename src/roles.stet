@@ -1,22 +1,12 @@
-// Each account has one role, which is saved as its rank (`user.role`). An export that takes `Staff`
-// in place of `User` refuses anyone whose rank is below the staff's.
-import calls
+// Each account has one role, which is saved as its rank. Being an editor isn't a role, since it's
+// tied to a department. An export that takes the library's `Staff` refuses all but admins.
 
-pub type Role = member | staff | admin
+pub type Role = member | admin
 
-// The gap is for roles that you add later, since a saved rank can't change its meaning.
+// The gap is for later roles, since a saved rank can't change its meaning.
 pub table Role.rank(self) -> Int {
   :member => 0
-  :staff  => 1
   :admin  => 5
-}
-
-pub fn with_rank(rank: Int) -> Role {
-  Role.all.filter(role => role.rank() <= rank).max_by(role => role.rank()) else :member
-}
-
-pub fn check_at_least(rank: Int, least: Role) {
-  if rank < least.rank() { fail calls.forbidden("You aren't allowed to do that.") }
 }
 
 pub fn is_admin(rank: Int) -> Bool { rank >= Role.admin.rank() }
