@@ -4,6 +4,7 @@ import server/two_worlds
 import ./account { joined, signed_in }
 import ./main { play }
 import ./people { invited }
+import ./departments
 
 // This finds each export by itself, and fails if a member can use what isn't theirs.
 test "each route keeps users apart" with scenarios {
@@ -11,6 +12,7 @@ test "each route keeps users apart" with scenarios {
   access_test.run(play, set_up_users, [
     :shared("/_calls/account/join"),
     :shared("/_calls/reset/*"),
+    :shared_input("/_calls/account/choose_department", "department_id"),
     :shared("/_calls/departments/list"),
   ])
 }
@@ -35,11 +37,13 @@ fn set_up_users(name: Str) -> Customer {
   (user, signed_out, admin) = (joined(name), joined("old-{name}"), signed_in("admin"))
   expect signed_out.post("/_calls/sign_out", "").status() == 204
   (leaver, leaver_id) = invited("left-{name}", :admin)
+  department = admin.send(Server.departments.add(name))
+  user.send(Server.account.choose_department(department))
   Customer {
     people: [user],
     staff: [copy admin],
     staff_only: ["/_calls/people/*", "/_calls/departments/* except /_calls/departments/list"],
-    refused: [(signed_out, "/_calls/account/my_name")],
+    refused: [(signed_out, "/_calls/account/me")],
     leavers: [(leaver, admin.new_call(Server.people.set_disabled(leaver_id, true)))],
   }
 }

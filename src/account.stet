@@ -1,18 +1,33 @@
 // Joining, signing in, and a user's own account.
 import calls
-import server/backend { Password, Session, User }
+import server/backend { Password, Session, Tx, User }
 import ../share/joining { anyone_may_join }
+import ./access
 import ./account_mail
 import ./roles { Role }
-import ./state { database, State }
+import ./state { database, Seat, State }
 
 pub type UserName = state.UserName
 
 pub fn name_of(db: State, user_id: Str) -> Text { db.names.get(user_id) else "" }
 
-export query my_name(user: User, db: State) -> Text { name_of(db, user.id) }
+pub data Me { name: Text, department_id: Text?, is_editor: Bool, is_admin: Bool }
 
-export query is_admin(user: User) -> Bool { roles.is_admin(user.role) }
+export query me(user: User, db: State) -> Me {
+  seat = db.seats.get(user.id)
+  Me {
+    name: name_of(db, user.id),
+    department_id: seat?.department_id,
+    is_editor: seat?.is_editor == true,
+    is_admin: roles.is_admin(user.role),
+  }
+}
+
+export mutation choose_department(edit db: State, edit tx: Tx, department_id: Text) {
+  access.check_may_move(db, tx)
+  _ = access.department_name(db, department_id)
+  db.seats.put(tx.user_id, Seat { department_id, is_editor: false })
+}
 
 // The page calls this twice: the first call mails a code, and the second brings it. Without that, a
 // stranger could take someone's address, and be given their records by staff who go by it. The

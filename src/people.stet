@@ -3,16 +3,18 @@
 //
 // Nothing here sets a password or an address, since whoever can do that can sign in as anyone, and
 // read what's private to them. People choose their own passwords, by a link that's mailed to them.
+import calls { Edit }
 import fields
 import server/backend { After, Staff, Tx }
 import server/members
 import server/password_reset
+import ./access
 import ./account
 import ./account { UserName }
 import ./account_mail
 import ./roles
 import ./roles { Role }
-import ./state { database, State }
+import ./state { database, Seat, State }
 
 // If the role went to whoever joined first, a stranger could take over a new server. If no admin
 // can sign in, a new ADMIN_EMAIL adds another, who can then disable the old ones.
@@ -26,11 +28,20 @@ pub fn add_first_admin() {
   )
 }
 
+pub data Placement { department_id: Text?, is_editor: Bool }
+
+fn placement_of(db: State, user_id: Str) -> Placement {
+  seat = db.seats.get(user_id)
+  Placement { department_id: seat?.department_id, is_editor: seat?.is_editor == true }
+}
+
 pub data Person {
   key id: Text,
   name: Text,
   email: Text,
   role: Role,
+  placement: Placement,
+  department: Text,
   is_invited: Bool,
   is_disabled: Bool,
   is_me: Bool,
@@ -39,15 +50,37 @@ pub data Person {
 pub Person is fields.Fields
 
 export query list(admin: Staff) -> List<Person> {
-  database.members().list().items.map(member => Person {
-    id: member.id,
-    name: account.name_of(database.state(), member.id),
-    email: member.name,
-    role: if roles.is_admin(member.role) { :admin } else { :member },
-    is_invited: member.invited,
-    is_disabled: member.disabled,
-    is_me: member.id == admin.id,
+  database.members().list().items.map(member => {
+    placement = placement_of(database.state(), member.id)
+    Person {
+      id: member.id,
+      name: account.name_of(database.state(), member.id),
+      email: member.name,
+      role: if roles.is_admin(member.role) { :admin } else { :member },
+      placement,
+      department: database.state().departments.get(placement.department_id else "") else "None yet",
+      is_invited: member.invited,
+      is_disabled: member.disabled,
+      is_me: member.id == admin.id,
+    }
   })
+}
+
+export mutation place(edit db: State, edit tx: Tx, id: Text, change: Edit<Placement>) -> Placement {
+  access.check_admin(tx)
+  if not db.names.has(id) { fail calls.not_found("That account has been removed.") }
+
+  placement = change.over(placement_of(db, id))
+  if placement.department_id is some(department_id) {
+    _ = access.department_name(db, department_id)
+    db.seats.put(id, Seat { department_id, is_editor: placement.is_editor })
+  } else if placement.is_editor {
+    fail calls.invalid("An editor has to belong to a department.")
+  } else {
+    db.seats.remove(id)
+  }
+
+  placement
 }
 
 // Adds a member, and mails them a link. Until they've used it, inviting them again sends a new one.
@@ -70,23 +103,27 @@ Invitation is backend.Change {
 
 // Removes someone who hasn't accepted, which ends their link and frees their address.
 export mutation withdraw(admin: Staff, edit db: State, edit tx: Tx, id: Text) {
+  access.check_admin(tx)
   members.withdraw_invitation(edit tx, id, members.as_staff(admin), database)
   db.names.remove(id)
+  db.seats.remove(id)
 }
 
 export mutation set_role(admin: Staff, edit _db: State, edit tx: Tx, id: Text, role: Role) {
   members.set_role(edit tx, id, role.rank(), members.as_staff(admin), database)
 }
 
-// For someone who has left. They're signed out and can't sign in, and their rows stay.
+// For someone who has left. They can't sign in and stop being an editor, but their meanings stay.
 export mutation set_disabled(
   admin: Staff,
-  edit _db: State,
+  edit db: State,
   edit tx: Tx,
   id: Text,
   is_disabled: Bool,
 ) {
+  access.check_admin(tx)
   if is_disabled {
+    _ = db.seats.update(id, seat => { seat.is_editor = false })
     members.disable(edit tx, id, members.as_staff(admin), database)
   } else {
     members.enable(edit tx, id, members.as_staff(admin), database)

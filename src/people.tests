@@ -1,6 +1,7 @@
-import test_tabs { open_tab }
+import test_tabs { css }
 import server/scenarios { TestClient, anonymous, checkpoint }
 import ./account { mailed_code, signed_in }
+import ./company { Company }
 import ./main { play }
 import ./people
 import ./reset
@@ -9,14 +10,15 @@ import ./roles { Role }
 // Returns someone whom the admin has invited, and their account's id.
 pub fn invited(name: Str, role: Role = :member) -> (TestClient, Text) {
   (admin, since) = (signed_in("admin"), checkpoint())
-  admin.send(Server.people.invite(name, "{name}@example.com", role))
+  admin.send(Server.people.invite(name, "{name.lower_ascii()}@example.com", role))
   anonymous().send(Server.reset.set_password(mailed_code(name, since), "a-password"))
   (signed_in(name), id_of(admin, name))
 }
 
 fn id_of(admin: TestClient, name: Str) -> Text {
   everyone = admin.send(Server.people.list())
-  copy (everyone.first_where(it => it.email == "{name}@example.com") else panic("not listed")).id
+  copy (everyone.first_where(it => it.email == "{name.lower_ascii()}@example.com")
+    else panic("not listed")).id
 }
 
 test "an admin invites another, demotes them, and disables them" with scenarios, test_tabs {
@@ -58,5 +60,55 @@ test "an admin can disable another, even the first, but not themselves" with sce
     ann.send(Server.people.set_disabled(id_of(ann, "admin"), true))
     expect first.send(Server.people.list()) fails e and e.kind is :signed_out
     expect ann.send(Server.people.set_disabled(ann_id, true)) fails e and e.kind is :forbidden
+  })
+}
+
+test "an admin moves someone and makes her an editor" with scenarios, test_tabs {
+  play(() => {
+    firm = Company()
+    tab = firm.admin.open_tab("/people")
+    tab.click("Change ann@example.com")
+    tab.click("Set department or editor")
+    tab.type("Their department", "None yet")
+    tab.click("Editor of that department")
+    tab.click("Save")
+    expect tab.is_visible("An editor has to belong to a department.")
+
+    tab.type("Their department", "Finance")
+    tab.click("Save")
+    expect tab.texts(css("tbody tr")) == [
+      "Admin admin@example.com None yet Admin",
+      "Ann ann@example.com Finance Editor",
+      "Fay fay@example.com Finance Editor",
+      "Sam sam@example.com Sales Editor",
+    ]
+  })
+}
+
+test "a member changes her own department, but an editor can't" with scenarios, test_tabs {
+  play(() => {
+    firm = Company()
+    tab = firm.ann.open_tab("/account")
+    tab.type("Your department", "Finance")
+    tab.click("Save department")
+    me = firm.ann.send(Server.account.me())
+    expect me.department_id == firm.finance and not me.is_editor
+
+    expect not firm.sam.open_tab("/account").is_visible("Save department")
+    expect firm.sam.send(Server.account.choose_department(firm.finance)) fails e
+      and e.kind is :forbidden
+    expect firm.ann.send(Server.account.choose_department("gone")) fails e
+      and e.message == "That department has been removed."
+  })
+}
+
+test "an editor who is disabled doesn't come back as an editor" with scenarios {
+  play(() => {
+    firm = Company()
+    for is_disabled in [true, false] {
+      firm.admin.send(Server.people.set_disabled(id_of(firm.admin, "Fay"), is_disabled))
+    }
+
+    expect not signed_in("Fay").send(Server.account.me()).is_editor
   })
 }

@@ -18,7 +18,7 @@ test "a mailed link replaces a forgotten password, and works once" with scenario
     tab.visit("/account")
     sign_in_by_form(tab, "ann", "another-password")
     expect tab.is_visible("Change password")
-    expect old_session.send(Server.account.my_name()) fails e and e.kind is :signed_out
+    expect old_session.send(Server.account.me()) fails e and e.kind is :signed_out
     expect anonymous().send(Server.reset.set_password(code, "a-third-password")) fails _
   })
 }

@@ -12,13 +12,28 @@ pub type UserName = Text
 pub type DepartmentName = Text
   where not it.is_blank() and it.char_count() <= 40, "Enter a name of up to 40 characters."
 
+// The department that someone belongs to. An editor's powers are part of her seat, so they can't be
+// for any other department.
+pub data Seat { department_id: Text, is_editor: Bool }
+
+pub data SeatIndexes { department: store.Index<Text> }
+
+pub SeatIndexes is store.Indexes<Text, Seat> {
+  fn add_keys(edit self, _user_id: Text, seat: Seat) { @department.add(seat.department_id) }
+}
+
 pub type State {
   // By user id. Others are shown these, and not email addresses.
   pub names: store.Table<Text, UserName> = store.Table(),
-  pub departments: store.Table<Text, DepartmentName> = store.Table(),  // by id
+  pub departments: store.Table<Text, DepartmentName> = store.Table(),               // by id
+  pub seats: store.Table<Text, Seat, store.InMemory, SeatIndexes> = store.Table(),  // by user id
 }
 
 pub State is store.Tables
+
+pub fn State.is_in_use(self, department_id: Str) -> Bool {
+  @seats.count_by(it => it.department, department_id) > 0
+}
 
 pub const database = saved_state.Database<State>.new()
 
@@ -39,7 +54,7 @@ pub State is saved_state.Stored {
 
   // This runs after every change, and if a rule is broken, nothing is saved.
   fn rules(before: State, after: State, edit tx: saved_state.Tx) {
-    State { names, departments } = after
+    State { names, departments, seats } = after
     is_admin = roles.is_admin(tx.role)
 
     only_own_name = names.all_changes(before.names, (id, _, _) => id == tx.user_id)
@@ -49,5 +64,29 @@ pub State is saved_state.Stored {
     kept_departments =
       tx.keeps_rule("only an admin can change the departments", is_admin or same_departments)
     proved require kept_departments
+
+    only_own_seat = seats.all_changes(before.seats, (id, _, seat) => {
+      id == tx.user_id and seat?.is_editor != true
+    })
+
+    kept_seats = tx.keeps_rule(
+      "only an admin can appoint an editor or move someone else",
+      is_admin or only_own_seat,
+    )
+    proved require kept_seats
+  }
+
+  fn invariants(before: State, after: State, edit checks: saved_state.Checks) {
+    State { departments, seats, .. } = after
+
+    seats_exist =
+      seats.all_new_values(before.seats, seat => seat.department_id, id => departments.has(id))
+    checks.guard_rule("a person's department exists", seats_exist)
+
+    none_in_use = departments.all_changes(before.departments, (id, _, _) => {
+      departments.has(id) or not after.is_in_use(id)
+    })
+
+    checks.guard_rule("a department that's in use isn't removed", none_in_use)
   }
 }

@@ -1,10 +1,14 @@
 // These tests break each rule on purpose. The mutations never do, so nothing else would notice if a
 // rule were weakened or removed.
 
+// Fay edits Finance, where Ann works, and Sam edits Sales.
 fn sample_state() -> State {
   var db = State {}
   db.departments.insert("finance", "Finance")
   db.departments.insert("sales", "Sales")
+  db.seats.insert("fay", Seat { department_id: "finance", is_editor: true })
+  db.seats.insert("sam", Seat { department_id: "sales", is_editor: true })
+  db.seats.insert("ann", Seat { department_id: "finance", is_editor: false })
   db
 }
 
@@ -27,4 +31,24 @@ test "only an admin can change the departments" {
   id = each("sales", "legal")
   expect is_allowed("admin", db => db.departments.put(id, "Legal"))
   expect not is_allowed("ann", db => db.departments.put(id, "Legal"))
+}
+
+test "only an admin can appoint an editor or move someone else" {
+  (plain, editing) = (
+    Seat { department_id: "sales", is_editor: false },
+    Seat { department_id: "sales", is_editor: true },
+  )
+  expect is_allowed("ann", db => db.seats.put("ann", plain))
+  expect is_allowed("admin", db => db.seats.put("ann", editing))
+  expect not is_allowed("sam", db => db.seats.put("ann", plain))
+  expect not is_allowed("ann", db => db.seats.put("ann", editing))
+  expect not is_allowed("fay", db => db.seats.put("fay", editing))
+}
+
+test "nobody is left in a department that doesn't exist" {
+  expect not is_allowed("admin", db => db.departments.remove("sales"))
+  expect not is_allowed("ann", db => db.seats.put("ann", Seat {
+    department_id: "x",
+    is_editor: false,
+  }))
 }

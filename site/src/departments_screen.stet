@@ -5,11 +5,11 @@ import ./shell { Shell }
 
 view DepartmentsScreen() at "/departments" in Shell {
   live all = await Server.departments.list()
-  live is_admin = await Server.account.is_admin()
+  live me = await Server.account.me()
 
   <title>"Departments"</title>
   <h1>"Departments"</h1>
-  if @is_admin { <NewDepartmentForm/> }
+  if @me.is_admin { <NewDepartmentForm/> }
   <ul class="tiles">
     for department in @all {
       <li class="card department"><h2>{department.name}</h2></li>

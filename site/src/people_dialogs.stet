@@ -1,6 +1,8 @@
 // The forms that the People screen opens.
+import editing { Draft }
 import widgets/dialog
-import ../../src/people
+import ../../src/departments { Department }
+import ../../src/people { Person }
 import ./layout { Field }
 
 pub view InviteDialog(on.close) {
@@ -25,6 +27,37 @@ pub view InviteDialog(on.close) {
       <footer>
         <button type="button" on.click={on.close()}>"Cancel"</button>
         <button class="primary">"Invite"</button>
+      </footer>
+    </form>
+  </dialog.AlertDialog>
+}
+
+pub view PlacementDialog(person: Person, choices: [Department], on.close) {
+  var draft = Draft.of(person.placement)
+
+  <dialog.AlertDialog aria-label="Placement" on.close={on.close()}>
+    <form
+      edits={edit @draft}
+      key={person.id}
+      on.submit={
+        await Server.people.place(person.id, form)
+        on.close()
+      }
+    >
+      <h2>{person.name}</h2>
+      <label>
+        "Their department"
+        <select value={edit @draft.department_id}>
+          <option value="">"None yet"</option>
+          for department in choices { <option value={department.id}>{department.name}</option> }
+        </select>
+      </label>
+      <label>
+        <input type="checkbox" checked={edit @draft.is_editor}/>"Editor of that department"
+      </label>
+      <footer>
+        <button type="button" on.click={on.close()}>"Cancel"</button>
+        <button class="primary">"Save"</button>
       </footer>
     </form>
   </dialog.AlertDialog>

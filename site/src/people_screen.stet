@@ -2,20 +2,24 @@
 import icons { Icon }
 import extra/data_table { DataTable }
 import widgets/menus
+import ../../src/departments
 import ../../src/people { Person }
-import ./people_dialogs { InviteDialog }
+import ./people_dialogs { InviteDialog, PlacementDialog }
 import ./shell { Shell }
 
 view PeopleScreen() at "/people" in Shell {
   live everyone = await Server.people.list()
+  live choices = await Server.departments.list()
   live columns = [
     data_table.column("name", "Name"),
     data_table.column("email", "Email"),
+    data_table.column("department", "Department", filter: true),
     data_table.column("role", "Role"),
     data_table.actions_column("Actions"),
   ]
   live table = data_table.table(@everyone, person => person.id, @columns, default_sort: "name")
   var is_inviting = false
+  var placing_id: Text? = none
 
   <title>"People"</title>
   <header>
@@ -29,29 +33,32 @@ view PeopleScreen() at "/people" in Shell {
     view cell(person, field) {
       match field {
         "role" => <Badges person={person}/>
-        "actions" => <PersonMenu person={person}/>
+        "actions" => <PersonMenu person={person} on.place={@placing_id = person.id}/>
         else => "{@table.cell_text(person, field)}"
       }
     }
   </DataTable>
   if @is_inviting { <InviteDialog on.close={@is_inviting = false}/> }
+  if @everyone.first_where(person => person.id == @placing_id) is some(person) {
+    <PlacementDialog person={person} choices={@choices} on.close={@placing_id = none}/>
+  }
 }
 
 view Badges(person: Person) {
   <span class="badges">
     if person.role is :admin {
       <span class="badge primary">"Admin"</span>
-    } else {
-      <span class="badge">"Member"</span>
     }
+    if person.placement.is_editor { <span class="badge success">"Editor"</span> }
     if person.is_invited { <span class="badge warning">"Invited"</span> }
     if person.is_disabled { <span class="badge danger">"Disabled"</span> }
   </span>
 }
 
-view PersonMenu(person: Person) {
+view PersonMenu(person: Person, on.place) {
   <menus.Menu aria-label="Change {person.email}" class="ghost icon small">
     view label() { <Icon name={icons.ellipsis}/> }
+    <menus.MenuItem on.click={on.place()}>"Set department or editor"</menus.MenuItem>
     if not person.is_me { <AccountItems person={person}/> }
   </menus.Menu>
 }

@@ -9,8 +9,7 @@ import ../../src/account
 import ./layout { Layout }
 
 pub view Shell(children: view()) in Layout {
-  live name = await Server.account.my_name()
-  live is_admin = await Server.account.is_admin()
+  live me = await Server.account.me()
 
   task live { await Server.follow_changes() }
 
@@ -22,7 +21,7 @@ pub view Shell(children: view()) in Layout {
           <Icon name={icons.building}/>"Departments"
         </a>
       </nav>
-      <div class="row"><AccountMenu name={@name} is_admin={@is_admin}/></div>
+      <div class="row"><AccountMenu name={@me.name} is_admin={@me.is_admin}/></div>
     </header>
     <main class="flow">children()</main>
   </div>

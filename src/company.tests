@@ -1,0 +1,38 @@
+// A small company for scenes to start from.
+import calls { Edit }
+import server/scenarios { TestClient }
+import ./account { signed_in }
+import ./departments
+import ./people { Placement, invited }
+
+// Fay edits Finance and Sam edits Sales, where Ann works. `finance` and `sales` are ids.
+pub data Company {
+  finance: Text,
+  sales: Text,
+  admin: TestClient,
+  fay: TestClient,
+  sam: TestClient,
+  ann: TestClient,
+}
+
+pub fn Company.new() -> Company {
+  admin = signed_in("admin")
+  finance = admin.send(Server.departments.add("Finance"))
+  sales = admin.send(Server.departments.add("Sales"))
+  fay = hired(admin, "Fay", finance, is_editor: true)
+  sam = hired(admin, "Sam", sales, is_editor: true)
+  ann = hired(admin, "Ann", sales)
+  Company { finance, sales, admin, fay, sam, ann }
+}
+
+pub fn hired(
+  admin: TestClient,
+  name: Str,
+  department_id: Str,
+  is_editor: Bool = false,
+) -> TestClient {
+  (client, id) = invited(name)
+  nowhere = Placement { department_id: none, is_editor: false }
+  _ = admin.send(Server.people.place(id, Edit.of(nowhere, Placement { department_id, is_editor })))
+  client
+}
