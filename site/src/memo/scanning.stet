@@ -1,0 +1,139 @@
+// Finds the acronyms in a memo.
+import unicode
+import /share/letters {
+  count_chars, is_acronym, is_joiner, is_word_char, key_of, max_letters, singular,
+}
+
+// One appearance of an acronym, by its bytes in the memo. `letters` leaves out any ending, so it's
+// "KPI" for "KPIs", and "FY" for "FY27".
+pub data Mention { start: Int, end: Int, letters: Text }
+
+data Span { start: Int, end: Int }
+
+const spaces = ascii_set(" \t\r\n")
+
+// `known` has the keys that are in the dictionary.
+pub fn mentions_in(memo: Str, known: Set<Text>) -> List<Mention> {
+  var mentions = List<Mention>(), at = 0
+  while at < memo.size {
+    end = at + (memo[at..].find_in(spaces) else (memo.size - at))
+    for found in mentions_in_chunk(memo[at..end], known) {
+      mentions.push(Mention { ..found, start: at + found.start, end: at + found.end })
+    }
+
+    at = end + 1
+  }
+
+  mentions
+}
+
+// A chunk is whatever lies between two spaces, such as "(HR/IT),".
+fn mentions_in_chunk(chunk: Str, known: Set<Text>) -> List<Mention> {
+  if is_address(chunk) { return [] }
+
+  words = words_in(chunk)
+  var mentions = List<Mention>(), done = 0
+  for i, word in words {
+    if word.start < done { continue }
+    found = longest_known(chunk, words[i..], known) else guess(chunk, word, known) else continue
+    done = found.end + ending_size(chunk[found.start..found.end], chunk[found.end..])
+    mentions.push(Mention { ..found, end: done })
+  }
+
+  mentions
+}
+
+// Spelling out part of a link or an email address would break it.
+fn is_address(chunk: Str) -> Bool {
+  chunk.contains("://") or chunk.contains("www.") or (chunk.find('@') else 0) > 0
+}
+
+// Splits at punctuation, but keeps "FP&A", "U.S" and "A/B" whole.
+fn words_in(chunk: Str) -> List<Span> {
+  runs = runs_in(chunk)
+  var words = List<Span>()
+  for i, run in runs {
+    if i > 0 and are_inseparable(chunk, runs[i - 1], run) {
+      words[words.size - 1].end = run.end
+    } else {
+      words.push(run)
+    }
+  }
+
+  words
+}
+
+// The unbroken runs of letters and digits.
+fn runs_in(chunk: Str) -> List<Span> {
+  var runs = List<Span>(), at = 0
+  while at < chunk.size {
+    start = at + unicode.split_prefix_where(chunk[at..], c => not is_word_char(c)).0.size
+    at = start + unicode.split_prefix_where(chunk[start..], is_word_char).0.size
+    if start < at { runs.push(Span { start, end: at }) }
+  }
+
+  runs
+}
+
+fn are_inseparable(chunk: Str, left: Span, right: Span) -> Bool {
+  match chunk[left.end..right.start] {
+    "&" => true
+    "." | "/" => chunk[left.start..right.end].char_count() == 3
+    else => false
+  }
+}
+
+// Prefers "CI/CD" to "CI", if the dictionary has both.
+fn longest_known(chunk: Str, words: [Span], known: Set<Text>) -> Mention? {
+  start = (try words.first()).start
+  for word in reverse words[..min(words.size, max_letters / 2)] {
+    text = chunk[start..word.end]
+    if is_acronym(text) and known.has(key_of(text)) {
+      return Mention { start, end: word.end, letters: singular(text) }
+    }
+  }
+
+  none
+}
+
+// Decides about a word that the dictionary doesn't have as it's written.
+fn guess(chunk: Str, word: Span, known: Set<Text>) -> Mention? {
+  stem = without_number(singular(chunk[word.start..word.end]))
+  if not is_acronym(stem) { return none }
+  if not known.has(key_of(stem)) and is_ordinary_word(stem) { return none }
+  Mention { start: word.start, end: word.end, letters: stem }
+}
+
+// Takes the year off "FY27" and the serial number off "PO10442". One digit, as in "EC2", stays.
+fn without_number(word: Str) -> Str {
+  (stem, number) = unicode.split_suffix_where(word, c => c.is_digit())
+  if number.size >= 2 { stem } else { word }
+}
+
+const longest_guess = 8
+
+// Whether this is likelier to be a name like "McKay", a label like "B2", or a word that's being
+// shouted.
+fn is_ordinary_word(word: Str) -> Bool {
+  key = key_of(word)
+  count_chars(word, unicode.is_upper) < max(2, count_chars(word, unicode.is_lower))
+    or key.char_count() > longest_guess
+    or often_shouted.words().list().has(key)
+}
+
+const often_shouted = """
+  ACTION AGENDA ALL AND ARE BCC BUT CC DATE DRAFT FINAL FOR FROM FW FWD MEMO MUST NEVER NEW NO NOT
+  NOTE NOTICE NOW OF OK ONLY PLEASE RE READ REMINDER REQUIRED STAFF SUBJECT SUMMARY THAT THE THIS TO
+  TODAY UPDATE URGENT VERY WARNING WILL WITH YOU YOUR II III
+  """
+
+// The last dot of "U.S." and the ending of "CEO's" stay with their acronym, ahead of its meaning.
+fn ending_size(word: Str, rest: Str) -> Int {
+  if word.has('.') and rest.starts_with(".") { return 1 }
+  for possessive in ["'s", "’s"] {
+    after = rest.strip_prefix(possessive) else continue
+    if unicode.split_prefix_where(after, is_word_char).0.is_empty() { return possessive.size }
+  }
+
+  0
+}

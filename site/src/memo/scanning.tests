@@ -1,0 +1,62 @@
+fn known() -> Set<Text> {
+  keys: List<Text> = ["PO", "IT", "CI", "CI/CD", "FP", "Q3", "FY", "DEVOPS", "NOTE"]
+  Set.of(keys)
+}
+
+// Returns the text of each mention, with spaces between them.
+fn found(memo: Str) -> Text {
+  mentions_in(memo, known()).map(mention => Text(memo[mention.start..mention.end])).join(" ")
+}
+
+fn letters_found(memo: Str) -> List<Text> {
+  mentions_in(memo, known()).map(mention => mention.letters)
+}
+
+expect found("") == ""
+expect found("The PO (see KPI), then\n“SLA”—and PO.") == "PO KPI SLA PO"
+expect found("これはKPIです。TÜV\u{a0}PO") == "KPI TÜV PO"
+
+test "an ordinary word isn't an acronym, even if it has an acronym's letters" {
+  expect found("It is up to IT to import it, said Po McKay on her iPhone.") == "IT"
+}
+
+test "a compound is one acronym if the dictionary says so, and is otherwise split" {
+  expect found("CI/CD, HR/IT, a non-PO invoice and CI-based tests") == "CI/CD HR IT PO CI"
+}
+
+test "letters that belong together are never split" {
+  expect found("FP&A ran an A/B test in the U.S. today") == "FP&A A/B U.S."
+}
+
+test "an ending stays with its acronym, but isn't looked up" {
+  memo = "KPIs, the CEO’s FY27 plan, PO10442 and EC2"
+  expect found(memo) == "KPIs CEO’s FY27 PO10442 EC2"
+  expect letters_found(memo) == ["KPI", "CEO", "FY", "PO", "EC2"]
+}
+
+test "a doubtful word counts only if it's in the dictionary" {
+  expect found("Q3 Q4 DevOps FinOps NOTE URGENT CONFIDENTIAL") == "Q3 DevOps NOTE"
+}
+
+test "links and addresses are left alone" {
+  expect found("https://wiki.example/PO/IT or IT@example.com, says @HR") == "HR"
+}
+
+test "any acronym that can be saved can be found" (picks: List<u8>) {
+  parts = ["A", "B", "Ü", "s", "x", "7", "&", "/", "-", "."]
+  word = picks[..min(picks.size, 6)].map(pick => Text(parts[pick % 10])).join("")
+  if not is_acronym(word) { return }
+
+  mentions = mentions_in("see {word} now", Set.of([key_of(word)]))
+  expect mentions.map(mention => key_of(mention.letters)) == [key_of(word)]
+}
+
+test "mentions are in order and never overlap" (picks: List<u8>, noise: Text) {
+  parts = ["PO", "CI", "CD", "U", "s", "27", "’s", "&", "/", ".", " ", noise[..]]
+  memo = picks.map(pick => Text(parts[pick % 12])).join("")
+  var done = 0
+  for mention in mentions_in(memo, known()) {
+    expect done <= mention.start < mention.end <= memo.size
+    done = mention.end
+  }
+}
