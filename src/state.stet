@@ -3,6 +3,8 @@
 import server/members
 import server/saved_state
 import server/store
+import ../share/meanings { Scope }
+import ./entry { Entry, EntryIndexes }
 import ./roles { Role }
 
 // A form shows the message that follows each `where`.
@@ -25,14 +27,30 @@ pub SeatIndexes is store.Indexes<Text, Seat> {
 pub type State {
   // By user id. Others are shown these, and not email addresses.
   pub names: store.Table<Text, UserName> = store.Table(),
-  pub departments: store.Table<Text, DepartmentName> = store.Table(),               // by id
+  pub departments: store.Table<Text, DepartmentName> = store.Table(),  // by id
   pub seats: store.Table<Text, Seat, store.InMemory, SeatIndexes> = store.Table(),  // by user id
+  pub entries: store.Table<Text, Entry, store.InMemory, EntryIndexes> = store.Table(),  // by id
 }
 
 pub State is store.Tables
 
 pub fn State.is_in_use(self, department_id: Str) -> Bool {
   @seats.count_by(it => it.department, department_id) > 0
+    or @entries.count_by(it => it.scope, department_id) > 0
+}
+
+pub fn State.is_editor_of(self, scope: Scope, user_id: Str, role: Int) -> Bool {
+  // The rules and the mutations both call this, so only these claims would notice a mistake in it.
+  claim if scope is :company { result == (role >= Role.admin.rank()) }
+  claim if scope is :department(id) {
+    result == (@seats.get(user_id) == Seat { department_id: id, is_editor: true })
+  }
+
+  match scope {
+    :company => roles.is_admin(role)
+    :department(id) =>
+      @seats.get(user_id) is some(seat) and seat.is_editor and seat.department_id == id
+  }
 }
 
 pub const database = saved_state.Database<State>.new()
@@ -54,7 +72,7 @@ pub State is saved_state.Stored {
 
   // This runs after every change, and if a rule is broken, nothing is saved.
   fn rules(before: State, after: State, edit tx: saved_state.Tx) {
-    State { names, departments, seats } = after
+    State { names, departments, seats, entries } = after
     is_admin = roles.is_admin(tx.role)
 
     only_own_name = names.all_changes(before.names, (id, _, _) => id == tx.user_id)
@@ -74,14 +92,55 @@ pub State is saved_state.Stored {
       is_admin or only_own_seat,
     )
     proved require kept_seats
+
+    only_own_decisions = entries.all_changes(before.entries, (_, _, saved) => {
+      entry = saved else return true
+      entry.status is :waiting
+        or (before.is_editor_of(entry.scope, tx.user_id, tx.role)
+          and entry.decision?.editor_id == tx.user_id)
+    })
+
+    kept_decisions = tx.keeps_rule(
+      "an editor decides only for her own department, in her own name",
+      only_own_decisions,
+    )
+    proved require kept_decisions
+
+    only_own_entries = entries.all_old_rows(before.entries, entry => {
+      before.is_editor_of(entry.scope, tx.user_id, tx.role)
+        or (entry.author_id == tx.user_id and entry.status is :waiting | :declined)
+    })
+
+    kept_entries = tx.keeps_rule(
+      "only its editor can change a meaning, or its author until it's approved",
+      only_own_entries,
+    )
+    proved require kept_entries
+
+    never_moved = entries.all_changes(before.entries, (_, old_entry, new_entry) => {
+      entry = new_entry else return true
+      was = old_entry else return entry.author_id == tx.user_id
+      entry.scope == was.scope and entry.letters == was.letters and entry.author_id == was.author_id
+    })
+
+    kept_places =
+      tx.keeps_rule("a meaning keeps its department, its letters and its author", never_moved)
+    proved require kept_places
   }
 
   fn invariants(before: State, after: State, edit checks: saved_state.Checks) {
-    State { departments, seats, .. } = after
+    State { departments, seats, entries, .. } = after
 
     seats_exist =
       seats.all_new_values(before.seats, seat => seat.department_id, id => departments.has(id))
     checks.guard_rule("a person's department exists", seats_exist)
+
+    scopes_exist = entries.all_new_values(
+      before.entries,
+      entry => entry.scope,
+      scope => { scope is :company or departments.has(scope.id()) },
+    )
+    checks.guard_rule("a meaning's department exists", scopes_exist)
 
     none_in_use = departments.all_changes(before.departments, (id, _, _) => {
       departments.has(id) or not after.is_in_use(id)

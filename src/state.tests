@@ -1,5 +1,7 @@
 // These tests break each rule on purpose. The mutations never do, so nothing else would notice if a
 // rule were weakened or removed.
+import ../share/meanings { Wording }
+import ./entry { Decision, Status }
 
 // Fay edits Finance, where Ann works, and Sam edits Sales.
 fn sample_state() -> State {
@@ -9,7 +11,25 @@ fn sample_state() -> State {
   db.seats.insert("fay", Seat { department_id: "finance", is_editor: true })
   db.seats.insert("sam", Seat { department_id: "sales", is_editor: true })
   db.seats.insert("ann", Seat { department_id: "finance", is_editor: false })
+  db.departments.insert("unstaffed", "Unstaffed")
+  db.entries.insert("waiting", suggested("PO"))
+  db.entries.insert("approved", decided("AR", :approved, "fay"))
+  db.entries.insert("stray", suggested("PO", scope: :department("unstaffed")))
   db
+}
+
+fn suggested(letters: Str, scope: Scope = :department("finance")) -> Entry {
+  Entry {
+    letters,
+    wording: Wording { expansion: "Some words" },
+    scope,
+    author_id: "ann",
+    suggested_at: Moment.epoch(),
+  }
+}
+
+fn decided(letters: Str, status: Status, editor_id: Str) -> Entry {
+  Entry { ..suggested(letters), status, decision: Decision { editor_id, at: Moment.epoch() } }
 }
 
 // Returns whether the rules let `user_id` make this edit to the sample.
@@ -51,4 +71,47 @@ test "nobody is left in a department that doesn't exist" {
     department_id: "x",
     is_editor: false,
   }))
+}
+
+test "an editor decides only for her own department, in her own name" {
+  (status, other) = (each(Status.approved, Status.declined), each("sam", "ann", "admin"))
+  expect is_allowed("fay", db => db.entries.put("waiting", decided("PO", status, "fay")))
+  expect not is_allowed(other, db => db.entries.put("waiting", decided("PO", status, other)))
+  expect not is_allowed("fay", db => db.entries.put("waiting", decided("PO", status, other)))
+
+  ready_made = Entry { ..decided("GL", status, other), author_id: other }
+  expect not is_allowed(other, db => db.entries.put("new", ready_made))
+}
+
+test "only an admin decides for the whole company" {
+  who = each("admin", "fay", "ann")
+  entry = Entry { ..decided("GL", :approved, who), scope: :company, author_id: who }
+  expect is_allowed(who, db => db.entries.put("new", entry)) == (who == "admin")
+}
+
+test "only its editor can change a meaning, or its author until it's approved" {
+  expect is_allowed(each("ann", "fay"), db => db.entries.remove("waiting"))
+  expect not is_allowed(each("sam", "admin"), db => db.entries.remove("waiting"))
+  expect is_allowed("fay", db => db.entries.remove("approved"))
+  expect not is_allowed(each("ann", "sam", "admin"), db => db.entries.remove("approved"))
+  expect not is_allowed("ann", db => db.entries.put("approved", suggested("AR")))
+}
+
+test "a meaning keeps its department, its letters and its author" {
+  moved = each(suggested("PO", scope: :company), suggested("GL"), Entry {
+    ..suggested("PO"),
+    author_id: "sam",
+  })
+
+  expect not is_allowed("ann", db => db.entries.put("waiting", moved))
+  expect is_allowed("ann", db => db.entries.put("new", suggested("GL")))
+  expect not is_allowed("sam", db => db.entries.put("new", suggested("GL")))
+}
+
+test "no meaning is left in a department that doesn't exist" {
+  expect not is_allowed("admin", db => db.departments.remove("unstaffed"))
+  expect not is_allowed(
+    "ann",
+    db => db.entries.put("new", suggested("GL", scope: :department("x"))),
+  )
 }

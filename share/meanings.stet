@@ -1,0 +1,34 @@
+// What some letters stand for, and who uses them that way.
+import unicode
+
+pub type Scope = company | department(id: Text)
+
+// A scope as text, for an index or a form's field.
+pub fn Scope.id(self) -> Text {
+  match self {
+    :company => "company"
+    :department(id) => id
+  }
+}
+
+pub fn Scope.from_id(id: Str) -> Scope {
+  if id == "company" { :company } else { :department(id) }
+}
+
+pub const company_wide = "Company-wide"
+
+pub type Expansion = Text
+  where not unicode.trim(it).is_empty() and it.char_count() <= 120,
+    "Say what it stands for, in up to 120 characters."
+
+pub type Note = Text where it.char_count() <= 400, "Keep the note to 400 characters."
+
+pub data Wording { expansion: Expansion, note: Note = "" }
+
+// Expansions that have the same key are the same meaning. It ignores case, spacing and hyphens.
+pub fn meaning_key(expansion: Str) -> Text {
+  unicode.words(unicode.lower(expansion).replace("-", " ")).join(" ")
+}
+
+expect meaning_key(" Point-of-Sale ") == meaning_key("point of  sale")
+expect meaning_key("C++") != meaning_key("C")

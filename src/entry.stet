@@ -1,0 +1,43 @@
+// The dictionary's saved rows. A meaning has an entry for each department that uses it, so that
+// whatever one department's editor does to hers can't touch another's.
+import server/store
+import ../share/letters { Letters, key_of }
+import ../share/meanings { Scope, Wording, meaning_key }
+
+pub type Status = waiting | approved | declined | retired
+
+pub fn Status.is_turned_down(self) -> Bool { self is :declined | :retired }
+
+// Who gave an entry its status, and when.
+pub data Decision { editor_id: Text, at: Moment }
+
+pub data Entry {
+  letters: Letters,
+  wording: Wording,
+  scope: Scope,
+  author_id: Text,
+  suggested_at: Moment,
+  status: Status = :waiting,
+  decision: Decision? = none,
+}
+
+// What makes one entry a duplicate of another.
+pub fn Entry.identity(self) -> (Text, Text, Text) {
+  (key_of(@letters), @scope.id(), meaning_key(@wording.expansion))
+}
+
+pub data EntryIndexes {
+  letters: store.Index<Text>,
+  scope: store.Index<Text>,
+  author: store.Index<Text>,
+  identity: store.Index<(Text, Text, Text)>,
+}
+
+pub EntryIndexes is store.Indexes<Text, Entry> {
+  fn add_keys(edit self, _id: Text, entry: Entry) {
+    @letters.add(key_of(entry.letters))
+    @scope.add(entry.scope.id())
+    @author.add(entry.author_id)
+    if not entry.status.is_turned_down() { @identity.add_unique(entry.identity()) }
+  }
+}
