@@ -25,6 +25,10 @@ pub type Note = Text where it.char_count() <= 400, "Keep the note to 400 charact
 
 pub data Wording { expansion: Expansion, note: Note = "" }
 
+pub fn Wording.trimmed(self) -> Wording {
+  Wording { expansion: unicode.trim(@expansion), note: unicode.trim(@note) }
+}
+
 // Expansions that have the same key are the same meaning. It ignores case, spacing and hyphens.
 pub fn meaning_key(expansion: Str) -> Text {
   unicode.words(unicode.lower(expansion).replace("-", " ")).join(" ")

@@ -15,3 +15,13 @@
 fieldset[name=code] { display: contents }
 
 .badges { display: inline-flex; flex-wrap: wrap; gap: 0.25rem }
+.tight { --gap: 0.375rem }
+.letters { font-weight: 700; color: var(--primary-text); text-decoration: none }
+.letters-and-words { display: grid; grid-template-columns: 7rem 1fr; gap: 0.75rem }
+
+.entries { display: grid; gap: 0.75rem; padding: 0; list-style: none; outline: 0 }
+.entry { display: flex; flex-wrap: wrap; align-items: start; gap: 0.75rem 1.5rem }
+.entry h3 { font-size: 1.2rem; font-weight: 400 }
+.entry h3 .letters { margin-inline-end: 0.25em }
+.entry-text { flex: 1 1 22rem; display: grid; gap: 0.5rem; min-width: 0; overflow-wrap: anywhere }
+.entry-facts { display: flex; flex-wrap: wrap; align-items: center; gap: 0.25rem 0.75rem }

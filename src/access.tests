@@ -4,6 +4,7 @@ import server/two_worlds
 import ./account { joined, signed_in }
 import ./main { play }
 import ./people { invited }
+import ./company { suggestion }
 import ./departments
 
 // This finds each export by itself, and fails if a member can use what isn't theirs.
@@ -13,6 +14,7 @@ test "each route keeps users apart" with scenarios {
     :shared("/_calls/account/join"),
     :shared("/_calls/reset/*"),
     :shared_input("/_calls/account/choose_department", "department_id"),
+    :shared_input("/_calls/suggestions/add", "scope_ids"),
     :shared("/_calls/departments/list"),
   ])
 }
@@ -39,6 +41,7 @@ fn set_up_users(name: Str) -> Customer {
   (leaver, leaver_id) = invited("left-{name}", :admin)
   department = admin.send(Server.departments.add(name))
   user.send(Server.account.choose_department(department))
+  _ = user.send(suggestion("PO", "Order for {name}", [department]))
   Customer {
     people: [user],
     staff: [copy admin],

@@ -1,9 +1,11 @@
 // A small company for scenes to start from.
-import calls { Edit }
+import calls { Edit, ExportCall }
 import server/scenarios { TestClient }
+import ../share/meanings { Wording }
 import ./account { signed_in }
 import ./departments
 import ./people { Placement, invited }
+import ./suggestions
 
 // Fay edits Finance and Sam edits Sales, where Ann works. `finance` and `sales` are ids.
 pub data Company {
@@ -35,4 +37,8 @@ pub fn hired(
   nowhere = Placement { department_id: none, is_editor: false }
   _ = admin.send(Server.people.place(id, Edit.of(nowhere, Placement { department_id, is_editor })))
   client
+}
+
+pub fn suggestion(letters: Str, expansion: Str, scope_ids: List<Text>) -> ExportCall<List<Text>> {
+  Server.suggestions.add(letters, Wording { expansion }, scope_ids)
 }

@@ -1,5 +1,6 @@
 // The dictionary's saved rows. A meaning has an entry for each department that uses it, so that
 // whatever one department's editor does to hers can't touch another's.
+import server/saved_state { Tx }
 import server/store
 import ../share/letters { Letters, key_of }
 import ../share/meanings { Scope, Wording, meaning_key }
@@ -19,6 +20,11 @@ pub data Entry {
   suggested_at: Moment,
   status: Status = :waiting,
   decision: Decision? = none,
+}
+
+pub fn Entry.decide(edit self, status: Status, tx: Tx) {
+  @status = status
+  @decision = Decision { editor_id: tx.user_id, at: tx.now }
 }
 
 // What makes one entry a duplicate of another.

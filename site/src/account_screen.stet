@@ -27,6 +27,7 @@ view AccountScreen() at "/account" in Shell {
 }
 
 pub view OwnDepartmentForm(me: Me, choices: [Department]) {
+  // allow(unchecked-edit): The form has one field, and a person's latest choice is the one to keep.
   <form
     class="row"
     key={1}

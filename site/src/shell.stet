@@ -6,10 +6,13 @@ import widgets/dialog
 import widgets/menus
 import widgets/toasts
 import ../../src/account
+import ../../src/departments
 import ./layout { Layout }
+import ./suggest_dialog { SuggestDialog }
 
 pub view Shell(children: view()) in Layout {
   live me = await Server.account.me()
+  live all_departments = await Server.departments.list()
 
   task live { await Server.follow_changes() }
 
@@ -17,6 +20,9 @@ pub view Shell(children: view()) in Layout {
     <header>
       <a class="brand" href="/"><Icon name={icons.book_a}/>"Which Acronym Is That"</a>
       <nav>
+        <a href="/suggestions" aria-current={current("suggestions")}>
+          <Icon name={icons.lightbulb}/>"Suggestions"
+        </a>
         <a href="/departments" aria-current={current("departments")}>
           <Icon name={icons.building}/>"Departments"
         </a>
@@ -25,6 +31,7 @@ pub view Shell(children: view()) in Layout {
     </header>
     <main class="flow">children()</main>
   </div>
+  <SuggestDialog choices={@all_departments}/>
   <dialog.ConfirmDialog/>
   <toasts.ToastList/>
 }

@@ -1,0 +1,62 @@
+// Suggesting a meaning, and following what becomes of it.
+import calls { Edit, Seen }
+import server/backend { Tx, User }
+import ../share/letters { Letters }
+import ../share/meanings { Scope, Wording }
+import ./access { Caller }
+import ./entry { Decision, Entry }
+import ./listing { Listed }
+import ./state { State }
+
+// Gives the newest first.
+export query mine(user: User, db: State) -> List<Listed> {
+  own = db.entries.all_with_key(it => it.author, user.id).reversed()
+  listing.of(db, own.to_list())
+}
+
+// Makes an entry for each scope, and returns the names of those whose editors have yet to decide.
+export mutation add(
+  edit db: State,
+  edit tx: Tx,
+  letters: Letters,
+  wording: Wording,
+  scope_ids: List<Text>,
+) -> List<Text> {
+  if scope_ids.is_empty() {
+    fail calls.invalid("Choose who uses this meaning.", field: "scope_ids")
+  }
+
+  var undecided = List<Text>()
+  for scope_id in scope_ids {
+    scope = Scope.from_id(scope_id)
+    name = access.scope_name(db, scope)
+    var entry = Entry {
+      letters: letters.trim(),
+      wording: wording.trimmed(),
+      scope,
+      author_id: tx.user_id,
+      suggested_at: tx.now,
+    }
+
+    if access.is_editor(db, Caller.writing(tx), scope) {
+      entry.decide(:approved, tx)
+    } else {
+      undecided.push(name)
+    }
+
+    id = tx.new_id()
+    check_not_duplicate(db, id, entry)
+    db.entries.insert(id, entry)
+  }
+
+  undecided
+}
+
+pub fn check_not_duplicate(db: State, id: Str, entry: Entry) {
+  (twin_id, twin) = db.entries.find(it => it.identity, entry.identity()) else return
+  if twin_id == id { return }
+
+  progress = if twin.status is :approved { "approved" } else { "suggested" }
+  name = access.scope_name(db, entry.scope)
+  fail calls.invalid("That meaning of {twin.letters} has already been {progress} ({name}).")
+}
