@@ -3,6 +3,7 @@
 import calls
 import server/backend { Tx, User }
 import ../share/meanings { Scope, company_wide }
+import ./entry { Entry, Status }
 import ./roles
 import ./state { DepartmentName, State }
 
@@ -37,4 +38,39 @@ pub fn check_may_move(db: State, tx: Tx) {
 
 pub fn is_editor(db: State, caller: Caller, scope: Scope) -> Bool {
   db.is_editor_of(scope, caller.id, caller.role)
+}
+
+pub fn edited_scopes(db: State, caller: Caller) -> List<Scope> {
+  var scopes: List<Scope> = [:company]
+  if db.seats.get(caller.id) is some(seat) { scopes.push(:department(seat.department_id)) }
+  scopes.filter(scope => is_editor(db, caller, scope))
+}
+
+pub fn edited_entries(db: State, caller: Caller) -> List<(Text, Entry)> {
+  scopes = edited_scopes(db, caller)
+  if scopes.is_empty() { fail calls.forbidden("Only editors review suggestions.") }
+  scopes.flat_map(scope => db.entries.all_with_key(it => it.scope, scope.id()).to_list())
+}
+
+pub type Action = approve | turn_down
+
+// Returns why the caller may not do this, or none if they may. The lists ask this too, so the page
+// offers only what the server would allow.
+pub fn refusal(db: State, caller: Caller, saved: Entry, action: Action) -> Str? {
+  entry_rules(action, saved.status, is_its_editor: is_editor(db, caller, saved.scope))
+}
+
+// The first row that matches wins.
+table entry_rules(action: Action, status: Status, is_its_editor: Bool) -> Str? {
+  :approve or :turn_down | _                     | false => "Only this meaning's own editor can decide on it."
+  :approve               | :approved             | _     => "That has already been approved."
+  :turn_down             | :declined or :retired | _     => "That has already been turned down."
+  :approve or :turn_down | _                     | _     => none
+}
+
+// Returns the entry if the caller may do `action` to it.
+pub fn entry_for(db: State, caller: Caller, id: Str, action: Action) -> Entry {
+  saved = db.entries.get(id) else fail calls.not_found("That meaning has been removed.")
+  if refusal(db, caller, saved, action) is some(reason) { fail calls.forbidden(reason) }
+  saved
 }

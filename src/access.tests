@@ -1,10 +1,12 @@
+import calls { Seen }
 import server/access_test { Customer }
 import server/scenarios { anonymous }
 import server/two_worlds
 import ./account { joined, signed_in }
 import ./main { play }
 import ./people { invited }
-import ./company { suggestion }
+import ./review
+import ./company { hired, suggested, suggestion }
 import ./departments
 
 // This finds each export by itself, and fails if a member can use what isn't theirs.
@@ -41,12 +43,18 @@ fn set_up_users(name: Str) -> Customer {
   (leaver, leaver_id) = invited("left-{name}", :admin)
   department = admin.send(Server.departments.add(name))
   user.send(Server.account.choose_department(department))
-  _ = user.send(suggestion("PO", "Order for {name}", [department]))
+  editor = hired(admin, "editor-{name}", department, is_editor: true)
+  _ = user.send(suggestion("PO", "Order for {name}", [department, "company"]))
+  editor.send(Server.review.approve(Seen.of(suggested(user, "AR", "Owed to {name}", department))))
+  editor.send(Server.review.turn_down(Seen.of(suggested(user, "GL", "Luck to {name}", department))))
   Customer {
-    people: [user],
+    people: [editor, copy user],
     staff: [copy admin],
     staff_only: ["/_calls/people/*", "/_calls/departments/* except /_calls/departments/list"],
-    refused: [(signed_out, "/_calls/account/me")],
+    refused: [
+      (signed_out, "/_calls/account/me"),
+      (user, "/_calls/review/* except /_calls/review/waiting_count"),
+    ],
     leavers: [(leaver, admin.new_call(Server.people.set_disabled(leaver_id, true)))],
   }
 }

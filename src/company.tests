@@ -4,6 +4,7 @@ import server/scenarios { TestClient }
 import ../share/meanings { Wording }
 import ./account { signed_in }
 import ./departments
+import ./listing { Listed, Shown }
 import ./people { Placement, invited }
 import ./suggestions
 
@@ -42,3 +43,11 @@ pub fn hired(
 pub fn suggestion(letters: Str, expansion: Str, scope_ids: List<Text>) -> ExportCall<List<Text>> {
   Server.suggestions.add(letters, Wording { expansion }, scope_ids)
 }
+
+// It's approved at once if its author is the scope's editor.
+pub fn suggested(author: TestClient, letters: Str, expansion: Str, scope_id: Str) -> Shown {
+  _ = author.send(suggestion(letters, expansion, [scope_id]))
+  newest(author).entry
+}
+
+pub fn newest(author: TestClient) -> Listed { copy author.send(Server.suggestions.mine())[0] }

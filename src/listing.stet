@@ -1,6 +1,6 @@
 // An entry as the page is shown it.
 import ../share/meanings { Scope, Wording }
-import ./access
+import ./access { Action, Caller }
 import ./account
 import ./entry { Entry, Status }
 import ./state { State }
@@ -21,18 +21,26 @@ pub fn Shown.new(id: Str, saved: Entry) -> Shown {
   Shown { id, letters, wording, scope, status, decided_at: decision?.at }
 }
 
-pub data Listed { entry: Shown, used_by: Text, author: Text, suggested_at: Moment, editor: Text? }
-
-pub fn of(db: State, rows: [(Text, Entry)]) -> List<Listed> {
-  rows.map(((id, saved)) => listed(db, id, saved))
+pub data Listed {
+  entry: Shown,
+  used_by: Text,
+  author: Text,
+  suggested_at: Moment,
+  editor: Text?,
+  actions: List<Action>,
 }
 
-fn listed(db: State, id: Str, saved: Entry) -> Listed {
+pub fn of(db: State, caller: Caller, rows: [(Text, Entry)]) -> List<Listed> {
+  rows.map(((id, saved)) => listed(db, caller, id, saved))
+}
+
+fn listed(db: State, caller: Caller, id: Str, saved: Entry) -> Listed {
   Listed {
     entry: Shown(id, saved),
     used_by: access.scope_name(db, saved.scope),
     author: account.name_of(db, saved.author_id),
     suggested_at: saved.suggested_at,
     editor: saved.decision.map(decision => account.name_of(db, decision.editor_id)),
+    actions: Action.all.filter(action => access.refusal(db, caller, saved, action) is none),
   }
 }

@@ -6,6 +6,7 @@ import ./account_mail
 import ./departments
 import ./people
 import ./reset
+import ./review
 import ./state { database }
 import ./suggestions
 
@@ -22,6 +23,7 @@ pub fn add(edit router: backend.Router) {
   departments.add_routes(edit router)
   people.add_routes(edit router)
   reset.add_routes(edit router)
+  review.add_routes(edit router)
   suggestions.add_routes(edit router)
   backend.add_sign_out(edit router, database)
   router.background(() => account_mail.send_codes(database))

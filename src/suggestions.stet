@@ -11,7 +11,7 @@ import ./state { State }
 // Gives the newest first.
 export query mine(user: User, db: State) -> List<Listed> {
   own = db.entries.all_with_key(it => it.author, user.id).reversed()
-  listing.of(db, own.to_list())
+  listing.of(db, Caller.reading(user), own.to_list())
 }
 
 // Makes an entry for each scope, and returns the names of those whose editors have yet to decide.

@@ -7,6 +7,7 @@ import ./account_screen
 import ./departments_screen
 import ./people_screen
 import ./reset_screens
+import ./review_screen
 import ./sign_in { SignInForm }
 import ./suggestions_screen
 

@@ -2,6 +2,7 @@
 import widgets/relative_time { RelativeTime }
 import ../../src/entry { Status }
 import ../../src/listing { Listed }
+import ./entry_actions { EntryActions }
 
 pub view EntryCard(listed: Listed, children: view()) {
   live entry = listed.entry
@@ -17,6 +18,7 @@ pub view EntryCard(listed: Listed, children: view()) {
       </p>
       children()
     </div>
+    <EntryActions listed={listed}/>
   </li>
 }
 

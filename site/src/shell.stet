@@ -7,11 +7,13 @@ import widgets/menus
 import widgets/toasts
 import ../../src/account
 import ../../src/departments
+import ../../src/review
 import ./layout { Layout }
 import ./suggest_dialog { SuggestDialog }
 
 pub view Shell(children: view()) in Layout {
   live me = await Server.account.me()
+  live waiting_count = await Server.review.waiting_count()
   live all_departments = await Server.departments.list()
 
   task live { await Server.follow_changes() }
@@ -23,6 +25,12 @@ pub view Shell(children: view()) in Layout {
         <a href="/suggestions" aria-current={current("suggestions")}>
           <Icon name={icons.lightbulb}/>"Suggestions"
         </a>
+        if @me.is_editor or @me.is_admin {
+          <a href="/review" aria-current={current("review")}>
+            <Icon name={icons.stamp}/>"Review"
+            if @waiting_count > 0 { <span class="badge warning">"{@waiting_count}"</span> }
+          </a>
+        }
         <a href="/departments" aria-current={current("departments")}>
           <Icon name={icons.building}/>"Departments"
         </a>

@@ -1,0 +1,54 @@
+// An editor's queue. For anyone else the query is refused, and they get the error page.
+import widgets/tabs
+import ../../src/review { Proposal }
+import ./entry_card { EntryCard }
+import ./shell { Shell }
+
+type Tray = waiting | decided
+
+view ReviewScreen(edit tray: Tray = :waiting) at "/review" in Shell {
+  live desk = await Server.review.desk()
+
+  <title>"Review"</title>
+  <hgroup>
+    <h1>"Review"</h1>
+    <p>"You decide on {@desk.scope_names.join(" and ")} meanings."</p>
+  </hgroup>
+  <tabs.Tabs
+    id="trays"
+    aria-label="Trays"
+    items={Tray.all}
+    selected={@tray}
+    on.select={@tray = value}
+  >
+    view label(tab) {
+      if tab is :waiting { "Waiting ({@desk.waiting.size})" } else { "Recently decided" }
+    }
+  </tabs.Tabs>
+  <tabs.Panel id="trays">
+    <ul class="entries" tabindex="-1">
+      if @tray is :waiting {
+        for proposal in @desk.waiting key proposal.listed.entry.id {
+          <ProposalCard proposal={proposal}/>
+        }
+        if @desk.waiting.is_empty() { <li class="empty">"Nothing is waiting for you."</li> }
+      } else {
+        for listed in @desk.decided key listed.entry.id { <EntryCard listed={listed}/> }
+        if @desk.decided.is_empty() { <li class="empty">"Nothing has been decided yet."</li> }
+      }
+    </ul>
+  </tabs.Panel>
+}
+
+view ProposalCard(proposal: Proposal) {
+  <EntryCard listed={proposal.listed}>
+    for rival in proposal.ties_with {
+      <p class="effect">"If you approve it, memos will show it side by side with “{rival}”."</p>
+    }
+    for rival in proposal.overrides {
+      <p class="effect">
+        "In memos from {proposal.listed.used_by}, it will come before the company-wide “{rival}”."
+      </p>
+    }
+  </EntryCard>
+}

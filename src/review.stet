@@ -1,0 +1,72 @@
+// An editor's queue, and her decisions.
+import calls { Seen }
+import server/backend { Tx, User }
+import ../share/letters { key_of }
+import ../share/meanings { meaning_key }
+import ./access { Caller }
+import ./listing { Listed, Shown }
+import ./state { State }
+import ./suggestions
+
+// A waiting suggestion, with the approved meanings that it would compete with.
+pub data Proposal { listed: Listed, ties_with: List<Text> = [], overrides: List<Text> = [] }
+
+pub data Desk { scope_names: List<Text>, waiting: List<Proposal>, decided: List<Listed> }
+
+const recent_decisions = 20
+
+export query waiting_count(user: User, db: State) -> Int {
+  scopes = access.edited_scopes(db, Caller.reading(user))
+  scopes.sum(scope => Int(db.entries.count_by(it => it.waiting_in, scope.id())))
+}
+
+export query desk(user: User, db: State) -> Desk {
+  caller = Caller.reading(user)
+  rows = access.edited_entries(db, caller)
+  waiting = rows.filter(row => row.1.status is :waiting).sorted_by(row => row.1.suggested_at)
+  var decided = rows.filter(row => row.1.status is not :waiting)
+  decided.sort_by(row => row.1.decision?.at else row.1.suggested_at)
+  decided.reverse()
+  decided.truncate(recent_decisions)
+  Desk {
+    scope_names: access.edited_scopes(db, caller).map(scope => access.scope_name(db, scope)),
+    waiting: listing.of(db, caller, waiting).map(listed => with_rivals(db, listed)),
+    decided: listing.of(db, caller, decided),
+  }
+}
+
+fn with_rivals(db: State, listed: Listed) -> Proposal {
+  var proposal = Proposal { listed }
+  for rival in db.entries.all_with_key(it => it.letters, key_of(listed.entry.letters)).values() {
+    expansion = rival.wording.expansion
+    if rival.status is not :approved { continue }
+    if meaning_key(expansion) == meaning_key(listed.entry.wording.expansion) { continue }
+
+    if rival.scope == listed.entry.scope {
+      proposal.ties_with.push(expansion)
+    } else if rival.scope is :company {
+      proposal.overrides.push(expansion)
+    }
+  }
+
+  proposal
+}
+
+// This also brings back a meaning that was declined or retired.
+export mutation approve(edit db: State, edit tx: Tx, seen: Seen<Shown>) {
+  id = seen.value.id
+  var entry = access.entry_for(db, Caller.writing(tx), id, :approve)
+  seen.check_unchanged(Shown(id, entry))
+  suggestions.check_not_duplicate(db, id, entry)
+  entry.decide(:approved, tx)
+  db.entries.put(id, entry)
+}
+
+// Declines a suggestion, or retires a meaning that had been approved.
+export mutation turn_down(edit db: State, edit tx: Tx, seen: Seen<Shown>) {
+  id = seen.value.id
+  var entry = access.entry_for(db, Caller.writing(tx), id, :turn_down)
+  seen.check_unchanged(Shown(id, entry))
+  entry.decide(if entry.status is :approved { :retired } else { :declined }, tx)
+  db.entries.put(id, entry)
+}

@@ -1,0 +1,95 @@
+import tasks
+import test_tabs { css, role }
+import server/scenarios { anonymous, becomes_true }
+import ./company { Company, hired, newest, suggested }
+import ./main { play }
+
+with scenarios
+
+test "an editor sees only her own department's suggestions, and works through them" with test_tabs {
+  play(() => {
+    firm = Company()
+    _ = suggested(firm.ann, "PO", "Purchase order", firm.finance)
+    _ = suggested(firm.ann, "AE", "Account executive", firm.sales)
+    _ = suggested(firm.ann, "GL", "Good luck", firm.finance)
+    (ann, fay) = (firm.ann.open_tab("/suggestions"), firm.fay.open_tab("/review"))
+    expect fay.texts(css(".entry h3")) == ["PO Purchase order", "GL Good luck"]
+    expect fay.texts(css("nav .badge")) == ["2"]
+
+    fay.click("Approve Purchase order for Finance")
+    expect fay.texts(css("nav .badge")) == ["1"] and fay.is_visible("Waiting (1)")
+    fay.click("Decline Good luck for Finance")
+    expect fay.is_visible("Nothing is waiting for you.")
+    fay.click("Recently decided")
+    expect fay.texts(css(".entry .status")) == ["Declined", "Approved"]
+    expect becomes_true(
+      5s,
+      () => ann.texts(css(".entry .status")) == ["Declined", "Waiting", "Approved"],
+    )
+  })
+}
+
+test "an editor is told what a suggestion would tie with or override" with test_tabs {
+  play(() => {
+    firm = Company()
+    _ = suggested(firm.admin, "PR", "Public relations", "company")
+    _ = suggested(firm.sam, "PR", "Price review", firm.sales)
+    _ = suggested(firm.fay, "PR", "Payroll", firm.finance)
+    _ = suggested(firm.ann, "PR", "Press release", "company")
+    _ = suggested(firm.ann, "PR", "Purchase request", firm.finance)
+    expect firm.fay.open_tab("/review").texts(css(".effect")) == [
+      "If you approve it, memos will show it side by side with “Payroll”.",
+      "In memos from Finance, it will come before the company-wide “Public relations”.",
+    ]
+  })
+}
+
+test "a member isn't offered the queue, and can't open it" with test_tabs {
+  play(() => {
+    tab = Company().ann.open_tab("/suggestions")
+    expect not tab.is_visible(role(:link, "Review"))
+    tab.visit("/review")
+    expect tab.is_visible("Only editors review suggestions.")
+  })
+}
+
+test "nobody but Finance's editor decides for Finance, whatever they claim to have seen" {
+  play(() => {
+    firm = Company()
+    entry = suggested(firm.ann, "PO", "Purchase order", firm.finance)
+    for shown in [copy entry, Shown { ..entry, scope: :department(firm.sales) }] {
+      for other in [firm.ann, firm.sam, firm.admin] {
+        expect other.send(Server.review.approve(Seen.of(shown))) fails e and e.kind is :forbidden
+        expect other.send(Server.review.turn_down(Seen.of(shown))) fails e and e.kind is :forbidden
+      }
+    }
+
+    expect anonymous().send(Server.review.approve(Seen.of(entry))) fails e and e.kind is :signed_out
+    expect newest(firm.ann).entry.status is :waiting
+  })
+}
+
+test "only an admin approves a company-wide meaning" {
+  play(() => {
+    firm = Company()
+    approval =
+      Server.review.approve(Seen.of(suggested(firm.fay, "HR", "Human resources", "company")))
+    expect firm.fay.send(approval) fails e and e.kind is :forbidden
+    firm.admin.send(approval)
+    expect newest(firm.fay).editor == "Admin"
+  })
+}
+
+test "when two editors decide at once, one decision stands and the other is refused" {
+  play(() => {
+    firm = Company()
+    editors = [firm.fay, hired(firm.admin, "Flo", firm.finance, is_editor: true)]
+    seen = Seen.of(suggested(firm.ann, "PO", "Purchase order", firm.finance))
+    decisions = [Server.review.approve(seen), Server.review.turn_down(seen)]
+    simulate(only: [], () => {
+      worked = tasks.map_index(2, i => editors[i].post_call(decisions[i]).status() == 200)
+      expect worked[0] != worked[1]
+      expect newest(firm.ann).entry.status == if worked[0] { :approved } else { :declined }
+    })
+  })
+}
