@@ -25,4 +25,5 @@ fieldset[name=code] { display: contents }
 .entry h3 .letters { margin-inline-end: 0.25em }
 .entry-text { flex: 1 1 22rem; display: grid; gap: 0.5rem; min-width: 0; overflow-wrap: anywhere }
 .entry-facts { display: flex; flex-wrap: wrap; align-items: center; gap: 0.25rem 0.75rem }
-.effect { padding-inline-start: 0.75rem; border-inline-start: 3px solid var(--warning); font-size: 0.9rem }
+.effect, .reason { padding-inline-start: 0.75rem; border-inline-start: 3px solid var(--border); font-size: 0.9rem }
+.effect { border-color: var(--warning) }

@@ -2,6 +2,7 @@
 // themselves.
 import calls
 import server/backend { Tx, User }
+import server/private_rows
 import ../share/meanings { Scope, company_wide }
 import ./entry { Entry, Status }
 import ./roles
@@ -73,4 +74,21 @@ pub fn entry_for(db: State, caller: Caller, id: Str, action: Action) -> Entry {
   saved = db.entries.get(id) else fail calls.not_found("That meaning has been removed.")
   if refusal(db, caller, saved, action) is some(reason) { fail calls.forbidden(reason) }
   saved
+}
+
+// Why an entry was turned down, if that's any of the caller's business.
+pub fn reason_for(db: State, caller: Caller, id: Str) -> Text? {
+  claim if result is not none {
+    db.entries.row(id) is some(row)
+      and (row.author_id == caller.id or is_editor(db, caller, row.scope))
+  }
+
+  saved = try db.entries.get(id)
+  if not is_involved(db, caller, saved) { return none }
+  stored = try db.feedback.get(id)
+  stored.read(private_rows.read_as(saved.author_id))?.reason
+}
+
+fn is_involved(db: State, caller: Caller, saved: Entry) -> Bool {
+  saved.author_id == caller.id or is_editor(db, caller, saved.scope)
 }

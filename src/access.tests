@@ -6,7 +6,7 @@ import ./account { joined, signed_in }
 import ./main { play }
 import ./people { invited }
 import ./review
-import ./company { hired, suggested, suggestion }
+import ./company { Company, hired, suggested, suggestion }
 import ./departments
 
 // This finds each export by itself, and fails if a member can use what isn't theirs.
@@ -36,6 +36,20 @@ test "only an admin can tell what a member's email address is" with scenarios {
   })
 }
 
+test "only the author and her editor can tell why a suggestion was declined" with scenarios {
+  set_time_limit(5m)
+  two_worlds.run(play, worlds => {
+    firm = Company()
+    seen = Seen.of(suggested(firm.ann, "PO", "Post office", firm.finance))
+    _ = worlds.secretly_either(
+      owner: firm.ann,
+      outsiders: [firm.sam, firm.admin, anonymous()],
+      () => firm.fay.post_call(Server.review.turn_down(seen, "That's silly.")),
+      () => firm.fay.post_call(Server.review.turn_down(seen, "That's rare.")),
+    )
+  })
+}
+
 // This is called for each of two users, on one server.
 fn set_up_users(name: Str) -> Customer {
   (user, signed_out, admin) = (joined(name), joined("old-{name}"), signed_in("admin"))
@@ -46,7 +60,12 @@ fn set_up_users(name: Str) -> Customer {
   editor = hired(admin, "editor-{name}", department, is_editor: true)
   _ = user.send(suggestion("PO", "Order for {name}", [department, "company"]))
   editor.send(Server.review.approve(Seen.of(suggested(user, "AR", "Owed to {name}", department))))
-  editor.send(Server.review.turn_down(Seen.of(suggested(user, "GL", "Luck to {name}", department))))
+  editor.send(
+    Server.review.turn_down(
+      Seen.of(suggested(user, "GL", "Luck to {name}", department)),
+      "No, {name}.",
+    )
+  )
   Customer {
     people: [editor, copy user],
     staff: [copy admin],

@@ -12,6 +12,12 @@ pub fn Status.is_turned_down(self) -> Bool { self is :declined | :retired }
 // Who gave an entry its status, and when.
 pub data Decision { editor_id: Text, at: Moment }
 
+pub type Reason = Text
+  where not it.is_blank() and it.char_count() <= 400, "Give a reason, in up to 400 characters."
+
+// What an editor tells the author of a meaning that she turns down.
+pub data Feedback { reason: Reason }
+
 pub data Entry {
   letters: Letters,
   wording: Wording,

@@ -27,6 +27,7 @@ pub data Listed {
   author: Text,
   suggested_at: Moment,
   editor: Text?,
+  reason: Text?,
   actions: List<Action>,
 }
 
@@ -41,6 +42,7 @@ fn listed(db: State, caller: Caller, id: Str, saved: Entry) -> Listed {
     author: account.name_of(db, saved.author_id),
     suggested_at: saved.suggested_at,
     editor: saved.decision.map(decision => account.name_of(db, decision.editor_id)),
+    reason: access.reason_for(db, caller, id),
     actions: Action.all.filter(action => access.refusal(db, caller, saved, action) is none),
   }
 }

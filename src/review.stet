@@ -1,9 +1,11 @@
 // An editor's queue, and her decisions.
 import calls { Seen }
 import server/backend { Tx, User }
+import server/private_rows { Private }
 import ../share/letters { key_of }
 import ../share/meanings { meaning_key }
 import ./access { Caller }
+import ./entry { Feedback, Reason }
 import ./listing { Listed, Shown }
 import ./state { State }
 import ./suggestions
@@ -59,14 +61,16 @@ export mutation approve(edit db: State, edit tx: Tx, seen: Seen<Shown>) {
   seen.check_unchanged(Shown(id, entry))
   suggestions.check_not_duplicate(db, id, entry)
   entry.decide(:approved, tx)
+  db.feedback.remove(id)
   db.entries.put(id, entry)
 }
 
 // Declines a suggestion, or retires a meaning that had been approved.
-export mutation turn_down(edit db: State, edit tx: Tx, seen: Seen<Shown>) {
+export mutation turn_down(edit db: State, edit tx: Tx, seen: Seen<Shown>, reason: Reason) {
   id = seen.value.id
   var entry = access.entry_for(db, Caller.writing(tx), id, :turn_down)
   seen.check_unchanged(Shown(id, entry))
   entry.decide(if entry.status is :approved { :retired } else { :declined }, tx)
+  db.feedback.put(id, Private(entry.author_id, Feedback { reason }))
   db.entries.put(id, entry)
 }

@@ -19,6 +19,8 @@ test "an editor sees only her own department's suggestions, and works through th
     fay.click("Approve Purchase order for Finance")
     expect fay.texts(css("nav .badge")) == ["1"] and fay.is_visible("Waiting (1)")
     fay.click("Decline Good luck for Finance")
+    fay.type("Reason", "We never write that.")
+    fay.click("Decline it")
     expect fay.is_visible("Nothing is waiting for you.")
     fay.click("Recently decided")
     expect fay.texts(css(".entry .status")) == ["Declined", "Approved"]
@@ -60,7 +62,8 @@ test "nobody but Finance's editor decides for Finance, whatever they claim to ha
     for shown in [copy entry, Shown { ..entry, scope: :department(firm.sales) }] {
       for other in [firm.ann, firm.sam, firm.admin] {
         expect other.send(Server.review.approve(Seen.of(shown))) fails e and e.kind is :forbidden
-        expect other.send(Server.review.turn_down(Seen.of(shown))) fails e and e.kind is :forbidden
+        expect other.send(Server.review.turn_down(Seen.of(shown), "No.")) fails e
+          and e.kind is :forbidden
       }
     }
 
@@ -85,11 +88,39 @@ test "when two editors decide at once, one decision stands and the other is refu
     firm = Company()
     editors = [firm.fay, hired(firm.admin, "Flo", firm.finance, is_editor: true)]
     seen = Seen.of(suggested(firm.ann, "PO", "Purchase order", firm.finance))
-    decisions = [Server.review.approve(seen), Server.review.turn_down(seen)]
+    decisions = [Server.review.approve(seen), Server.review.turn_down(seen, "No.")]
     simulate(only: [], () => {
       worked = tasks.map_index(2, i => editors[i].post_call(decisions[i]).status() == 200)
       expect worked[0] != worked[1]
       expect newest(firm.ann).entry.status == if worked[0] { :approved } else { :declined }
     })
+  })
+}
+
+test "an author is told why, until the editor changes her mind" with test_tabs {
+  play(() => {
+    firm = Company()
+    entry = suggested(firm.ann, "PO", "Purchase order", firm.finance)
+    firm.fay.send(Server.review.turn_down(Seen.of(entry), "Too obvious."))
+    ann = firm.ann.open_tab("/suggestions")
+    expect ann.texts(css(".reason")) == ["Fay: “Too obvious.”"]
+
+    firm.fay.open_tab("/review?tray=decided").click("Approve Purchase order for Finance")
+    expect becomes_true(5s, () => ann.texts(css(".entry .status")) == ["Approved"])
+    expect ann.count(css(".reason")) == 0
+  })
+}
+
+test "a retired meaning can't come back beside its replacement" {
+  play(() => {
+    firm = Company()
+    entry = suggested(firm.fay, "PO", "Purchase order", firm.finance)
+    firm.fay.send(Server.review.turn_down(Seen.of(entry), "Out of date."))
+    retired = newest(firm.fay).entry
+    expect retired.status is :retired
+
+    _ = suggested(firm.fay, "PO", "Purchase order", firm.finance)
+    expect firm.fay.send(Server.review.approve(Seen.of(retired))) fails e
+      and e.message == "That meaning of PO has already been approved (Finance)."
   })
 }

@@ -1,10 +1,11 @@
 // What the server saves, and the rules that it follows. Rows are held in memory, and each change is
 // synced to a log on disk before the reply is sent.
 import server/members
+import server/private_rows { Private }
 import server/saved_state
 import server/store
 import ../share/meanings { Scope }
-import ./entry { Entry, EntryIndexes }
+import ./entry { Entry, EntryIndexes, Feedback }
 import ./roles { Role }
 
 // A form shows the message that follows each `where`.
@@ -30,6 +31,8 @@ pub type State {
   pub departments: store.Table<Text, DepartmentName> = store.Table(),  // by id
   pub seats: store.Table<Text, Seat, store.InMemory, SeatIndexes> = store.Table(),  // by user id
   pub entries: store.Table<Text, Entry, store.InMemory, EntryIndexes> = store.Table(),  // by id
+  // By entry id. Each row's owner is the entry's author.
+  pub feedback: store.Table<Text, Private<Feedback>> = store.Table(),
 }
 
 pub State is store.Tables
@@ -72,7 +75,7 @@ pub State is saved_state.Stored {
 
   // This runs after every change, and if a rule is broken, nothing is saved.
   fn rules(before: State, after: State, edit tx: saved_state.Tx) {
-    State { names, departments, seats, entries } = after
+    State { names, departments, seats, entries, feedback } = after
     is_admin = roles.is_admin(tx.role)
 
     only_own_name = names.all_changes(before.names, (id, _, _) => id == tx.user_id)
@@ -126,6 +129,17 @@ pub State is saved_state.Stored {
     kept_places =
       tx.keeps_rule("a meaning keeps its department, its letters and its author", never_moved)
     proved require kept_places
+
+    only_own_feedback = feedback.all_changes(before.feedback, (id, _, saved) => {
+      row = saved else return true
+      entries.get(id) is some(entry)
+        and row.owner == entry.author_id
+        and before.is_editor_of(entry.scope, tx.user_id, tx.role)
+    })
+
+    kept_feedback =
+      tx.keeps_rule("a reason goes from a meaning's editor to its author", only_own_feedback)
+    proved require kept_feedback
   }
 
   fn invariants(before: State, after: State, edit checks: saved_state.Checks) {

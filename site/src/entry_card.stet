@@ -16,6 +16,9 @@ pub view EntryCard(listed: Listed, children: view()) {
         <StatusLabel status={@entry.status}/>
         <History listed={listed}/>
       </p>
+      if listed.reason is some(reason) and listed.editor is some(editor) {
+        <p class="reason">"{editor}: “{reason}”"</p>
+      }
       children()
     </div>
     <EntryActions listed={listed}/>
