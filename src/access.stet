@@ -53,20 +53,38 @@ pub fn edited_entries(db: State, caller: Caller) -> List<(Text, Entry)> {
   scopes.flat_map(scope => db.entries.all_with_key(it => it.scope, scope.id()).to_list())
 }
 
-pub type Action = approve | turn_down
+pub type Action = approve | turn_down | reword | remove
 
 // Returns why the caller may not do this, or none if they may. The lists ask this too, so the page
 // offers only what the server would allow.
 pub fn refusal(db: State, caller: Caller, saved: Entry, action: Action) -> Str? {
-  entry_rules(action, saved.status, is_its_editor: is_editor(db, caller, saved.scope))
+  spec is_its_editor = is_editor(db, caller, saved.scope)
+
+  // `State.rules` would hold if every approval were refused, so this says just when one is allowed.
+  claim if action is :approve {
+    (result is none) == (is_its_editor and saved.status is not :approved)
+  }
+
+  entry_rules(
+    action,
+    saved.status,
+    is_editor(db, caller, saved.scope),
+    saved.author_id == caller.id,
+  )
 }
 
 // The first row that matches wins.
-table entry_rules(action: Action, status: Status, is_its_editor: Bool) -> Str? {
-  :approve or :turn_down | _                     | false => "Only this meaning's own editor can decide on it."
-  :approve               | :approved             | _     => "That has already been approved."
-  :turn_down             | :declined or :retired | _     => "That has already been turned down."
-  :approve or :turn_down | _                     | _     => none
+table entry_rules(action: Action, status: Status, is_its_editor: Bool, is_author: Bool) -> Str? {
+  :approve or :turn_down | _                     | false | _    => "Only its own editor can decide."
+  :approve               | :approved             | _     | _    => "That's already approved."
+  :turn_down             | :declined or :retired | _     | _    => "That's already turned down."
+  :approve or :turn_down | _                     | _     | _    => none
+  :reword or :remove     | :waiting or :declined | _     | true => none
+  :reword or :remove     | _                     | false | _    => "Only its editor can change it."
+  :reword                | :waiting or :approved | _     | _    => none
+  :reword                | _                     | _     | _    => "That has been turned down."
+  :remove                | :declined or :retired | _     | _    => none
+  :remove                | _                     | _     | _    => "Decline or retire it first."
 }
 
 // Returns the entry if the caller may do `action` to it.

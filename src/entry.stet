@@ -33,6 +33,11 @@ pub fn Entry.decide(edit self, status: Status, tx: Tx) {
   @decision = Decision { editor_id: tx.user_id, at: tx.now }
 }
 
+pub fn Entry.reopen(edit self) {
+  @status = :waiting
+  @decision = none
+}
+
 // What makes one entry a duplicate of another.
 pub fn Entry.identity(self) -> (Text, Text, Text) {
   (key_of(@letters), @scope.id(), meaning_key(@wording.expansion))

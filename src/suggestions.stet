@@ -5,7 +5,7 @@ import ../share/letters { Letters }
 import ../share/meanings { Scope, Wording }
 import ./access { Caller }
 import ./entry { Decision, Entry }
-import ./listing { Listed }
+import ./listing { Listed, Shown }
 import ./state { State }
 
 // Gives the newest first.
@@ -50,6 +50,25 @@ export mutation add(
   }
 
   undecided
+}
+
+// A declined suggestion goes back to its editor when its author rewords it.
+export mutation reword(edit db: State, edit tx: Tx, id: Text, change: Edit<Wording>) -> Wording {
+  var entry = access.entry_for(db, Caller.writing(tx), id, :reword)
+  entry.wording = change.over(entry.wording).trimmed()
+  if entry.status is :approved { entry.decide(:approved, tx) } else { entry.reopen() }
+  check_not_duplicate(db, id, entry)
+  db.entries.put(id, entry)
+  db.feedback.remove(id)
+  entry.wording
+}
+
+export mutation remove(edit db: State, edit tx: Tx, seen: Seen<Shown>) {
+  id = seen.value.id
+  entry = access.entry_for(db, Caller.writing(tx), id, :remove)
+  seen.check_unchanged(Shown(id, entry))
+  db.entries.remove(id)
+  db.feedback.remove(id)
 }
 
 pub fn check_not_duplicate(db: State, id: Str, entry: Entry) {

@@ -1,8 +1,9 @@
 import tasks
 import test_tabs { BrowserTab, css, role }
 import server/scenarios { anonymous, kill, start, wait }
-import ./company { Company, suggestion }
+import ./company { Company, newest, suggested, suggestion }
 import ./main { play }
+import ./review
 
 with scenarios
 
@@ -88,5 +89,82 @@ test "of three people who suggest the same thing at once, one succeeds" {
 test "a stranger can't suggest anything" {
   play(() => {
     expect anonymous().send(suggestion("PO", "Spam", ["company"])) fails e and e.kind is :signed_out
+  })
+}
+
+fn rewording(entry: Shown, expansion: Str) -> calls.ExportCall<Wording> {
+  Server.suggestions.reword(entry.id, Edit.of(entry.wording, Wording { expansion }))
+}
+
+test "an author rewords a declined suggestion, and then withdraws it" with test_tabs {
+  play(() => {
+    firm = Company()
+    entry = suggested(firm.ann, "PO", "Post office", firm.finance)
+    firm.fay.send(Server.review.turn_down(Seen.of(entry), "Not here."))
+    tab = firm.ann.open_tab("/suggestions")
+    tab.click("Reword Post office for Finance")
+    tab.type("Stands for", "Purchase order")
+    tab.click("Suggest it again")
+    expect tab.texts(css(".entry .status")) == ["Waiting"] and newest(firm.ann).reason is none
+
+    tab.click("Withdraw Purchase order for Finance")
+    tab.click("Withdraw it")
+    expect tab.has_text(css(".empty"), "You haven’t suggested anything yet.")
+    expect firm.fay.send(Server.review.approve(Seen.of(entry))) fails e
+      and e.message == "That meaning has been removed."
+  })
+}
+
+test "an author can't slip other words past an editor, before her approval or after it"
+    with test_tabs {
+  play(() => {
+    firm = Company()
+    entry = suggested(firm.ann, "PO", "Purchase order", firm.finance)
+    tab = firm.fay.open_tab("/review")
+    tab.hide()
+    _ = firm.ann.send(rewording(entry, "Pay off"))
+    expect firm.fay.send(Server.review.approve(Seen.of(entry))) fails e
+      and e.code == "changed_elsewhere"
+
+    tab.show()
+    wait(2s)
+    tab.click("Approve Pay off for Finance")
+    expect tab.has_text(css("body"), "has changed since")
+      and newest(firm.ann).entry.status is :waiting
+    tab.click("Approve Pay off for Finance")
+    expect firm.ann.send(rewording(newest(firm.ann).entry, "Pay out")) fails e
+      and e.message == "Only its editor can change it."
+  })
+}
+
+test "an editor's rewording stays approved, and leaves another department's entry alone" {
+  play(() => {
+    firm = Company()
+    _ = firm.fay.send(suggestion("PO", "Purchase ordr", [firm.sales, firm.finance]))
+    entry = newest(firm.fay).entry
+    _ = firm.fay.send(rewording(entry, "Purchase order"))
+    entries = firm.fay.send(Server.suggestions.mine())
+      .map(it => "{it.entry.status.name}: {it.entry.wording.expansion}")
+    expect entries == ["approved: Purchase order", "waiting: Purchase ordr"]
+    expect firm.fay.send(rewording(entry, "From a stale form")) fails e
+      and e.code == "changed_elsewhere"
+  })
+}
+
+test "the server refuses a removal that the page doesn't offer" {
+  play(() => {
+    firm = Company()
+    waiting = suggested(firm.ann, "PO", "Purchase order", firm.finance)
+    expect newest(firm.ann).actions == [:reword, :remove]
+    for other in [firm.fay, firm.sam, firm.admin] {
+      expect other.send(Server.suggestions.remove(Seen.of(waiting))) fails e
+        and e.kind is :forbidden
+    }
+
+    firm.fay.send(Server.review.approve(Seen.of(waiting)))
+    approved = newest(firm.ann)
+    expect approved.actions.is_empty()
+    expect firm.ann.send(Server.suggestions.remove(Seen.of(approved.entry))) fails e
+      and e.kind is :forbidden
   })
 }

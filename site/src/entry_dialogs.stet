@@ -1,0 +1,53 @@
+// The forms that an entry's buttons open.
+import editing { Draft }
+import widgets/dialog
+import ../../src/entry { Reason }
+import ../../src/listing { Listed }
+import ../../src/suggestions
+import ./layout { Field }
+
+pub view RewordDialog(listed: Listed, on.close) {
+  var draft = Draft.of(listed.entry.wording)
+
+  <dialog.AlertDialog aria-label="Rewording" on.close={on.close()}>
+    <form
+      edits={edit @draft}
+      key={listed.entry.id}
+      on.submit={
+        await Server.suggestions.reword(listed.entry.id, form)
+        on.close()
+      }
+    >
+      <h2>"{listed.entry.letters} ({listed.used_by})"</h2>
+      <Field label="Stands for" value={edit @draft.expansion} required/>
+      <label>"Note (optional)" <textarea rows="2" value={edit @draft.note}></textarea></label>
+      <footer>
+        <button type="button" on.click={on.close()}>"Cancel"</button>
+        <button class="primary">
+          if listed.entry.status is :declined { "Suggest it again" } else { "Save" }
+        </button>
+      </footer>
+    </form>
+  </dialog.AlertDialog>
+}
+
+pub data Answer { reason: Reason }
+
+pub view ReasonDialog(verb: Str, listed: Listed, on.send: Answer, on.close) {
+  <dialog.AlertDialog aria-label="Turning down" on.close={on.close()}>
+    <form
+      on.submit={
+        await on.send(form)
+        on.close()
+      }
+    >
+      <h2>"{verb} “{listed.entry.wording.expansion}”?"</h2>
+      <label>"Reason" <textarea name="reason" rows="3" required></textarea></label>
+      <p class="muted">"Only {listed.author} and this meaning’s editors will see the reason."</p>
+      <footer>
+        <button type="button" on.click={on.close()}>"Cancel"</button>
+        <button class="danger">"{verb} it"</button>
+      </footer>
+    </form>
+  </dialog.AlertDialog>
+}
