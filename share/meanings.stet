@@ -1,4 +1,5 @@
 // What some letters stand for, and who uses them that way.
+import fields
 import unicode
 
 pub type Scope = company | department(id: Text)
@@ -28,6 +29,18 @@ pub data Wording { expansion: Expansion, note: Note = "" }
 pub fn Wording.trimmed(self) -> Wording {
   Wording { expansion: unicode.trim(@expansion), note: unicode.trim(@note) }
 }
+
+// An approved meaning. `used_by` is its scope's name.
+pub data Meaning {
+  key id: Text,
+  letters: Text,
+  expansion: Text,
+  note: Text,
+  scope: Scope,
+  used_by: Text,
+}
+
+pub Meaning is fields.Fields
 
 // Expansions that have the same key are the same meaning. It ignores case, spacing and hyphens.
 pub fn meaning_key(expansion: Str) -> Text {

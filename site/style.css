@@ -27,3 +27,6 @@ fieldset[name=code] { display: contents }
 .entry-facts { display: flex; flex-wrap: wrap; align-items: center; gap: 0.25rem 0.75rem }
 .effect, .reason { padding-inline-start: 0.75rem; border-inline-start: 3px solid var(--border); font-size: 0.9rem }
 .effect { border-color: var(--warning) }
+
+.headword { font-size: 3rem; overflow-wrap: anywhere }
+.with-note { display: grid }

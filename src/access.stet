@@ -53,6 +53,16 @@ pub fn edited_entries(db: State, caller: Caller) -> List<(Text, Entry)> {
   scopes.flat_map(scope => db.entries.all_with_key(it => it.scope, scope.id()).to_list())
 }
 
+// Every member may see what's approved, and what's waiting to be.
+pub fn current_entries(db: State) -> List<(Text, Entry)> {
+  db.entries.all().to_list().filter(((_, saved)) => saved.status is :approved | :waiting)
+}
+
+pub fn entries_with_key(db: State, caller: Caller, key: Str) -> List<(Text, Entry)> {
+  rows = db.entries.all_with_key(it => it.letters, key).to_list()
+  rows.filter(((_, saved)) => saved.status is not :declined or is_involved(db, caller, saved))
+}
+
 pub type Action = approve | turn_down | reword | remove
 
 // Returns why the caller may not do this, or none if they may. The lists ask this too, so the page

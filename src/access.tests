@@ -18,6 +18,7 @@ test "each route keeps users apart" with scenarios {
     :shared_input("/_calls/account/choose_department", "department_id"),
     :shared_input("/_calls/suggestions/add", "scope_ids"),
     :shared("/_calls/departments/list"),
+    :shared("/_calls/dictionary/*"),
   ])
 }
 

@@ -4,6 +4,7 @@ import server/http
 import ./account
 import ./account_mail
 import ./departments
+import ./dictionary
 import ./people
 import ./reset
 import ./review
@@ -21,6 +22,7 @@ pub fn config() -> http.Config {
 pub fn add(edit router: backend.Router) {
   account.add_routes(edit router)
   departments.add_routes(edit router)
+  dictionary.add_routes(edit router)
   people.add_routes(edit router)
   reset.add_routes(edit router)
   review.add_routes(edit router)

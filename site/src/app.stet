@@ -5,6 +5,7 @@ import site
 import ./layout { Layout }
 import ./account_screen
 import ./departments_screen
+import ./dictionary_screens
 import ./people_screen
 import ./reset_screens
 import ./review_screen

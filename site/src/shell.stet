@@ -22,6 +22,9 @@ pub view Shell(children: view()) in Layout {
     <header>
       <a class="brand" href="/"><Icon name={icons.book_a}/>"Which Acronym Is That"</a>
       <nav>
+        <a href="/dictionary" aria-current={current("dictionary")}>
+          <Icon name={icons.book_open}/>"Dictionary"
+        </a>
         <a href="/suggestions" aria-current={current("suggestions")}>
           <Icon name={icons.lightbulb}/>"Suggestions"
         </a>
