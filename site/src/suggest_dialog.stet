@@ -25,6 +25,7 @@ pub view SuggestDialog(choices: [Department]) {
 
 view SuggestForm(prefill: Prefill, choices: [Department]) {
   // The letters may have come from a memo, so they aren't kept on the device.
+  // allow(unchecked-edit): This only adds a meaning, and replaces nothing.
   <form
     data-never-store=""
     autocomplete="off"

@@ -1,0 +1,89 @@
+// Explains a whole memo.
+import /share/letters { key_of }
+import /share/meanings { Meaning, Scope }
+import ./resolving { Finding, Origin, resolve }
+import ./scanning { Mention, mentions_in }
+
+// The approved meanings, by their letters' key.
+pub type Index = Map<Text, List<Meaning>>
+
+pub fn index_of(all: [Meaning]) -> Index {
+  var index = Index()
+  for meaning in all {
+    index.get_or_insert(key_of(meaning.letters), []).push(meaning)
+  }
+
+  index
+}
+
+// A stretch of the memo. If it's an acronym, `acronym` is its key.
+pub data Piece { text: Text, acronym: Text? = none, is_first: Bool = false }
+
+// `findings` goes by key, in the order in which the acronyms first appear.
+pub data Reading { pieces: List<Piece>, findings: Map<Text, Finding> }
+
+pub fn explain(memo: Str, index: Index, origin: Origin, own: Scope?) -> Reading {
+  // None of the memo is lost or changed, and just the first appearance of each acronym is marked.
+  claim result.pieces.flat_map(piece => piece.text.bytes) == memo.bytes
+  claim are_firsts_marked(result.pieces)
+
+  mentions = mentions_in(memo, Set.of(index.keys()))
+  var findings = Map<Text, Finding>()
+  for mention in mentions {
+    key = key_of(mention.letters)
+    if not findings.has(key) {
+      findings[key] = resolve(mention.letters, index.get(key) else [], origin, own)
+    }
+  }
+
+  Reading { pieces: cut_up(memo, mentions), findings }
+}
+
+spec fn are_firsts_marked(pieces: [Piece]) -> Bool {
+  every i in 0..pieces.size {
+    pieces[i].is_first
+      == (pieces[i].acronym is not none
+        and every j in 0..i { pieces[j].acronym != pieces[i].acronym })
+  }
+}
+
+fn cut_up(memo: Str, mentions: [Mention]) -> List<Piece> {
+  claim result.flat_map(piece => piece.text.bytes) == memo.bytes and are_firsts_marked(result)
+
+  var pieces = List<Piece>(), seen = Set<Text>(), done = 0
+  for mention in mentions {
+    invariant are_firsts_marked(pieces)
+    invariant every known: Text {
+      seen.has(known) == any i in 0..pieces.size { pieces[i].acronym == known }
+    }
+
+    key = key_of(mention.letters)
+    pieces.push(Piece { text: memo[done..mention.start] })
+    pieces.push(Piece {
+      text: memo[mention.start..mention.end],
+      acronym: key,
+      is_first: not seen.has(key),
+    })
+
+    seen.add(key)
+    done = mention.end
+  }
+
+  pieces.push(Piece { text: memo[done..] })
+  pieces
+}
+
+pub fn Reading.finding_for(self, piece: Piece) -> Finding? { @findings.get(try piece.acronym) }
+
+// The memo with its acronyms spelled out, in the square brackets that mark an editor's insertion.
+pub fn Reading.as_text(self) -> Text {
+  var text = ""
+  for piece in @pieces {
+    text.add(piece.text)
+    if piece.is_first and @finding_for(piece)?.spelled_out() is some(words) {
+      text.add(" [{words}]")
+    }
+  }
+
+  text
+}
