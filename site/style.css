@@ -30,3 +30,41 @@ fieldset[name=code] { display: contents }
 
 .headword { font-size: 3rem; overflow-wrap: anywhere }
 .with-note { display: grid }
+
+/* Reading a memo */
+.prompt {
+  display: flex; flex-wrap: wrap; align-items: center; justify-content: space-between; gap: 0.75rem;
+  padding: 0.75rem 1rem; border-radius: var(--radius);
+  background: color-mix(in oklab, var(--primary) 10%, transparent);
+}
+#memo { field-sizing: fixed; height: 6.5rem; min-height: 0 }
+#memo:placeholder-shown { height: 14rem }
+.memo-footer { display: flex; align-items: center; gap: 0.5rem; color: var(--muted-foreground) }
+.memo-footer small { flex: 1 }
+.sources { display: flex; flex-wrap: wrap; align-items: center; gap: 0.5rem }
+.sources strong { margin-inline-end: 0.5rem }
+.sources button { border-radius: 2rem }
+.sources button[aria-pressed=true] { background: var(--primary); color: var(--primary-foreground) }
+
+.explained { display: grid; grid-template-columns: minmax(0, 1fr); align-items: start; gap: 1.5rem }
+.paper { padding: clamp(1rem, 3vw, 2rem) }
+.paper header {
+  display: flex; align-items: center; justify-content: space-between; gap: 1rem;
+  margin-bottom: 1rem; padding-bottom: 0.75rem; border-bottom: 3px double var(--border);
+}
+.memo-text { font: 1.15rem / 1.75 var(--font-heading); white-space: pre-wrap; overflow-wrap: anywhere }
+
+/* Each outcome has one ink, in the memo and in the notes beside it. */
+.clear { --ink: light-dark(#27509b, #9dbcf7) }
+.unexplained { --ink: light-dark(#5c554d, #bdb5ab) }
+.clashing { --ink: light-dark(#8f4a00, #f5b866) }
+.tied { --ink: light-dark(#7b3399, #dba9f2) }
+.acronym abbr { text-decoration: underline dotted var(--ink); text-underline-offset: 0.2em }
+.acronym.first {
+  padding: 0.05em 0.2em; border-radius: 0.25em; color: var(--ink);
+  background: color-mix(in oklab, var(--ink) 11%, transparent); box-decoration-break: clone;
+}
+.acronym.first abbr { font-weight: 700; text-decoration: none }
+.acronym.first.unexplained { background: none; outline: 1px dashed; outline-offset: -1px }
+.acronym svg { display: inline; width: 0.85em; height: 0.85em; margin-inline-start: 0.25em; vertical-align: -0.08em }
+.gloss { font-style: italic }

@@ -7,6 +7,7 @@ import ./account_screen
 import ./departments_screen
 import ./dictionary_screens
 import ./people_screen
+import ./read_screen
 import ./reset_screens
 import ./review_screen
 import ./sign_in { SignInForm }

@@ -5,6 +5,7 @@ import router
 import widgets/dialog
 import widgets/menus
 import widgets/toasts
+import widgets/tooltips
 import ../../src/account
 import ../../src/departments
 import ../../src/review
@@ -45,6 +46,7 @@ pub view Shell(children: view()) in Layout {
   <SuggestDialog choices={@all_departments}/>
   <dialog.ConfirmDialog/>
   <toasts.ToastList/>
+  <tooltips.Tooltips/>
 }
 
 fn current(section: Str) -> Literal? {

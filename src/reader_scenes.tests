@@ -1,0 +1,118 @@
+// A reader pastes a memo into the real page.
+import calls { Seen }
+import test_tabs { BrowserTab, css }
+import server/scenarios { TestClient, becomes_true, checkpoint, count_writes_containing, wait }
+import ./account { sign_in_by_form }
+import ./company { Company, newest, suggested }
+import ./main { play }
+import ./people
+import ./review
+
+with scenarios, test_tabs
+
+fn stocked_company() -> Company {
+  firm = Company()
+  _ = suggested(firm.admin, "PR", "Public relations", "company")
+  _ = suggested(firm.admin, "HR", "Human resources", "company")
+  _ = suggested(firm.fay, "PR", "Purchase request", firm.finance)
+  _ = suggested(firm.fay, "AR", "Accounts receivable", firm.finance)
+  _ = suggested(firm.fay, "AR", "Annual report", firm.finance)
+  _ = suggested(firm.sam, "HR", "Hit rate", firm.sales)
+  _ = suggested(firm.sam, "AE", "Account executive", firm.sales)
+  _ = suggested(firm.ann, "GL", "General ledger", firm.finance)
+  firm
+}
+
+fn reading(reader: TestClient, memo: Str, source: Str) -> BrowserTab {
+  tab = reader.open_tab("/")
+  tab.paste("Memo", memo)
+  choose(tab, source)
+  tab
+}
+
+fn choose(tab: BrowserTab, source: Str) { tab.click(css(".sources button", text: source)) }
+
+fn memo_in(tab: BrowserTab) -> Text { tab.texts(css(".memo-text")).join("") }
+
+test "a memo is explained by where it came from, and can be copied" {
+  play(() => {
+    tab = reading(stocked_company().ann, "Send HR the PR.\nEach PR needs an AR.", "Finance")
+    expect memo_in(tab)
+      == "Send HR [Human resources] the PR [Purchase request]. Each PR needs an AR [either Accounts receivable or Annual report]."
+    expect tab.attribute(css(".acronym:not(.first)"), "data-tip") == "Purchase request"
+
+    choose(tab, "Sales")
+    tab.click("Copy")
+    expect tab.copied() == "Send HR [Hit rate] the PR [Public relations].\nEach PR needs an AR."
+  })
+}
+
+test "nothing is spelled out until the reader says where the memo came from" {
+  play(() => {
+    tab = reading(stocked_company().ann, "PR", "Finance")
+    tab.click("Clear")
+    tab.paste("Memo", "HR")
+    expect memo_in(tab) == "" and tab.has_text(css(".empty"), "Now choose where it came from")
+    choose(tab, "I’m not sure")
+    expect memo_in(tab) == "HR [either Human resources or Hit rate]"
+  })
+}
+
+test "an open memo uses a meaning from when it's approved until it's retired" {
+  play(() => {
+    firm = stocked_company()
+    tab = reading(firm.ann, "GL", "Finance")
+    expect memo_in(tab) == "GL"
+    firm.fay.send(Server.review.approve(Seen.of(newest(firm.ann).entry)))
+    expect becomes_true(5s, () => memo_in(tab) == "GL [General ledger]")
+    firm.fay.send(Server.review.turn_down(Seen.of(newest(firm.ann).entry), "Replaced."))
+    expect becomes_true(5s, () => memo_in(tab) == "GL")
+  })
+}
+
+test "a memo is explained with no help from the server" {
+  play(() => {
+    tab = stocked_company().ann.open_tab("/")
+    tab.set_network(:offline)
+    tab.paste("Memo", "PR")
+    choose(tab, "Finance")
+    expect memo_in(tab) == "PR [Purchase request]"
+  })
+}
+
+test "a memo lasts through a visit to the dictionary, but is saved nowhere" {
+  play(() => {
+    (ann, since) = (Company().ann, checkpoint())
+    tab = reading(ann, "HR plans layoffs", "Finance")
+    tab.click("Dictionary")
+    tab.back()
+    wait(1m)
+    expect memo_in(tab) == "HR plans layoffs" and tab.address() == "/"
+    expect count_writes_containing("layoffs") == 0 and not since.was_logged("layoffs")
+
+    tab.type("Memo", "More layoffs")
+    tab.reload()
+    expect not tab.screen().contains("layoffs")
+
+    tab.type("Memo", "More layoffs")
+    tab.close()
+    expect not ann.open_tab("/").screen().contains("layoffs")
+  })
+}
+
+test "the next person at a browser doesn't find the memo" {
+  play(() => {
+    firm = Company()
+    tab = reading(firm.ann, "HR plans layoffs", "Finance")
+    if each("signs out", "is disabled") == "signs out" {
+      tab.click("Account")
+      tab.click("Sign out")
+    } else {
+      firm.admin.send(Server.people.set_disabled(people.id_of(firm.admin, "Ann"), true))
+      expect becomes_true(1m, () => tab.is_visible("Your session has ended."))
+    }
+
+    sign_in_by_form(tab, "sam", "a-password")
+    expect tab.value("Memo") == "" and not tab.screen().contains("layoffs")
+  })
+}
