@@ -68,3 +68,16 @@ fieldset[name=code] { display: contents }
 .acronym.first.unexplained { background: none; outline: 1px dashed; outline-offset: -1px }
 .acronym svg { display: inline; width: 0.85em; height: 0.85em; margin-inline-start: 0.25em; vertical-align: -0.08em }
 .gloss { font-style: italic }
+
+@media (min-width: 60rem) { .explained { grid-template-columns: minmax(0, 3fr) minmax(0, 2fr) } }
+.margin { display: grid; gap: 1.5rem; overflow-wrap: anywhere }
+.margin h2 { padding-bottom: 0.375rem; border-bottom: 2px solid var(--ink); color: var(--ink) }
+.margin h2 .badge { font-family: var(--font-sans); vertical-align: middle }
+.margin ul { margin: 0; padding: 0; list-style: none }
+.margin li { display: grid; grid-template-columns: 4.5rem minmax(0, 1fr); align-items: baseline; gap: 0.5rem; margin: 0; padding-block: 0.625rem }
+.margin li + li { border-top: 1px solid var(--border) }
+.margin li > strong { font: 700 1.05rem var(--font-heading); color: var(--ink) }
+.margin li > div { display: grid; gap: 0.375rem }
+.margin small { display: block; color: var(--muted-foreground) }
+.gap { display: flex; align-items: baseline; justify-content: space-between; gap: 0.5rem }
+.gap button { flex: none; align-self: start }

@@ -2,7 +2,7 @@
 import calls { Seen }
 import test_tabs { BrowserTab, css }
 import server/scenarios { TestClient, becomes_true, checkpoint, count_writes_containing, wait }
-import ./account { sign_in_by_form }
+import ./account { joined, sign_in_by_form }
 import ./company { Company, newest, suggested }
 import ./main { play }
 import ./people
@@ -114,5 +114,59 @@ test "the next person at a browser doesn't find the memo" {
 
     sign_in_by_form(tab, "sam", "a-password")
     expect tab.value("Memo") == "" and not tab.screen().contains("layoffs")
+  })
+}
+
+test "the margin has the warnings, the ties, the gaps and the rest" {
+  play(() => {
+    tab = reading(
+      stocked_company().ann,
+      "HR wants the AR, GL and PR by EOD. Tell your AE by EOD.",
+      "Finance",
+    )
+    expect tab.texts(css(".margin h2"))
+      == ["Different in Sales 3", "Could mean either 1", "Not explained yet 3", "Spelled out 2"]
+    expect tab.texts(css(".margin .clashing li")) == [
+      "HR Sales uses it for Hit rate, but here it’s Human resources.",
+      "PR Sales uses the company-wide Public relations, but here it’s Purchase request.",
+      "AE Sales uses it for Account executive, but the writer may not.",
+    ]
+    expect tab.texts(css(".memo-text .clashing abbr")) == ["HR", "PR", "AE"]
+    expect tab.texts(css(".margin .tied li"))
+      == ["AR Accounts receivable Finance Annual report Finance"]
+    expect tab.texts(css(".margin .unexplained li")) == [
+      "GL A suggestion is waiting for approval. Explain",
+      "EOD Nobody has explained this. Explain",
+      "AE No meaning is listed for this writer. Explain Elsewhere it means: Account executive Sales",
+    ]
+    expect tab.texts(css(".margin .clear li"))
+      == ["HR Human resources Company-wide", "PR Purchase request Finance"]
+  })
+}
+
+test "a newcomer gets warnings once she says which department she's in" {
+  play(() => {
+    _ = stocked_company()
+    tab = reading(joined("nia"), "HR", "Finance")
+    expect tab.texts(css(".margin h2")) == ["Spelled out 1"]
+    tab.type("Your department", "Sales")
+    tab.click("Save department")
+    expect tab.texts(css(".margin h2")) == ["Different in Sales 1", "Spelled out 1"]
+
+    tab.type("Memo", "Plain words.")
+    expect tab.is_visible("No acronyms were found in this memo.")
+  })
+}
+
+test "a reader explains a gap for the memo's department, and only its letters are saved" {
+  play(() => {
+    ann = Company().ann
+    tab = reading(ann, "Announce the layoffs by EOD.", "Finance")
+    tab.click("Explain EOD")
+    tab.type("Stands for", "End of day")
+    tab.click("Suggest")
+    expect tab.is_visible("A suggestion is waiting for approval.")
+    expect newest(ann).entry.letters == "EOD" and newest(ann).used_by == "Finance"
+    expect count_writes_containing("End of day") > 0 and count_writes_containing("layoffs") == 0
   })
 }

@@ -23,6 +23,7 @@ pub view Shell(children: view()) in Layout {
     <header>
       <a class="brand" href="/"><Icon name={icons.book_a}/>"Which Acronym Is That"</a>
       <nav>
+        <a href="/" aria-current={current("")}><Icon name={icons.file_text}/>"Read"</a>
         <a href="/dictionary" aria-current={current("dictionary")}>
           <Icon name={icons.book_open}/>"Dictionary"
         </a>

@@ -3,6 +3,7 @@ import icons { Icon }
 import /share/meanings { Scope, company_wide }
 import /src/departments { Department }
 import /src/dictionary { Glossary }
+import ./margin { Margin }
 import ./paper { Paper }
 import ./reading
 import ./resolving { Origin }
@@ -52,6 +53,12 @@ pub view MemoReader(glossary: Glossary, choices: [Department], own: Department?)
   if @explained is some(explained) and @source is some(source) {
     <div class="explained">
       <Paper explained={explained} title={title_for(source)}/>
+      <Margin
+        findings={explained.findings.values()}
+        awaited={glossary.awaited}
+        writer={source.origin.scope()}
+        own_name={own?.name else ""}
+      />
     </div>
   } else {
     <p class="empty">"Now choose where it came from, since that decides what its acronyms mean."</p>

@@ -4,6 +4,10 @@ import /share/meanings { Meaning, Scope, meaning_key }
 // Where the reader says that a memo came from.
 pub type Origin = from(Scope) | unsure
 
+pub fn Origin.scope(self) -> Scope? {
+  if self is :from(scope) { scope } else { none }
+}
+
 // Returns all the meanings that have the best right to apply. Nothing ever breaks a tie.
 pub fn entitled(all: [Meaning], origin: Origin) -> List<Meaning> {
   claim every meaning in result { all.has(meaning) }
@@ -62,7 +66,7 @@ pub fn without_repeats(all: [Meaning]) -> List<Meaning> {
   different
 }
 
-fn are_alike(a: Meaning, b: Meaning) -> Bool {
+pub fn are_alike(a: Meaning, b: Meaning) -> Bool {
   meaning_key(a.expansion) == meaning_key(b.expansion)
 }
 
