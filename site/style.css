@@ -28,6 +28,13 @@ fieldset[name=code] { display: contents }
 .effect, .reason { padding-inline-start: 0.75rem; border-inline-start: 3px solid var(--border); font-size: 0.9rem }
 .effect { border-color: var(--warning) }
 
+.tiles {
+  display: grid; grid-template-columns: repeat(auto-fill, minmax(18rem, 1fr)); gap: 1rem;
+  padding: 0; list-style: none; outline: 0;
+}
+.department { margin: 0; overflow-wrap: anywhere }
+.department .row { margin-top: 0.5rem }
+
 .headword { font-size: 3rem; overflow-wrap: anywhere }
 .with-note { display: grid }
 

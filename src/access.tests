@@ -18,6 +18,7 @@ test "each route keeps users apart" with scenarios {
     :shared_input("/_calls/account/choose_department", "department_id"),
     :shared_input("/_calls/suggestions/add", "scope_ids"),
     :shared("/_calls/departments/list"),
+    :shared("/_calls/departments/summaries"),
     :shared("/_calls/dictionary/*"),
   ])
 }
@@ -70,7 +71,10 @@ fn set_up_users(name: Str) -> Customer {
   Customer {
     people: [editor, copy user],
     staff: [copy admin],
-    staff_only: ["/_calls/people/*", "/_calls/departments/* except /_calls/departments/list"],
+    staff_only: [
+      "/_calls/people/*",
+      "/_calls/departments/* except /_calls/departments/list /_calls/departments/summaries",
+    ],
     refused: [
       (signed_out, "/_calls/account/me"),
       (user, "/_calls/review/* except /_calls/review/waiting_count"),
