@@ -1,9 +1,9 @@
 // Joining, signing in, and a user's own account.
 import calls
 import server/backend { Password, Session, Tx, User }
-import ../share/joining { anyone_may_join }
 import ./access
 import ./account_mail
+import ./joining
 import ./roles { Role }
 import ./state { database, Seat, State }
 
@@ -30,9 +30,7 @@ export mutation choose_department(edit db: State, edit tx: Tx, department_id: Te
 }
 
 // The page calls this twice: the first call mails a code, and the second brings it. Without that, a
-// stranger could take someone's address, and be given their records by staff who go by it. The
-// function that's passed last runs in the transaction that adds the user. It can refuse them or
-// save rows.
+// stranger could claim an address at the company's domain.
 export mutation join(
   edit session: Session,
   name: UserName,
@@ -42,7 +40,7 @@ export mutation join(
 ) by anyone {
   safe to repeat
 
-  if not anyone_may_join { fail calls.forbidden("You need an invitation to join.") }
+  joining.check_may_join(email)
   account_mail.check_can_send()
   backend.sign_up_with_code(edit session, email, password, code, database, (draft, user) => {
     draft.state.names.insert(user.id, name)

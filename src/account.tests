@@ -3,13 +3,12 @@ import test_tabs { BrowserTab, open_tab }
 import server/scenarios {
   Checkpoint, Reply, TestClient, anonymous, as_user, becomes_true, checkpoint, last_as_reply,
 }
-import ./main { play }
+import ./main { play, play_with }
 import ./people { invited }
 
 // `Server.FILE.NAME(…)` makes the call that the page would. A client's `send` sends it and returns
 // the result, or fails as it would on the page. `post_call` returns the whole reply.
 pub fn joined(name: Str) -> TestClient {
-  if not anyone_may_join { return invited(name).0 }
   since = checkpoint()
   _ = post_join(name, none)
   as_user(name).with_login(post_join(name, mailed_code(name, since)))
@@ -34,12 +33,7 @@ pub fn signed_in(name: Str) -> TestClient {
   as_user(name).with_login(anonymous().post_call(signing_in))
 }
 
-pub fn join_by_form(tab: BrowserTab, name: Str) {
-  if not anyone_may_join {
-    _ = invited(name)
-    return sign_in_by_form(tab, name, "a-password")
-  }
-
+fn join_by_form(tab: BrowserTab, name: Str) {
   tab.click("Create an account")
   tab.type("Email", "{name}@example.com")
   tab.type("Name", name)
@@ -74,9 +68,24 @@ test "nobody joins without the code that was mailed to their address" with scena
   play(() => {
     since = checkpoint()
     _ = post_join("ann", none)
-    code = if anyone_may_join { mailed_code("ann", since) } else { "" }
-    refusal = if anyone_may_join { "That code is wrong" } else { "You need an invitation" }
-    expect post_join("bo", code).contains(refusal)
+    expect post_join("bo", mailed_code("ann", since)).contains("That code is wrong")
     expect anonymous().send(Server.account.sign_in("bo@example.com", "a-password")) fails _
+  })
+}
+
+test "a colleague can join by herself, but an outsider can't" with scenarios, test_tabs {
+  play(() => {
+    tab = open_tab("/")
+    join_by_form(tab, "ann")
+    expect tab.is_visible("What did they mean by that?")
+    expect anonymous().send(Server.account.join("Mal", "mal@evil.org", "a-password", none)) fails e
+      and e.message == "Use your @example.com address, or ask an admin to invite you."
+  })
+}
+
+test "if the company's domain isn't set, everyone needs an invitation" with scenarios {
+  play_with([], () => {
+    expect post_join("ann", none).contains("Ask an admin to invite you.")
+    expect invited("ann").0.send(Server.account.me()).name == "ann"
   })
 }
