@@ -6,7 +6,9 @@
   --font-heading: Charter, "Iowan Old Style", "Sitka Text", Cambria, Georgia, "Liberation Serif", serif;
 }
 
+/* Signing in */
 .sign-in { width: 100%; max-width: 24rem; margin-inline: auto }
+.sign-in button { width: 100% }
 .signed-out { visibility: hidden }
 .sign-in-again { width: 26rem; border: 0; background: none; box-shadow: none }
 .sign-in-again[open] { display: grid; gap: 1rem }
@@ -14,14 +16,22 @@
 .sign-in-again::backdrop { background: var(--background) }
 fieldset[name=code] { display: contents }
 
+/* The frame, and what several screens share */
+@media (48rem <= width < 62rem) { .shell > header nav svg { display: none } }
+@media (width >= 48rem) {
+  .shell > header nav .badge { padding-inline: 0.45em; background: var(--primary); color: var(--primary-foreground) }
+}
+:is(.entry, .department, .prompt, .explained) p { margin: 0 }
 .badges { display: inline-flex; flex-wrap: wrap; gap: 0.25rem }
 .tight { --gap: 0.375rem }
-.letters { font-weight: 700; color: var(--primary-text); text-decoration: none }
+.letters { font: 700 1.1em var(--font-heading); color: var(--primary-text); text-decoration: none }
 .letters-and-words { display: grid; grid-template-columns: 7rem 1fr; gap: 0.75rem }
+.letters-and-words:has(.field-error) { grid-template-columns: 1fr }
 
+/* Entries and departments */
 .entries { display: grid; gap: 0.75rem; padding: 0; list-style: none; outline: 0 }
 .entry { display: flex; flex-wrap: wrap; align-items: start; gap: 0.75rem 1.5rem }
-.entry h3 { font-size: 1.2rem; font-weight: 400 }
+.entry h3 { font: 1.3rem var(--font-heading) }
 .entry h3 .letters { margin-inline-end: 0.25em }
 .entry-text { flex: 1 1 22rem; display: grid; gap: 0.5rem; min-width: 0; overflow-wrap: anywhere }
 .entry-facts { display: flex; flex-wrap: wrap; align-items: center; gap: 0.25rem 0.75rem }
@@ -44,6 +54,7 @@ fieldset[name=code] { display: contents }
   padding: 0.75rem 1rem; border-radius: var(--radius);
   background: color-mix(in oklab, var(--primary) 10%, transparent);
 }
+.prompt button { background: var(--primary); color: var(--primary-foreground) }
 #memo { field-sizing: fixed; height: 6.5rem; min-height: 0 }
 #memo:placeholder-shown { height: 14rem }
 .memo-footer { display: flex; align-items: center; gap: 0.5rem; color: var(--muted-foreground) }
@@ -87,4 +98,14 @@ fieldset[name=code] { display: contents }
 .margin li > div { display: grid; gap: 0.375rem }
 .margin small { display: block; color: var(--muted-foreground) }
 .gap { display: flex; align-items: baseline; justify-content: space-between; gap: 0.5rem }
-.gap button { flex: none; align-self: start }
+.gap button { flex: none; align-self: start; margin-block: -0.2rem }
+
+/* The welcome page */
+.welcome {
+  display: grid; grid-template-columns: repeat(auto-fit, minmax(min(20rem, 100%), 1fr));
+  align-content: center; align-items: center; gap: 2rem 4rem;
+  width: 100%; max-width: 60rem; min-height: 85dvh; margin-inline: auto;
+}
+.welcome h1 { font-size: clamp(1.9rem, 4vw, 2.5rem) }
+.specimen { margin-top: 0.5rem; padding-top: 0.75rem; border-top: 3px double var(--border); font: 1.2rem / 1.5 var(--font-heading) }
+.specimen em { color: var(--muted-foreground) }

@@ -137,7 +137,7 @@ test "the margin has the warnings, the ties, the gaps and the rest" {
     expect tab.texts(css(".margin .unexplained li")) == [
       "GL A suggestion is waiting for approval. Explain",
       "EOD Nobody has explained this. Explain",
-      "AE No meaning is listed for this writer. Explain Elsewhere it means: Account executive Sales",
+      "AE Only explained elsewhere: Explain Account executive Sales",
     ]
     expect tab.texts(css(".margin .clear li"))
       == ["HR Human resources Company-wide", "PR Purchase request Finance"]

@@ -32,7 +32,7 @@ view DictionaryScreen(
     meaning => meaning.id,
     @columns,
     @query,
-    default_sort: "letters,expansion",
+    default_sort: "letters",
     on.query: (@search, @filter, @sort, @page, @page_size) = value.parts(),
   )
 

@@ -9,7 +9,10 @@ pub view EntryCard(listed: Listed, children: view()) {
 
   <li class="card entry" tabindex="-1">
     <div class="entry-text">
-      <h3><span class="letters">{@entry.letters}</span>" {@entry.wording.expansion}"</h3>
+      <h3>
+        <a class="letters" href="/dictionary/{@entry.letters}">{@entry.letters}</a>
+        " {@entry.wording.expansion}"
+      </h3>
       if not @entry.wording.note.is_empty() { <p>{@entry.wording.note}</p> }
       <p class="entry-facts">
         <span class="badge">{listed.used_by}</span>

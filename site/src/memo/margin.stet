@@ -83,7 +83,7 @@ view Gap(finding: Finding, is_awaited: Bool, writer: Scope?) {
       } else if finding.hints.is_empty() {
         "Nobody has explained this."
       } else {
-        "No meaning is listed for this writer."
+        "Only explained elsewhere:"
       }
     </p>
     <button
@@ -94,8 +94,5 @@ view Gap(finding: Finding, is_awaited: Bool, writer: Scope?) {
       <Icon name={icons.plus}/>"Explain"
     </button>
   </div>
-  if not finding.hints.is_empty() {
-    <small>"Elsewhere it means:"</small>
-    <Meanings all={finding.hints}/>
-  }
+  <Meanings all={finding.hints}/>
 }
