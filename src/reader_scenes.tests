@@ -170,3 +170,13 @@ test "a reader explains a gap for the memo's department, and only its letters ar
     expect count_writes_containing("End of day") > 0 and count_writes_containing("layoffs") == 0
   })
 }
+
+test "a memo of a hundred pages is explained to its end" {
+  set_time_limit(2m)
+  play(() => {
+    line =
+      "Please send the café’s figures for this quarter to HR before anyone signs the contract.\n"
+    tab = reading(stocked_company().ann, "{line.repeat(3_000)}PR", "Finance")
+    expect tab.texts(css(".gloss")) == ["[Human resources]", "[Purchase request]"]
+  })
+}
