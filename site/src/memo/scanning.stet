@@ -24,7 +24,18 @@ pub fn mentions_in(memo: Str, known: Set<Text>) -> List<Mention> {
     at = end + 1
   }
 
-  mentions
+  mentions.filter(mention => not is_time_of_day(memo, mention))
+}
+
+// "By 5 PM" has nothing to do with a project manager.
+fn is_time_of_day(memo: Str, mention: Mention) -> Bool {
+  (digits, rest) = unicode.split_prefix_where(memo[mention.start..mention.end], c => c.is_digit())
+  if rest is not "AM" | "PM" | "A.M." | "P.M." { return false }
+  if not digits.is_empty() { return true }
+
+  earlier = memo[..mention.start].strip_suffix(" ") else return false
+  (_, clock) = unicode.split_suffix_where(earlier, c => is_word_char(c) or c == ':')
+  clock.cut(':').0.to_int() is some(hour) and 1 <= hour <= 12
 }
 
 // A chunk is whatever lies between two spaces, such as "(HR/IT),".

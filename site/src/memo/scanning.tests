@@ -38,6 +38,11 @@ test "a doubtful word counts only if it's in the dictionary" {
   expect found("Q3 Q4 DevOps FinOps NOTE URGENT CONFIDENTIAL") == "Q3 DevOps NOTE"
 }
 
+test "a time of day isn't an acronym" {
+  expect found("by 5 PM, 9:30 A.M. or 11AM") == ""
+  expect found("the PM, 2 PMs, the Q1 PM and the 2027 PM") == "PM PMs PM PM"
+}
+
 test "links and addresses are left alone" {
   expect found("https://wiki.example/PO/IT or IT@example.com, says @HR") == "HR"
 }
