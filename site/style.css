@@ -21,7 +21,7 @@ fieldset[name=code] { display: contents }
 @media (width >= 48rem) {
   .shell > header nav .badge { padding-inline: 0.45em; background: var(--primary); color: var(--primary-foreground) }
 }
-:is(.entry, .department, .prompt, .explained) p { margin: 0 }
+:is(.entry, .department, .prompt, .explained, .false-friend) p { margin: 0 }
 .badges { display: inline-flex; flex-wrap: wrap; gap: 0.25rem }
 .tight { --gap: 0.375rem }
 .letters { font: 700 1.1em var(--font-heading); color: var(--primary-text); text-decoration: none }
@@ -42,7 +42,7 @@ fieldset[name=code] { display: contents }
   display: grid; grid-template-columns: repeat(auto-fill, minmax(18rem, 1fr)); gap: 1rem;
   padding: 0; list-style: none; outline: 0;
 }
-.department { margin: 0; overflow-wrap: anywhere }
+.tiles > li { margin: 0; overflow-wrap: anywhere }
 .department .row { margin-top: 0.5rem }
 
 .headword { font-size: 3rem; overflow-wrap: anywhere }
@@ -63,6 +63,7 @@ fieldset[name=code] { display: contents }
 .sources strong { margin-inline-end: 0.5rem }
 .sources button { border-radius: 2rem }
 .sources button[aria-pressed=true] { background: var(--primary); color: var(--primary-foreground) }
+.false-friend .letters { font-size: 1.5rem }
 
 .explained { display: grid; grid-template-columns: minmax(0, 1fr); align-items: start; gap: 1.5rem }
 .paper { padding: clamp(1rem, 3vw, 2rem) }
@@ -96,7 +97,7 @@ fieldset[name=code] { display: contents }
 .margin li + li { border-top: 1px solid var(--border) }
 .margin li > strong { font: 700 1.05rem var(--font-heading); color: var(--ink) }
 .margin li > div { display: grid; gap: 0.375rem }
-.margin small { display: block; color: var(--muted-foreground) }
+:is(.margin, .false-friend) small { display: block; color: var(--muted-foreground) }
 .gap { display: flex; align-items: baseline; justify-content: space-between; gap: 0.5rem }
 .gap button { flex: none; align-self: start; margin-block: -0.2rem }
 

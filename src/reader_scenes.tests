@@ -180,3 +180,12 @@ test "a memo of a hundred pages is explained to its end" {
     expect tab.texts(css(".gloss")) == ["[Human resources]", "[Purchase request]"]
   })
 }
+
+test "before anything is pasted, the letters with the most meanings are shown" {
+  play(() => {
+    firm = stocked_company()
+    _ = suggested(firm.sam, "PR", "Price review", firm.sales)
+    _ = suggested(firm.fay, "AE", "account executive", firm.finance)
+    expect firm.ann.open_tab("/").texts(css(".false-friend a")) == ["PR", "AR", "HR"]
+  })
+}

@@ -60,7 +60,7 @@ view Warning(finding: Finding, own_name: Str) {
   </p>
 }
 
-view Meanings(all: [Meaning]) {
+pub view Meanings(all: [Meaning]) {
   for meaning in without_repeats(all) {
     sharers = all.filter(other => are_alike(other, meaning))
     <p>

@@ -3,6 +3,7 @@ import icons { Icon }
 import /share/meanings { Scope, company_wide }
 import /src/departments { Department }
 import /src/dictionary { Glossary }
+import ./false_friends { FalseFriends }
 import ./margin { Margin }
 import ./paper { Paper }
 import ./reading
@@ -48,9 +49,9 @@ pub view MemoReader(glossary: Glossary, choices: [Department], own: Department?)
       }
     </div>
   </div>
-  if @memo.is_blank() { return }
-
-  if @explained is some(explained) and @source is some(source) {
+  if @memo.is_blank() {
+    <FalseFriends index={@index}/>
+  } else if @explained is some(explained) and @source is some(source) {
     <div class="explained">
       <Paper explained={explained} title={title_for(source)}/>
       <Margin
