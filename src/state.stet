@@ -147,19 +147,22 @@ pub State is saved_state.Stored {
 
     seats_exist =
       seats.all_new_values(before.seats, seat => seat.department_id, id => departments.has(id))
-    checks.guard_rule("a person's department exists", seats_exist)
+    kept_seats_exist = checks.keeps_rule("a person's department exists", seats_exist)
+    proved require kept_seats_exist
 
     scopes_exist = entries.all_new_values(
       before.entries,
       entry => entry.scope,
       scope => { scope is :company or departments.has(scope.id()) },
     )
-    checks.guard_rule("a meaning's department exists", scopes_exist)
+    kept_scopes_exist = checks.keeps_rule("a meaning's department exists", scopes_exist)
+    proved require kept_scopes_exist
 
     none_in_use = departments.all_changes(before.departments, (id, _, _) => {
       departments.has(id) or not after.is_in_use(id)
     })
 
-    checks.guard_rule("a department that's in use isn't removed", none_in_use)
+    kept_none_in_use = checks.keeps_rule("a department that's in use isn't removed", none_in_use)
+    proved require kept_none_in_use
   }
 }

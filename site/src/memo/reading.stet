@@ -16,6 +16,8 @@ pub fn index_of(all: [Meaning]) -> Index {
   index
 }
 
+fn meanings_of(index: Index, key: Str) -> List<Meaning> { index.get(key) else [] }
+
 // A stretch of the memo. If it's an acronym, `acronym` is its key.
 pub data Piece { text: Text, acronym: Text? = none, is_first: Bool = false }
 
@@ -27,12 +29,17 @@ pub fn explain(memo: Str, index: Index, origin: Origin, own: Scope?) -> Reading 
   claim result.pieces.flat_map(piece => piece.text.bytes) == memo.bytes
   claim are_firsts_marked(result.pieces)
 
+  // Each acronym is resolved from its own meanings, for this writer and this reader.
+  claim every acronym, finding in result.findings {
+    finding == resolve(finding.letters, meanings_of(index, acronym), origin, own)
+  }
+
   mentions = mentions_in(memo, Set.of(index.keys()))
   var findings = Map<Text, Finding>()
   for mention in mentions {
     key = key_of(mention.letters)
     if not findings.has(key) {
-      findings[key] = resolve(mention.letters, index.get(key) else [], origin, own)
+      findings[key] = resolve(mention.letters, meanings_of(index, key), origin, own)
     }
   }
 

@@ -93,6 +93,15 @@ pub fn resolve(letters: Str, all: [Meaning], origin: Origin, own: Scope?) -> Fin
 pub type Outcome = unexplained | clear | tied
 
 pub fn Finding.outcome(self) -> Outcome {
+  claim (result is :unexplained) == @applies.is_empty()
+
+  // A tie is never passed off as one meaning.
+  claim if result is :clear {
+    every a in @applies {
+      every b in @applies { meaning_key(a.expansion) == meaning_key(b.expansion) }
+    }
+  }
+
   match without_repeats(@applies).size {
     0 => :unexplained
     1 => :clear
