@@ -49,6 +49,12 @@ test "only the author and her editor can tell why a suggestion was declined" wit
       () => firm.fay.post_call(Server.review.turn_down(seen, "That's silly.")),
       () => firm.fay.post_call(Server.review.turn_down(seen, "That's rare.")),
     )
+
+    // The search can't make up this call by itself.
+    sales = Seen.of(departments.Department { id: firm.sales, name: "Sales" })
+    for outsider in [firm.sam, firm.admin, anonymous()] {
+      _ = outsider.post_call(Server.departments.remove(sales))
+    }
   })
 }
 
@@ -68,6 +74,7 @@ fn set_up_users(name: Str) -> Customer {
       "No, {name}.",
     )
   )
+  _ = suggested(leaver, "HR", "Left by {name}", department)
   Customer {
     people: [editor, copy user],
     staff: [copy admin],

@@ -2,11 +2,13 @@
 import calls { Seen }
 import test_tabs { BrowserTab, css }
 import server/scenarios { TestClient, becomes_true, checkpoint, count_writes_containing, wait }
+import ../share/meanings { Wording }
 import ./account { joined, sign_in_by_form }
 import ./company { Company, newest, suggested }
 import ./main { play }
 import ./people
 import ./review
+import ./suggestions
 
 with scenarios, test_tabs
 
@@ -187,5 +189,16 @@ test "before anything is pasted, the letters with the most meanings are shown" {
     _ = suggested(firm.sam, "PR", "Price review", firm.sales)
     _ = suggested(firm.fay, "AE", "account executive", firm.finance)
     expect firm.ann.open_tab("/").texts(css(".false-friend a")) == ["PR", "AR", "HR"]
+  })
+}
+
+test "a meaning that two departments share is shown once, with its note" {
+  play(() => {
+    firm = Company()
+    wording = Wording { expansion: "Financial year", note: "April to March." }
+    _ = firm.fay.send(Server.suggestions.add("FY", wording, [firm.finance]))
+    _ = firm.sam.send(Server.suggestions.add("FY", wording, [firm.sales]))
+    tab = reading(firm.ann, "FY27", "I’m not sure")
+    expect tab.texts(css(".margin li")) == ["FY Financial year Finance Sales April to March."]
   })
 }

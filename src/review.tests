@@ -3,6 +3,7 @@ import test_tabs { css, role }
 import server/scenarios { anonymous, becomes_true }
 import ./company { Company, hired, newest, suggested }
 import ./main { play }
+import ./people { Placement, id_of }
 
 with scenarios
 
@@ -122,5 +123,21 @@ test "a retired meaning can't come back beside its replacement" {
     _ = suggested(firm.fay, "PO", "Purchase order", firm.finance)
     expect firm.fay.send(Server.review.approve(Seen.of(retired))) fails e
       and e.message == "That meaning of PO has already been approved (Finance)."
+  })
+}
+
+test "an approval that arrives after its editor has been moved is refused" with test_tabs {
+  play(() => {
+    firm = Company()
+    _ = suggested(firm.ann, "PO", "Purchase order", firm.finance)
+    tab = firm.fay.open_tab("/review")
+    tab.set_network(:late_request(2s))
+    tab.click("Approve Purchase order for Finance")
+
+    was = Placement { department_id: firm.finance, is_editor: true }
+    move = calls.Edit.of(was, Placement { ..was, department_id: firm.sales })
+    _ = firm.admin.send(Server.people.place(id_of(firm.admin, "Fay"), move))
+    expect becomes_true(5s, () => tab.is_visible("Only its own editor can decide."))
+    expect newest(firm.ann).entry.status is :waiting
   })
 }

@@ -4,7 +4,7 @@ import server/backend { Tx, User }
 import ../share/letters { Letters }
 import ../share/meanings { Scope, Wording }
 import ./access { Caller }
-import ./entry { Decision, Entry }
+import ./entry { Entry }
 import ./listing { Listed, Shown }
 import ./state { State }
 
