@@ -2,7 +2,7 @@
 
 ## Open questions
 The brief leaves these open. Each says what the app does today.
-- **Who approves a company-wide meaning?** An admin. A department's editor can't, and being an admin gives no say over any department's meanings.
+- **Who approves a company-wide meaning?** An admin. A department's editor can't, and being an admin gives no say over a department's meanings, though an admin can appoint herself as one's editor.
 - **Does a department that has no meaning of its own "use" the company-wide one?** Yes. So a reader is warned when a memo's department overrides the company-wide meaning that they're used to.
 - **What if only other departments have explained some letters?** Their meanings aren't put in the memo. The letters are listed as unexplained, with those meanings as hints.
 - **Who counts as staff?** Anyone who is invited, or who can read mail at the company's domain.
@@ -29,9 +29,22 @@ The brief leaves these open. Each says what the app does today.
 - Only approved meanings are used.
 - The meaning of the department that wrote the memo comes before the company-wide one, and another department's is never put in its mouth.
 - When two meanings are equally entitled to apply, both are shown and neither is chosen.
-- A reader is warned whenever their own department would take the letters to mean something that isn't shown.
+- A reader who has chosen a department is warned whenever it would take the letters to mean something that isn't shown.
 - An acronym that has no meaning to apply is listed as unexplained.
 
 ## Other rules
 - A person belongs to one department. A department may have several editors.
 - A suggestion for several departments is decided by each of them separately.
+- An editor's own suggestion is approved at once for her own department. In a department with no editor, suggestions wait until it has one.
+- An editor can't change her own department, and stops being an editor if her account is disabled.
+- Turning a meaning down takes a reason. Its editor can later approve it after all, or delete it.
+- Every member can see waiting and retired meanings. A declined one is seen only by its author and its editors, and goes back to waiting if its author rewords it.
+- An acronym has up to 16 characters, with two capitals, or a capital and a digit. It may have &, /, - or . in it.
+- Case, dots and a plural s don't tell acronyms apart, so PoC, P.O.C. and POCs are one. "it" and "It" are never IT, but a shouted "DO IT NOW" has IT in it.
+- Two meanings are the same if their words are, apart from case, spacing and hyphens. Their notes don't count.
+- FY27 is looked up as FY, and HR/IT as HR and IT, unless the dictionary has the whole thing.
+- A word that isn't in the dictionary is listed as unexplained only if it has at most 8 characters, at least two capitals, no more small letters than capitals, and isn't a commonly shouted word such as URGENT.
+- Links, email addresses and times such as 5 PM are left alone.
+- An acronym is spelled out even if the memo's author has already done so.
+- If the reader isn't sure where a memo came from, every approved meaning is equally entitled. A company-wide memo gets only company-wide meanings.
+- A memo lasts while its tab moves between screens, and is gone after a reload or a sign-out.
