@@ -1,21 +1,19 @@
 # Notes
 
 ## Open questions
-The brief leaves these open. Each says what the app does today.
-- **Who approves a company-wide meaning?** An admin. A department's editor can't, and being an admin gives no say over a department's meanings, though an admin can appoint herself as one's editor.
-- **Does a department that has no meaning of its own "use" the company-wide one?** Yes. So a reader is warned when a memo's department overrides the company-wide meaning that they're used to.
-- **What if only other departments have explained some letters?** Their meanings aren't put in the memo. The letters are listed as unexplained, with those meanings as hints.
-- **Who counts as staff?** Anyone who is invited, or who can read mail at the company's domain.
+None.
 
 ## Rules that must always hold
 ### Who may see and do what
 - A **visitor** sees nothing but the forms for signing in and joining.
+- Only **staff** can join, who are those that are invited or can read mail at the company's domain.
 - A **member** reads memos and the dictionary, chooses their own department, and suggests meanings for any departments. They can reword or withdraw a suggestion of their own until it's approved.
 - An **editor** is a member who also approves, declines, rewords and retires her own department's meanings.
 - An **admin** keeps the list of departments, manages accounts, appoints editors, and is the editor of the company-wide meanings.
 
 ### The dictionary
 - An editor can approve meanings only for her own department.
+- Only an admin can approve a company-wide meaning. Being an admin gives no say over a department's meanings, though an admin can appoint herself as one's editor.
 - Nobody but its editor can change or remove an approved meaning.
 - A meaning never moves to another department, to other letters or into another person's name.
 - Only an admin can appoint an editor, so nobody becomes one by changing departments.
@@ -29,8 +27,8 @@ The brief leaves these open. Each says what the app does today.
 - Only approved meanings are used.
 - The meaning of the department that wrote the memo comes before the company-wide one, and another department's is never put in its mouth.
 - When two meanings are equally entitled to apply, both are shown and neither is chosen.
-- A reader who has chosen a department is warned whenever it would take the letters to mean something that isn't shown.
-- An acronym that has no meaning to apply is listed as unexplained.
+- A reader who has chosen a department is warned whenever it would take the letters to mean something that isn't shown. A department with no meaning of its own uses the company-wide one.
+- An acronym that has no meaning to apply is listed as unexplained. Other departments' meanings are only hints beside it.
 
 ## Other rules
 - A person belongs to one department. A department may have several editors.
