@@ -202,3 +202,28 @@ test "a meaning that two departments share is shown once, with its note" {
     expect tab.texts(css(".margin li")) == ["FY Financial year Finance Sales April to March."]
   })
 }
+
+// Ann, who is in Sales, reads an email from Finance.
+fn reading_email(email: Str) -> BrowserTab {
+  firm = stocked_company()
+  _ = suggested(firm.admin, "PM", "Project manager", "company")
+  _ = suggested(firm.fay, "PO", "Purchase order", firm.finance)
+  reading(firm.ann, email, "Finance")
+}
+
+fn copy_of(tab: BrowserTab) -> Text? {
+  tab.click("Copy")
+  tab.copied()
+}
+
+test "the times in an email are left alone" {
+  play(() => {
+    tab = reading_email("Reply by 5.30 PM or 6  PM. Ask the PM.")
+    expect copy_of(tab) == "Reply by 5.30 PM or 6  PM. Ask the PM [Project manager]."
+
+    tab.type("Memo", "At 3:15\u{202f}PM Fay wrote: see the PM at 9.00\u{a0}AM.")
+    expect copy_of(tab)
+      == "At 3:15\u{202f}PM Fay wrote: see the PM [Project manager] at 9.00\u{a0}AM."
+    expect tab.texts(css(".margin h2")) == ["Spelled out 1"]
+  })
+}
