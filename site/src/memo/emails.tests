@@ -1,0 +1,87 @@
+// Puts emails together from parts whose acronyms are known, and checks that just those are found.
+// Each acronym that ought to be found is written «so».
+import sim
+import ./scanning { mentions_in }
+
+fn unmarked(text: Str) -> Text { text.replace("«", "").replace("»", "") }
+
+// Takes the marks off, and puts them around what's really found.
+fn marked_afresh(text: Str) -> Text {
+  keys: List<Text> = ["HR", "PM", "PM/HR", "5P"]
+  memo = unmarked(text)
+  var marked = "", done = 0
+  for mention in mentions_in(memo, Set.of(keys)) {
+    marked.add("{memo[done..mention.start]}«{memo[mention.start..mention.end]}»")
+    done = mention.end
+  }
+
+  marked + memo[done..]
+}
+
+fn pick(choices: [Str]) -> Text { Text(choices[Sim.below(choices.size)]) }
+
+const no_break_spaces: [Str] = ["\u{a0}", "\u{202f}", "\u{2007}"]
+const other_spaces: [Str] = [" ", " ", "\t", "\u{2003}", "\u{2009}", "\u{3000}"]
+const line_breaks: [Str] = ["\n", "\r\n", "\r", "\u{b}", "\u{c}", "\u{85}", "\u{2028}", "\u{2029}"]
+
+fn some_space() -> Text {
+  pick(if Sim.below(2) == 0 { no_break_spaces } else { other_spaces })
+}
+
+fn some_spaces() -> Text { List.filled_by(Sim.below(4), _ => some_space()).join("") }
+
+fn some_white_space() -> Text {
+  if Sim.below(4) == 0 { pick(line_breaks) } else { some_space() }
+}
+
+fn some_half_of_day() -> Text { pick(["AM", "PM", "A.M.", "P.M."]) }
+
+fn some_clock_reading() -> Text {
+  hour = (1 + Sim.below(12)).zero_pad(1 + Sim.below(2))
+  fields = List.filled_by(Sim.below(3), _ => pick([":", "."]) + Sim.below(60).zero_pad(2))
+  hour + fields.join("")
+}
+
+type Part = prose | time | split_time | other_number
+
+fn some_text(part: Part) -> Text {
+  match part {
+    :prose => pick(["ask", "«HR»", "«PM»,", "(«AM»)", "«H.R.»/«PO»", "«KPIs»", "café", "«PO».pdf"])
+    :time => {
+      before = pick(["", "", "(", "9-", "9:00–", "4&", "When:", "so...", "«EOD»/", "9AM-"])
+      after = pick(["", "", ".", ")", "’s", "/«HR»", "-6PM", "&6PM"])
+      "{before}{some_clock_reading()}{some_spaces()}{some_half_of_day()}{after}"
+    }
+    :split_time => {
+      gap = some_spaces() + pick(line_breaks) + some_spaces()
+      "{some_clock_reading()}{gap}«{some_half_of_day()}»"
+    }
+    :other_number => {
+      number = pick([
+        "0", "13", "2027", "2,010", "Q1", "v2.10", "17:05", "13.10", "4.2", "5:300", "5.",
+        "1:02:03:04",
+      ])
+      "{number}{some_space()}«{some_half_of_day()}»"
+    }
+  }
+}
+
+fn some_email(parts: [Part]) -> Text {
+  parts.map(part => some_text(part) + some_white_space()).join("")
+}
+
+test "just the acronyms in an email are found" (parts: List<Part>) {
+  email = some_email(parts)
+  expect marked_afresh(email) == email
+}
+
+test "a no-break space never changes what's found" (picks: List<u8>) {
+  scraps = [" ", " ", " ", "5", "30", ":", ".", "PM", "A.M.", "HR", "/"]
+  memo = picks.map(at => Text(scraps[at % scraps.size])).join("")
+  no_break = pick(no_break_spaces)
+  for at, byte in memo.bytes {
+    if byte != ' ' { continue }
+    changed = "{memo[..at]}{no_break}{memo[at + 1..]}"
+    expect marked_afresh(changed).replace(no_break, " ") == marked_afresh(memo)
+  }
+}
