@@ -23,7 +23,9 @@ None.
 
 ### A memo
 - A pasted memo is never saved or shown to anyone else.
-- Each acronym is spelled out at its first appearance, and only there. None of the memo's own text is lost or changed.
+- Each acronym is spelled out at its first appearance, and only there. None of the memo's own text is lost or changed, its spaces included.
+- Nothing inside a time, a link or an email address is spelled out, warned about, listed or counted as a first appearance. README.md says what counts as one.
+- Changing an ordinary space to a no-break one never changes which acronyms are found.
 - Only approved meanings are used.
 - The meaning of the department that wrote the memo comes before the company-wide one, and another department's is never put in its mouth.
 - When two meanings are equally entitled to apply, both are shown and neither is chosen.
@@ -42,7 +44,7 @@ None.
 - Two meanings are the same if their words are, apart from case, spacing and hyphens. Their notes don't count.
 - FY27 is looked up as FY, and HR/IT as HR and IT, unless the dictionary has the whole thing.
 - A word that isn't in the dictionary is listed as unexplained only if it has at most 8 characters, at least two capitals, no more small letters than capitals, and isn't a commonly shouted word such as URGENT.
-- Links, email addresses and times such as 5 PM are left alone.
+- Longer letters after a number, as in "3 PMs", "3 PM&R" or "3 P.M.O.", are an acronym and not a time. In "SOC-2 PM" the PM is taken for a time, but SOC-2 is still read whole.
 - An acronym is spelled out even if the memo's author has already done so.
 - If the reader isn't sure where a memo came from, every approved meaning is equally entitled. A company-wide memo gets only company-wide meanings.
 - A memo lasts while its tab moves between screens, and is gone after a reload or a sign-out.

@@ -12,6 +12,14 @@ Open http://127.0.0.1:8081 and sign in. Add the departments, and then choose "Ap
 
 To read the code, start with src/state.stet, which has the data and its rules, src/access.stet, which says who may do what, and site/src/memo/, which explains a memo. NOTES.md has the rules and the open questions.
 
+## Times and addresses
+
+Times, links and email addresses are left alone. Text can't always settle what is one, so the rules are simple and have limits.
+
+**A time** is a clock reading and then AM, PM, A.M. or P.M. on the same line, directly or after any number of spaces of any kind. A clock reading is an hour from 1 to 12, with or without minutes and seconds, each of two digits after a colon or a dot.
+- "Q1 PM" and "2027 PM" hold an acronym, and so do "17:05 PM" and "530 PM".
+- "Phase 2 PM" is taken for a time, and a time that's split over two lines isn't.
+
 ## What's proved and what's tested
 
 **Proved for every change that the server can make:**

@@ -3,39 +3,29 @@ import unicode
 import /share/letters {
   count_chars, is_acronym, is_joiner, is_word_char, key_of, max_letters, singular,
 }
+import ./spans { Span, runs_in }
+import ./times { without_times }
 
 // One appearance of an acronym, by its bytes in the memo. `letters` leaves out any ending, so it's
 // "KPI" for "KPIs", and "FY" for "FY27".
 pub data Mention { start: Int, end: Int, letters: Text }
 
-data Span { start: Int, end: Int }
-
 const spaces = ascii_set(" \t\r\n")
 
 // `known` has the keys that are in the dictionary.
 pub fn mentions_in(memo: Str, known: Set<Text>) -> List<Mention> {
+  prose = without_times(memo)
   var mentions = List<Mention>(), at = 0
   while at < memo.size {
     end = at + (memo[at..].find_in(spaces) else (memo.size - at))
-    for found in mentions_in_chunk(memo[at..end], known) {
+    for found in mentions_in_chunk(prose[at..end], known) {
       mentions.push(Mention { ..found, start: at + found.start, end: at + found.end })
     }
 
     at = end + 1
   }
 
-  mentions.filter(mention => not is_time_of_day(memo, mention))
-}
-
-// "By 5 PM" has nothing to do with a project manager.
-fn is_time_of_day(memo: Str, mention: Mention) -> Bool {
-  (digits, rest) = unicode.split_prefix_where(memo[mention.start..mention.end], c => c.is_digit())
-  if rest is not "AM" | "PM" | "A.M." | "P.M." { return false }
-  if not digits.is_empty() { return true }
-
-  earlier = memo[..mention.start].strip_suffix(" ") else return false
-  (_, clock) = unicode.split_suffix_where(earlier, c => is_word_char(c) or c == ':')
-  clock.cut(':').0.to_int() is some(hour) and 1 <= hour <= 12
+  mentions
 }
 
 // A chunk is whatever lies between two spaces, such as "(HR/IT),".
@@ -61,7 +51,7 @@ fn is_address(chunk: Str) -> Bool {
 
 // Splits at punctuation, but keeps "FP&A", "U.S" and "A/B" whole.
 fn words_in(chunk: Str) -> List<Span> {
-  runs = runs_in(chunk)
+  runs = runs_in(chunk, is_word_char)
   var words = List<Span>()
   for i, run in runs {
     if i > 0 and are_inseparable(chunk, runs[i - 1], run) {
@@ -72,18 +62,6 @@ fn words_in(chunk: Str) -> List<Span> {
   }
 
   words
-}
-
-// The unbroken runs of letters and digits.
-fn runs_in(chunk: Str) -> List<Span> {
-  var runs = List<Span>(), at = 0
-  while at < chunk.size {
-    start = at + unicode.split_prefix_where(chunk[at..], c => not is_word_char(c)).0.size
-    at = start + unicode.split_prefix_where(chunk[start..], is_word_char).0.size
-    if start < at { runs.push(Span { start, end: at }) }
-  }
-
-  runs
 }
 
 fn are_inseparable(chunk: Str, left: Span, right: Span) -> Bool {

@@ -1,5 +1,5 @@
 fn known() -> Set<Text> {
-  keys: List<Text> = ["PO", "IT", "CI", "CI/CD", "FP", "Q3", "FY", "DEVOPS", "NOTE"]
+  keys: List<Text> = ["PO", "IT", "CI", "CI/CD", "FP", "Q3", "FY", "DEVOPS", "NOTE", "SOC-2"]
   Set.of(keys)
 }
 
@@ -41,6 +41,16 @@ test "a doubtful word counts only if it's in the dictionary" {
 test "a time of day isn't an acronym" {
   expect found("by 5 PM, 9:30 A.M. or 11AM") == ""
   expect found("the PM, 2 PMs, the Q1 PM and the 2027 PM") == "PM PMs PM PM"
+}
+
+test "a number next to an acronym doesn't cut it short" {
+  expect found("3 PMO, 3 PM2, 3 PM&R and 3 P.M.O. staff") == "PMO PM2 PM&R P.M.O."
+  expect found("5 P.M.EST, the SOC-2 PM") == "EST SOC-2"
+}
+
+test "only the number and the line decide what's a time" {
+  expect found("Phase 2 PM, 5\u{200b}PM") == ""
+  expect found("by 5\nPM or 13PM") == "PM 13PM"
 }
 
 test "links and addresses are left alone" {
