@@ -227,3 +227,21 @@ test "the times in an email are left alone" {
     expect tab.texts(css(".margin h2")) == ["Spelled out 1"]
   })
 }
+
+test "an acronym beside an email address is explained and warned about" {
+  play(() => {
+    address = each("<hr@example.com>", "\u{a0}hr@example.com")
+    tab = reading_email("Ask HR{address} now.")
+    expect copy_of(tab) == "Ask HR [Human resources]{address} now."
+    expect tab.texts(css(".margin .clashing li"))
+      == ["HR Sales uses it for Hit rate, but here it’s Human resources."]
+  })
+}
+
+test "a link's label is explained, and its own brackets aren't" {
+  play(() => {
+    tab = reading_email("Sign [the PO](https://example.com/Forms_(HR)).")
+    expect copy_of(tab) == "Sign [the PO [Purchase order]](https://example.com/Forms_(HR))."
+    expect tab.texts(css(".margin li")) == ["PO Purchase order Finance"]
+  })
+}
