@@ -42,7 +42,37 @@ fn some_clock_reading() -> Text {
   hour + fields.join("")
 }
 
-type Part = prose | time | split_time | other_number
+fn some_link() -> Text {
+  start = pick(["https://HR.example.com/", "HTTP://WIKI/", "GIT+SSH://HR@HOST/", "www.HR.COM?"])
+  scraps = ["HR", "/", "_(PM)", "[PO]", "?TO=HR@IT.COM", "(www.HR.com)", "5PM", ",", "#"]
+  start + List.filled_by(Sim.below(5), _ => pick(scraps)).join("") + pick(["", "/5"])
+}
+
+fn some_email_address() -> Text {
+  name = pick([
+    "hr", "HR", "PM", "R&D", "HR/IT", "O'NEIL", "HR.www.PO", "HR+PO_", "\"HR\"", "HR(UK)", "人事",
+  ])
+  "{name}@{pick(["example.com", "HR.EXAMPLE.COM", "www.HR.com", "example.com/HR"])}"
+}
+
+// Sets an address hard against other text, with only what parts the two between them.
+fn surrounded(address: Str) -> Text {
+  before = pick([
+    "",
+    "«HR»{some_white_space()}",
+    "«HR»<",
+    "«HR»>",
+    "«HR»(",
+    "«HR»[",
+    "[the «PO»](",
+    "(«PO»)(",
+    "5 PM<",
+  ])
+  after = pick(["", ".", ").", "]", "{some_white_space()}«PM»", ">«PM»", "<«PM»"])
+  before + address + after
+}
+
+type Part = prose | time | split_time | other_number | link | email_address | like_an_address
 
 fn some_text(part: Part) -> Text {
   match part {
@@ -63,6 +93,9 @@ fn some_text(part: Part) -> Text {
       ])
       "{number}{some_space()}«{some_half_of_day()}»"
     }
+    :link => surrounded(pick(["", "", "“", "«HR»:", "«HR»—", "«HR»..."]) + some_link())
+    :email_address => surrounded(pick(["", "", "“", "MAILTO:", "@ann,"]) + some_email_address())
+    :like_an_address => pick(["@«HR»", "(@«HR»)", "cc:@«HR»", "@«HR»/@«PM»"])
   }
 }
 
@@ -76,7 +109,10 @@ test "just the acronyms in an email are found" (parts: List<Part>) {
 }
 
 test "a no-break space never changes what's found" (picks: List<u8>) {
-  scraps = [" ", " ", " ", "5", "30", ":", ".", "PM", "A.M.", "HR", "/"]
+  scraps = [
+    " ", " ", " ", "5", "30", ":", ".", "PM", "A.M.", "HR", "/", "a@b", "www.", "https://", "(",
+    "<",
+  ]
   memo = picks.map(at => Text(scraps[at % scraps.size])).join("")
   no_break = pick(no_break_spaces)
   for at, byte in memo.bytes {
