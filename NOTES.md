@@ -1,7 +1,7 @@
 # Notes
 
 ## Open questions
-None.
+- **Should a colon, a comma or a dash part an email address from the text before it?** The owner's rule doesn't list them, so today they don't, and the HR in `HR:hr@example.com` is missed. Before a link it's found, since the rule says where a link begins.
 
 ## Rules that must always hold
 ### Who may see and do what
@@ -45,6 +45,7 @@ None.
 - FY27 is looked up as FY, and HR/IT as HR and IT, unless the dictionary has the whole thing.
 - A word that isn't in the dictionary is listed as unexplained only if it has at most 8 characters, at least two capitals, no more small letters than capitals, and isn't a commonly shouted word such as URGENT.
 - Longer letters after a number, as in "3 PMs", "3 PM&R" or "3 P.M.O.", are an acronym and not a time. In "SOC-2 PM" the PM is taken for a time, but SOC-2 is still read whole.
+- An @ makes an email address if a letter or a digit comes just before it, or if it's between other text and a dotted name. So @HR and cc:@HR hold an acronym, and PM@5 doesn't.
 - An acronym is spelled out even if the memo's author has already done so.
 - If the reader isn't sure where a memo came from, every approved meaning is equally entitled. A company-wide memo gets only company-wide meanings.
 - A memo lasts while its tab moves between screens, and is gone after a reload or a sign-out.

@@ -3,6 +3,7 @@ import unicode
 import /share/letters {
   count_chars, is_acronym, is_joiner, is_word_char, key_of, max_letters, singular,
 }
+import ./addresses { without_addresses }
 import ./spans { Span, runs_in }
 import ./times { without_times }
 
@@ -10,19 +11,15 @@ import ./times { without_times }
 // "KPI" for "KPIs", and "FY" for "FY27".
 pub data Mention { start: Int, end: Int, letters: Text }
 
-const spaces = ascii_set(" \t\r\n")
-
 // `known` has the keys that are in the dictionary.
 pub fn mentions_in(memo: Str, known: Set<Text>) -> List<Mention> {
-  prose = without_times(memo)
-  var mentions = List<Mention>(), at = 0
-  while at < memo.size {
-    end = at + (memo[at..].find_in(spaces) else (memo.size - at))
-    for found in mentions_in_chunk(prose[at..end], known) {
+  prose = without_times(without_addresses(memo))
+  var mentions = List<Mention>()
+  for chunk in runs_in(prose, c => not c.is_space()) {
+    at = chunk.start
+    for found in mentions_in_chunk(prose[at..chunk.end], known) {
       mentions.push(Mention { ..found, start: at + found.start, end: at + found.end })
     }
-
-    at = end + 1
   }
 
   mentions
@@ -30,8 +27,6 @@ pub fn mentions_in(memo: Str, known: Set<Text>) -> List<Mention> {
 
 // A chunk is whatever lies between two spaces, such as "(HR/IT),".
 fn mentions_in_chunk(chunk: Str, known: Set<Text>) -> List<Mention> {
-  if is_address(chunk) { return [] }
-
   words = words_in(chunk)
   var mentions = List<Mention>(), done = 0
   for i, word in words {
@@ -42,11 +37,6 @@ fn mentions_in_chunk(chunk: Str, known: Set<Text>) -> List<Mention> {
   }
 
   mentions
-}
-
-// Spelling out part of a link or an email address would break it.
-fn is_address(chunk: Str) -> Bool {
-  chunk.contains("://") or chunk.contains("www.") or (chunk.find('@') else 0) > 0
 }
 
 // Splits at punctuation, but keeps "FP&A", "U.S" and "A/B" whole.

@@ -55,6 +55,12 @@ test "only the number and the line decide what's a time" {
 
 test "links and addresses are left alone" {
   expect found("https://wiki.example/PO/IT or IT@example.com, says @HR") == "HR"
+  expect found("MAILTO:HR.www.PO@example.com") == ""
+}
+
+test "other punctuation doesn't part an address from its neighbors, except at a link's start" {
+  expect found("HR:hr@example.com,PO (https://example.com)PO") == ""
+  expect found("HR:https://example.com/@PO") == "HR"
 }
 
 test "any acronym that can be saved can be found" (picks: List<u8>) {
