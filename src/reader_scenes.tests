@@ -245,3 +245,16 @@ test "a link's label is explained, and its own brackets aren't" {
     expect tab.texts(css(".margin li")) == ["PO Purchase order Finance"]
   })
 }
+
+test "a link with no scheme is left alone, but dotted letters before a slash aren't one" {
+  play(() => {
+    tab = reading_email("See intranet.example.com/HR/forms or WWW.EXAMPLE.COM and ask HR.")
+    expect copy_of(tab)
+      == "See intranet.example.com/HR/forms or WWW.EXAMPLE.COM and ask HR [Human resources]."
+    expect tab.texts(css(".margin h2")) == ["Different in Sales 1", "Spelled out 1"]
+
+    tab.type("Memo", "The 2027 PM told H.R./PO staff.")
+    expect copy_of(tab)
+      == "The 2027 PM [Project manager] told H.R. [Human resources]/PO [Purchase order] staff."
+  })
+}
