@@ -43,7 +43,14 @@ fn some_clock_reading() -> Text {
 }
 
 fn some_link() -> Text {
-  start = pick(["https://HR.example.com/", "HTTP://WIKI/", "GIT+SSH://HR@HOST/", "www.HR.COM?"])
+  labels = List.filled_by(1 + Sim.below(3), _ => pick(["example", "HR", "PO-IT", "HR_2", "TÜV"]))
+  name = labels.join(".")
+  start = pick([
+    "{pick(["https", "HTTP", "GIT+SSH", "S3"])}://{pick(["", "HR@"])}{name}/",
+    "{pick(["www", "WWW", "Www", "wWW"])}.{name}{pick(["/", "?", "#"])}",
+    "{name}.{pick(["com", "uk", "internal", "рф"])}/",
+  ])
+
   scraps = ["HR", "/", "_(PM)", "[PO]", "?TO=HR@IT.COM", "(www.HR.com)", "5PM", ",", "#"]
   start + List.filled_by(Sim.below(5), _ => pick(scraps)).join("") + pick(["", "/5"])
 }
@@ -95,7 +102,11 @@ fn some_text(part: Part) -> Text {
     }
     :link => surrounded(pick(["", "", "“", "«HR»:", "«HR»—", "«HR»..."]) + some_link())
     :email_address => surrounded(pick(["", "", "“", "MAILTO:", "@ann,"]) + some_email_address())
-    :like_an_address => pick(["@«HR»", "(@«HR»)", "cc:@«HR»", "@«HR»/@«PM»"])
+    :like_an_address => pick([
+      "@«HR»", "(@«HR»)", "cc:@«HR»", "@«HR»/@«PM»", "«HR».x/«PO»", "«HR».Com/«PO»",
+      "«HR».«COM»/«PO»", "«HR».mp3/«PO»", "2.5kg/«HR»", "«HR»...and/«PO»", "etc./«HR»", ".net/«HR»",
+      "docs/«HR»/«PO».xlsx", "«WWW».", "Awww.«HR»",
+    ])
   }
 }
 
