@@ -20,6 +20,10 @@ Times, links and email addresses are left alone. Text can't always settle what i
 - "Q1 PM" and "2027 PM" hold an acronym, and so do "17:05 PM" and "530 PM".
 - "Phase 2 PM" is taken for a time, and a time that's split over two lines isn't.
 
+**A link** begins with a scheme such as `https://`, or with `www.` in any case, or with a dotted name whose last part is two or more small letters followed by a slash.
+- File names such as `HR.pdf` are ordinary text. So are `HR.example.com`, `EXAMPLE.COM/HR` and `example.com:8080/HR`, and a WWW that ends a sentence.
+- `HR.pdf/PO.pdf` and `Node.js/API` are taken for links.
+
 **An address** is a link or an email address. White space of any kind, < and > part it from the text around it, and so does a ( or [ just before its start. Brackets inside a link belong to it.
 - Nothing else ends an address, so the PO is missed in `hr@example.com,PO` and in `(https://example.com)PO`.
 - Nothing else starts an email address, so the HR is missed in `HR:hr@example.com`. It's found in `HR:https://example.com`, since a link shows where it begins.

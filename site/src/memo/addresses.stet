@@ -1,7 +1,7 @@
 // Spelling out part of a link or an email address would break it.
 import unicode
 import /share/letters { is_word_char }
-import ./spans { Span, blank_out, last_char_is, runs_in }
+import ./spans { Span, blank_out, first_char_is, last_char_is, runs_in }
 
 // Blanks out each address, from its start to the next white space, < or >.
 pub fn without_addresses(text: Str) -> Text {
@@ -28,7 +28,8 @@ fn link_start(text: Str) -> Int? {
   for (at, c) in unicode.char_indices(text) {
     is_link = match c {
       ':' => text[at..].starts_with("://")
-      '.' => text[..at].ends_with("www")
+      '.' => ends_with_www(text[..at]) and first_char_is(text[at + 1..], unicode.is_word_char)
+      '/' => ends_with_dotted_name(text[..at])
       else => false
     }
 
@@ -36,6 +37,17 @@ fn link_start(text: Str) -> Int? {
   }
 
   none
+}
+
+fn ends_with_www(text: Str) -> Bool {
+  unicode.split_suffix_where(text, is_word_char).1.equals_no_case_ascii("www")
+}
+
+// Its last part has to be two or more small letters, so "H.R./PO" is no link.
+fn ends_with_dotted_name(text: Str) -> Bool {
+  (earlier, last_part) = unicode.split_suffix_where(text, unicode.is_lower)
+  stem = earlier.strip_suffix(".") else return false
+  last_part.char_count() >= 2 and last_char_is(stem, unicode.is_word_char)
 }
 
 fn is_name_char(c: Char) -> Bool { is_word_char(c) or c is '.' | '-' | '_' | '+' }
