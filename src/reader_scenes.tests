@@ -258,3 +258,27 @@ test "a link with no scheme is left alone, but dotted letters before a slash are
       == "The 2027 PM [Project manager] told H.R. [Human resources]/PO [Purchase order] staff."
   })
 }
+
+// A line of the notes is about 20 pixels high.
+const two_lines_high = 32.0
+
+fn expect_letters_clear_of_notes(tab: BrowserTab) {
+  notes = tab.bounding_boxes(css(".margin li > div"))
+  for letters in tab.bounding_boxes(css(".margin li > strong")) {
+    expect not notes.any(note => note.overlaps(letters))
+  }
+
+  expect not tab.overflows_horizontally(css("html, .margin li, .margin li > *"))
+}
+
+test "eight letters stay on one line in the notes" {
+  play(() => {
+    tab = reading(Company().ann, "EBITDARM", "Finance")
+    for width in [1280, 390] {
+      tab.resize(width, 800)
+      expect tab.bounding_box(css(".margin .unexplained strong", text: "EBITDARM")).height
+        < two_lines_high
+      expect_letters_clear_of_notes(tab)
+    }
+  })
+}
