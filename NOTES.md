@@ -48,4 +48,5 @@
 - An @ makes an email address if a letter or a digit comes just before it, or if it's between other text and a dotted name. So @HR and cc:@HR hold an acronym, and PM@5 doesn't.
 - An acronym is spelled out even if the memo's author has already done so.
 - If the reader isn't sure where a memo came from, every approved meaning is equally entitled. A company-wide memo gets only company-wide meanings.
+- In the notes beside a memo, letters of up to eight characters stay on one line, on a phone too. If they leave too little room, their note goes below them.
 - A memo lasts while its tab moves between screens, and is gone after a reload or a sign-out.

@@ -93,10 +93,11 @@ fieldset[name=code] { display: contents }
 .margin h2 { padding-bottom: 0.375rem; border-bottom: 2px solid var(--ink); color: var(--ink) }
 .margin h2 .badge { font-family: var(--font-sans); vertical-align: middle }
 .margin ul { margin: 0; padding: 0; list-style: none }
-.margin li { display: grid; grid-template-columns: 4.5rem minmax(0, 1fr); align-items: baseline; gap: 0.5rem; margin: 0; padding-block: 0.625rem }
+/* Letters take the width that they need, and their note moves below them if too little is left. */
+.margin li { display: flex; flex-wrap: wrap; align-items: baseline; gap: 0.5rem; margin: 0; padding-block: 0.625rem }
 .margin li + li { border-top: 1px solid var(--border) }
-.margin li > strong { font: 700 1.05rem var(--font-heading); color: var(--ink) }
-.margin li > div { display: grid; gap: 0.375rem }
+.margin li > strong { min-width: 4.5rem; font: 700 1.05rem var(--font-heading); color: var(--ink) }
+.margin li > div { flex: 1 1 12rem; min-width: 0; display: grid; gap: 0.375rem }
 :is(.margin, .false-friend) small { display: block; color: var(--muted-foreground) }
 .gap { display: flex; align-items: baseline; justify-content: space-between; gap: 0.5rem }
 .gap button { flex: none; align-self: start; margin-block: -0.2rem }
