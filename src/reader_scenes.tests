@@ -259,6 +259,17 @@ test "a link with no scheme is left alone, but dotted letters before a slash are
   })
 }
 
+test "a hundred pages of times and addresses come back as they were" {
+  set_time_limit(2m)
+  play(() => {
+    line =
+      "At 3:15\u{202f}PM José <JO@example.com> wrote: see intranet.example.com/HR by 5.30  PM.\n"
+    thread = line.repeat(3_000)
+    expect copy_of(reading_email("{thread}HR, PM"))
+      == "{thread}HR [Human resources], PM [Project manager]"
+  })
+}
+
 // A line of the notes is about 20 pixels high.
 const two_lines_high = 32.0
 

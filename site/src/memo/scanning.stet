@@ -27,6 +27,9 @@ pub fn mentions_in(memo: Str, known: Set<Text>) -> List<Mention> {
 
 // A chunk is whatever lies between two spaces, such as "(HR/IT),".
 fn mentions_in_chunk(chunk: Str, known: Set<Text>) -> List<Mention> {
+  // Most chunks have no capital, and skipping them saves most of the work.
+  if count_chars(chunk, unicode.is_upper) == 0 { return [] }
+
   words = words_in(chunk)
   var mentions = List<Mention>(), done = 0
   for i, word in words {

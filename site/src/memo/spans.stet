@@ -1,5 +1,4 @@
 // Stretches of a text, by their bytes.
-import unicode
 
 pub data Span { start: Int, end: Int }
 
