@@ -50,7 +50,7 @@ fn ends_with_dotted_name(text: Str) -> Bool {
   last_part.char_count() >= 2 and last_char_is(stem, unicode.is_word_char)
 }
 
-fn is_name_char(c: Char) -> Bool { is_word_char(c) or c is '.' | '-' | '_' | '+' }
+fn is_name_char(c: Char) -> Bool { is_word_char(c) or c is '.' | '-' | '_' | '+' | '&' }
 
 // Where the scheme or the dotted name at the end of the text begins. An ellipsis is no part of one.
 fn name_start(text: Str) -> Int {

@@ -55,7 +55,7 @@ test "only the number and the line decide what's a time" {
 
 test "links and addresses are left alone" {
   expect found("https://wiki.example/PO/IT or IT@example.com, says @HR") == "HR"
-  expect found("MAILTO:HR.www.PO@example.com") == ""
+  expect found("MAILTO:HR.www.PO@example.com FP&A.example.com/HR") == ""
 }
 
 test "other punctuation doesn't part an address from its neighbors, except at a link's start" {
