@@ -119,7 +119,10 @@ test "just the acronyms in an email are found" (parts: List<Part>) {
   expect marked_afresh(email) == email
 }
 
-test "a no-break space never changes what's found" (picks: List<u8>) {
+// The memo is read again for each of its spaces, so it's kept short.
+type Picks = List<u8> where it.size <= 100
+
+test "a no-break space never changes what's found" (picks: Picks) {
   scraps = [
     " ", " ", " ", "5", "30", ":", ".", "PM", "A.M.", "HR", "/", "a@b", "www.", "https://", "(",
     "<",
