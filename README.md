@@ -8,7 +8,7 @@ The page downloads the whole approved dictionary and explains the memo in the br
 
     ADMIN_EMAIL=you@example.com ADMIN_PASSWORD=a-long-password stet run --watch
 
-Open http://127.0.0.1:8081 and sign in. Add the departments, and then choose "Appoint editors". Mail, such as an invitation or a code to join, is printed in the terminal. This and `stet test` need Node 22.15 or later.
+Open http://127.0.0.1:8081 and sign in. Add the departments, and then choose "Appoint editors". Mail, such as an invitation or a code to join, is printed in the terminal. This and `stet test` need Node 22.15 or later, and the tests of layout need Chromium.
 
 To read the code, start with src/state.stet, which has the data and its rules, src/access.stet, which says who may do what, and site/src/memo/, which explains a memo. NOTES.md has the rules and the open questions.
 
@@ -17,12 +17,12 @@ To read the code, start with src/state.stet, which has the data and its rules, s
 Times, links and email addresses are left alone. Text can't always settle what is one, so the rules are simple and have limits.
 
 **A time** is a clock reading and then AM, PM, A.M. or P.M. on the same line, directly or after any number of spaces of any kind. A clock reading is an hour from 1 to 12, with or without minutes and seconds, each of two digits after a colon or a dot.
-- "Q1 PM" and "2027 PM" hold an acronym, and so do "17:05 PM" and "530 PM".
+- "Q1 PM" and "2027 PM" hold an acronym, and so do "17:05 PM", "530 PM" and a "5 P.M" with no last dot.
 - "Phase 2 PM" is taken for a time, and a time that's split over two lines isn't.
 
 **A link** begins with a scheme such as `https://`, or with `www.` in any case, or with a dotted name whose last part is two or more small letters followed by a slash.
 - File names such as `HR.pdf` are ordinary text. So are `HR.example.com`, `EXAMPLE.COM/HR` and `example.com:8080/HR`, and a WWW that ends a sentence.
-- `HR.pdf/PO.pdf` and `Node.js/API` are taken for links.
+- `HR.pdf/PO.pdf` and `Node.js/API` are taken for links, and so is the whole of `HR-https://example.com` or `HR.www.example.com`.
 
 **An address** is a link or an email address. White space of any kind, < and > part it from the text around it, and so does a ( or [ just before its start. Brackets inside a link belong to it.
 - Nothing else ends an address, so the PO is missed in `hr@example.com,PO` and in `(https://example.com)PO`.
@@ -44,7 +44,8 @@ Times, links and email addresses are left alone. Text can't always settle what i
 
 **Only tested:**
 - Finding a memo's acronyms, telling when two spellings or wordings are the same, and giving the page only approved meanings.
-- Everything that a screen shows or copies.
+- That times and addresses are left alone, that the acronyms beside them are found, and that a no-break space changes nothing. These are tried on generated emails.
+- Everything that a screen shows or copies. The letters in the notes are measured in Chromium.
 - That the page doesn't keep a memo through a reload, a closed tab or a sign-out, and that "Explain" passes just the letters to the suggestion form.
 - Who may join, who sees declined suggestions and email addresses, and that duplicates are refused.
 - Stale screens, people acting at once, lost replies and restarts.
