@@ -8,6 +8,14 @@ import ./scanning { Mention, mentions_in }
 pub type Index = Map<Text, List<Meaning>>
 
 pub fn index_of(all: [Meaning]) -> Index {
+  // Some letters have all of their meanings, in order, and no others. So a tie keeps both sides.
+  claim every key: Text {
+    meanings_of(result, key) == all.filter(meaning => key_of(meaning.letters) == key)
+  }
+
+  // Letters are only taken to be in the dictionary if they have a meaning.
+  claim every _, meanings in result { not meanings.is_empty() }
+
   var index = Index()
   for meaning in all {
     index.get_or_insert(key_of(meaning.letters), []).push(meaning)

@@ -12,6 +12,8 @@ const rows: [(Str, Str, Str)] = [
   ("PM", "company", "Project manager"),
   ("PM", "sales", "Profit margin"),
   ("AE", "sales", "Account executive"),
+  ("PoC", "sales", "Proof of concept"),
+  ("P.O.C.", "sales", "Point of contact"),
 ]
 
 // `writer` and `reader` are scopes' ids, or none if they aren't known.
@@ -50,6 +52,11 @@ test "a tie shows both meanings, even if the reader's department uses just one" 
     == "AR [either Accounts receivable or Annual report]"
   expect explained("PM", "finance").as_text() == "PM [either Product manager or Project manager]"
   expect explained("PM", "sales").as_text() == "PM [Profit margin]"
+}
+
+test "meanings tie even if their letters were saved in different spellings" {
+  expect explained("POCs", "sales").as_text()
+    == "POCs [either Proof of concept or Point of contact]"
 }
 
 test "if the writer isn't known, every meaning is entitled, but a shared one is no tie" {
