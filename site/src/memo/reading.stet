@@ -37,14 +37,27 @@ pub fn explain(memo: Str, index: Index, origin: Origin, own: Scope?) -> Reading 
   claim result.pieces.flat_map(piece => piece.text.bytes) == memo.bytes
   claim are_firsts_marked(result.pieces)
 
+  // What's marked is just what the scan found. The scan itself is only tested.
+  claim marks_just(result.pieces, memo, mentions_in(memo, Set.of(index.keys())))
+
+  // Every acronym that's marked in the memo has a finding, and there are no other findings.
+  claim every key: Text {
+    result.findings.has(key) == any piece in result.pieces { piece.acronym == key }
+  }
+
   // Each acronym is resolved from its own meanings, for this writer and this reader.
   claim every acronym, finding in result.findings {
-    finding == resolve(finding.letters, meanings_of(index, acronym), origin, own)
+    key_of(finding.letters) == acronym
+      and finding == resolve(finding.letters, meanings_of(index, acronym), origin, own)
   }
 
   mentions = mentions_in(memo, Set.of(index.keys()))
   var findings = Map<Text, Finding>()
-  for mention in mentions {
+  for done, mention in mentions {
+    invariant every known: Text {
+      findings.has(known) == any i in 0..done { key_of(mentions[i].letters) == known }
+    }
+
     key = key_of(mention.letters)
     if not findings.has(key) {
       findings[key] = resolve(mention.letters, meanings_of(index, key), origin, own)
@@ -62,8 +75,18 @@ spec fn are_firsts_marked(pieces: [Piece]) -> Bool {
   }
 }
 
+spec fn marks_just(pieces: [Piece], memo: Str, mentions: [Mention]) -> Bool {
+  marked = pieces.filter(piece => piece.acronym is not none)
+  marked.size == mentions.size and every i, mention in mentions {
+    marked[i].acronym == key_of(mention.letters)
+      and 0 <= mention.start <= mention.end <= memo.size
+      and marked[i].text.bytes == memo.bytes[mention.start..mention.end]
+  }
+}
+
 fn cut_up(memo: Str, mentions: [Mention]) -> List<Piece> {
   claim result.flat_map(piece => piece.text.bytes) == memo.bytes and are_firsts_marked(result)
+  claim marks_just(result, memo, mentions)
 
   var pieces = List<Piece>(), seen = Set<Text>(), done = 0
   for mention in mentions {
