@@ -115,6 +115,9 @@ pub fn Reading.finding_for(self, piece: Piece) -> Finding? { @findings.get(try p
 
 // The memo with its acronyms spelled out, in the square brackets that mark an editor's insertion.
 pub fn Reading.as_text(self) -> Text {
+  // Each piece is kept, and nothing is added but the words after an acronym's first appearance.
+  claim result.bytes == @pieces.flat_map(piece => piece.text.bytes + insertion(piece, @findings))
+
   var text = ""
   for piece in @pieces {
     text.add(piece.text)
@@ -124,4 +127,11 @@ pub fn Reading.as_text(self) -> Text {
   }
 
   text
+}
+
+spec fn insertion(piece: Piece, findings: Map<Text, Finding>) -> [u8] {
+  key = piece.acronym else return []
+  finding = findings.get(key) else return []
+  words = finding.spelled_out() else return []
+  if piece.is_first { " [".bytes + words.bytes + "]".bytes } else { [] }
 }

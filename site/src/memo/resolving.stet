@@ -1,5 +1,6 @@
 // Decides what one acronym means in a memo. Each function here is given that acronym's meanings.
 import /share/meanings { Meaning, Scope, meaning_key }
+import ./containing { kept_between, kept_by_join }
 
 // Where the reader says that a memo came from.
 pub type Origin = from(Scope) | unsure
@@ -58,6 +59,10 @@ pub fn without_repeats(all: [Meaning]) -> List<Meaning> {
     }
   }
 
+  claim every i in 0..result.size {
+    every j in 0..i { meaning_key(result[i].expansion) != meaning_key(result[j].expansion) }
+  }
+
   var different = List<Meaning>()
   for meaning in all {
     if not different.any(kept => are_alike(kept, meaning)) { different.push(meaning) }
@@ -82,7 +87,13 @@ pub data Finding {
 // `own` is the reader's department, if they've chosen one.
 pub fn resolve(letters: Str, all: [Meaning], origin: Origin, own: Scope?) -> Finding {
   claim result.applies == entitled(all, origin)
-  claim if own is some(scope) { result.clashes == clashes(all, origin, scope) }
+  claim if own is some(scope) {
+    result.clashes == clashes(all, origin, scope)
+  } else {
+    result.clashes.is_empty()
+  }
+
+  claim if result.applies.is_empty() { result.hints == all } else { result.hints.is_empty() }
 
   var finding = Finding { letters, applies: entitled(all, origin), clashes: [], hints: [] }
   if own is some(scope) { finding.clashes = clashes(all, origin, scope) }
@@ -95,11 +106,9 @@ pub type Outcome = unexplained | clear | tied
 pub fn Finding.outcome(self) -> Outcome {
   claim (result is :unexplained) == @applies.is_empty()
 
-  // A tie is never passed off as one meaning.
-  claim if result is :clear {
-    every a in @applies {
-      every b in @applies { meaning_key(a.expansion) == meaning_key(b.expansion) }
-    }
+  // A tie is never passed off as one meaning, nor one meaning as a tie.
+  claim (result is :tied) == any a in @applies {
+    any b in @applies { meaning_key(a.expansion) != meaning_key(b.expansion) }
   }
 
   match without_repeats(@applies).size {
@@ -111,10 +120,35 @@ pub fn Finding.outcome(self) -> Outcome {
 
 // The words that go into the memo.
 pub fn Finding.spelled_out(self) -> Text? {
+  claim (result is none) == @applies.is_empty()
+  claim if @outcome() is :clear { any meaning in @applies { result == meaning.expansion } }
+  claim if @outcome() is :tied {
+    result is some(words)
+      and words.bytes == "either ".bytes + without_repeats(@applies).map(it => it.expansion.bytes).join(" or ")
+  }
+
+  // Whatever the wording, the reader can see every meaning that applies.
+  claim if result is some(words) { every meaning in @applies { tells(words.bytes, meaning, @applies) } }
+
   words = without_repeats(@applies).map(meaning => meaning.expansion).join(" or ")
+  spec parts = without_repeats(@applies).map(meaning => meaning.expansion.bytes)
+  prove every i, kept in without_repeats(@applies) {
+    words.contains(kept.expansion) and ("either ".bytes + words.bytes).contains(kept.expansion)
+  } by {
+    kept_by_join(parts, " or ", i)
+    kept_between("either ", words, [], kept.expansion)
+  }
+
   match @outcome() {
     :unexplained => none
     :clear => words
     :tied => "either {words}"
+  }
+}
+
+// Whether the text has this meaning, in the words of any of `among` that's the same.
+pub spec fn tells(text: [u8], meaning: Meaning, among: [Meaning]) -> Bool {
+  any same in among {
+    meaning_key(same.expansion) == meaning_key(meaning.expansion) and text.contains(same.expansion)
   }
 }
