@@ -1,7 +1,9 @@
 // Explains a whole memo.
+part promises
+
 import /share/letters { key_of }
 import /share/meanings { Meaning, Scope }
-import ./resolving { Finding, Origin, resolve }
+import ./resolving { Finding, Origin, resolve, still_tells_all, tells_all }
 import ./scanning { Mention, mentions_in }
 
 // The approved meanings, by their letters' key.
@@ -48,6 +50,7 @@ pub fn explain(memo: Str, index: Index, origin: Origin, own: Scope?) -> Reading 
   // Each acronym is resolved from its own meanings, for this writer and this reader.
   claim every acronym, finding in result.findings {
     key_of(finding.letters) == acronym
+      and resolve(finding.letters, meanings_of(index, acronym), origin, own) returns _
       and finding == resolve(finding.letters, meanings_of(index, acronym), origin, own)
   }
 
@@ -118,11 +121,26 @@ pub fn Reading.as_text(self) -> Text {
   // Each piece is kept, and nothing is added but the words after an acronym's first appearance.
   claim result.bytes == @pieces.flat_map(piece => piece.text.bytes + insertion(piece, @findings))
 
+  // Every meaning that applies to such an acronym can be read.
+  claim every piece in @pieces { is_told(result.bytes, piece, @findings) }
+
   var text = ""
-  for piece in @pieces {
+  for done, piece in @pieces {
+    invariant every i in 0..done { is_told(text.bytes, @pieces[i], @findings) }
+
+    spec earlier = text.bytes
     text.add(piece.text)
-    if piece.is_first and @finding_for(piece)?.spelled_out() is some(words) {
+    if piece.is_first
+        and @finding_for(piece) is some(finding)
+        and finding.spelled_out() is some(words) {
+      proof still_tells_all(text.bytes + " [".bytes, words.bytes, "]", finding)
       text.add(" [{words}]")
+    }
+
+    prove every _, finding in @findings {
+      if tells_all(earlier, finding) { tells_all(text.bytes, finding) }
+    } by {
+      still_tells_all([], earlier, text.bytes[earlier.size..], finding)
     }
   }
 
@@ -130,8 +148,16 @@ pub fn Reading.as_text(self) -> Text {
 }
 
 spec fn insertion(piece: Piece, findings: Map<Text, Finding>) -> [u8] {
-  key = piece.acronym else return []
-  finding = findings.get(key) else return []
+  finding = finding_at_first(piece, findings) else return []
   words = finding.spelled_out() else return []
-  if piece.is_first { " [".bytes + words.bytes + "]".bytes } else { [] }
+  " [".bytes + words.bytes + "]".bytes
+}
+
+spec fn is_told(text: [u8], piece: Piece, findings: Map<Text, Finding>) -> Bool {
+  finding = finding_at_first(piece, findings) else return true
+  tells_all(text, finding)
+}
+
+spec fn finding_at_first(piece: Piece, findings: Map<Text, Finding>) -> Finding? {
+  if piece.is_first and piece.acronym is some(key) { findings.get(key) } else { none }
 }

@@ -60,7 +60,9 @@ pub fn without_repeats(all: [Meaning]) -> List<Meaning> {
   }
 
   claim every i in 0..result.size {
-    every j in 0..i { meaning_key(result[i].expansion) != meaning_key(result[j].expansion) }
+    every j in 0..i {
+      meaning_key(result[i].expansion) != meaning_key(result[j].expansion)
+    }
   }
 
   var different = List<Meaning>()
@@ -88,7 +90,7 @@ pub data Finding {
 pub fn resolve(letters: Str, all: [Meaning], origin: Origin, own: Scope?) -> Finding {
   claim result.applies == entitled(all, origin)
   claim if own is some(scope) {
-    result.clashes == clashes(all, origin, scope)
+    clashes(all, origin, scope) returns _ and result.clashes == clashes(all, origin, scope)
   } else {
     result.clashes.is_empty()
   }
@@ -121,14 +123,18 @@ pub fn Finding.outcome(self) -> Outcome {
 // The words that go into the memo.
 pub fn Finding.spelled_out(self) -> Text? {
   claim (result is none) == @applies.is_empty()
-  claim if @outcome() is :clear { any meaning in @applies { result == meaning.expansion } }
+  claim if @outcome() is :clear {
+    any meaning in @applies { result == meaning.expansion }
+  }
+
   claim if @outcome() is :tied {
     result is some(words)
-      and words.bytes == "either ".bytes + without_repeats(@applies).map(it => it.expansion.bytes).join(" or ")
+      and words.bytes
+        == "either ".bytes + without_repeats(@applies).map(it => it.expansion.bytes).join(" or ")
   }
 
   // Whatever the wording, the reader can see every meaning that applies.
-  claim if result is some(words) { every meaning in @applies { tells(words.bytes, meaning, @applies) } }
+  claim if result is some(words) { tells_all(words.bytes, self) }
 
   words = without_repeats(@applies).map(meaning => meaning.expansion).join(" or ")
   spec parts = without_repeats(@applies).map(meaning => meaning.expansion.bytes)
@@ -146,9 +152,25 @@ pub fn Finding.spelled_out(self) -> Text? {
   }
 }
 
-// Whether the text has this meaning, in the words of any of `among` that's the same.
-pub spec fn tells(text: [u8], meaning: Meaning, among: [Meaning]) -> Bool {
-  any same in among {
-    meaning_key(same.expansion) == meaning_key(meaning.expansion) and text.contains(same.expansion)
+// Whether the text has every meaning that applies. One that's shared needs only one of its
+// wordings.
+pub spec fn tells_all(text: [u8], finding: Finding) -> Bool {
+  every meaning in finding.applies {
+    any same in finding.applies {
+      meaning_key(same.expansion) == meaning_key(meaning.expansion)
+        and text.contains(same.expansion)
+    }
+  }
+}
+
+pub proof fn still_tells_all(before: [u8], text: [u8], after: [u8], finding: Finding) {
+  require tells_all(text, finding)
+
+  claim tells_all(before + text + after, finding)
+
+  prove every same in finding.applies {
+    if text.contains(same.expansion) { (before + text + after).contains(same.expansion) }
+  } by {
+    kept_between(before, text, after, same.expansion)
   }
 }
