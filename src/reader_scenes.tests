@@ -25,7 +25,7 @@ fn stocked_company() -> Company {
   firm
 }
 
-fn reading(reader: TestClient, memo: Str, source: Str) -> BrowserTab {
+pub fn reading(reader: TestClient, memo: Str, source: Str) -> BrowserTab {
   tab = reader.open_tab("/")
   tab.paste("Memo", memo)
   choose(tab, source)

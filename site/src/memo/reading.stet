@@ -114,7 +114,7 @@ fn cut_up(memo: Str, mentions: [Mention]) -> List<Piece> {
   pieces
 }
 
-pub fn Reading.finding_for(self, piece: Piece) -> Finding? { @findings.get(try piece.acronym) }
+fn Reading.finding_for(self, piece: Piece) -> Finding? { @findings.get(try piece.acronym) }
 
 // The memo with its acronyms spelled out, in the square brackets that mark an editor's insertion.
 pub fn Reading.as_text(self) -> Text {

@@ -65,9 +65,15 @@ pub fn without_repeats(all: [Meaning]) -> List<Meaning> {
     }
   }
 
-  var different = List<Meaning>()
+  var different = List<Meaning>(), seen = Set<Text>()
   for meaning in all {
-    if not different.any(kept => are_alike(kept, meaning)) { different.push(meaning) }
+    invariant every known: Text {
+      seen.has(known) == any kept in different { meaning_key(kept.expansion) == known }
+    }
+
+    key = meaning_key(meaning.expansion)
+    if not seen.has(key) { different.push(meaning) }
+    seen.add(key)
   }
 
   different

@@ -1,0 +1,48 @@
+// The real page, with a dictionary as large as a big company's.
+import calls { Edit }
+import test_tabs { css }
+import server/scenarios { TestClient }
+import ../share/meanings { Wording }
+import ./account { signed_in }
+import ./company { suggestion }
+import ./departments
+import ./main { play }
+import ./people { Placement, id_of }
+import ./reader_scenes { reading }
+import ./suggestions
+
+with scenarios, test_tabs
+
+const team_count = 50
+
+// Each team has its own meaning for PM, and `others_each` acronyms that no other uses. The admin
+// edits each team in turn, and is returned as a reader who belongs to the last.
+fn reader_in_large_company(others_each: Int) -> TestClient {
+  admin = signed_in("admin")
+  admin_id = id_of(admin, "admin")
+  var seat = Placement { department_id: none, is_editor: false }
+  for team in 0..team_count {
+    id = admin.send(Server.departments.add("Team {team}"))
+    move = Edit.of(seat, Placement { department_id: id, is_editor: true })
+    seat = admin.send(Server.people.place(admin_id, move))
+    _ = admin.send(suggestion("PM", "Manager of project {team}", [id]))
+    for n in 0..others_each {
+      wording = Wording { expansion: "Term {n} of team {team}", note: "A note. ".repeat(50) }
+      _ = admin.send(Server.suggestions.add("T{team}N{n}X", wording, [id]))
+    }
+  }
+
+  admin
+}
+
+// This once froze the tab for over a minute, so the time limit is part of the test.
+test "a tie of fifty meanings is shown whole, however often the memo uses its letters" {
+  set_time_limit(30s)
+  play(() => {
+    tab = reading(reader_in_large_company(0), "Ask the PM.\n".repeat(3_000), "I’m not sure")
+    sides = List.filled_by(team_count, team => "Manager of project {team}")
+    expect tab.texts(css(".gloss")) == ["[either {sides.join(" or ")}]"]
+    expect tab.count(css(".margin .tied li p")) == team_count
+    expect tab.count(css(".acronym.tied")) == 3_000
+  })
+}
