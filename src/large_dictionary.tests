@@ -1,14 +1,14 @@
 // The real page, with a dictionary as large as a big company's.
 import calls { Edit }
 import test_tabs { css }
-import server/scenarios { TestClient }
+import server/scenarios { TestClient, becomes_true }
 import ../share/meanings { Wording }
 import ./account { signed_in }
 import ./company { suggestion }
 import ./departments
 import ./main { play }
 import ./people { Placement, id_of }
-import ./reader_scenes { reading }
+import ./reader_scenes { choose, copy_of, memo_in, reading }
 import ./suggestions
 
 with scenarios, test_tabs
@@ -44,5 +44,47 @@ test "a tie of fifty meanings is shown whole, however often the memo uses its le
     expect tab.texts(css(".gloss")) == ["[either {sides.join(" or ")}]"]
     expect tab.count(css(".margin .tied li p")) == team_count
     expect tab.count(css(".acronym.tied")) == 3_000
+  })
+}
+
+// One scene has all of these steps, since filling the dictionary takes most of its time.
+test "the page works with five thousand meanings" {
+  set_time_limit(5m)
+  play(() => {
+    reader = reader_in_large_company(99)
+
+    // The first meaning that was saved, and the last, which is the reader's team's.
+    tab = reading(reader, "PM T49N98X", "Team 0")
+    expect memo_in(tab) == "PM [Manager of project 0] T49N98X"
+    expect tab.texts(css(".margin .clashing li")) == [
+      "PM Team 49 uses it for Manager of project 49, but here it’s Manager of project 0.",
+      "T49N98X Team 49 uses it for Term 98 of team 49, but the writer may not.",
+    ]
+
+    tab.click("Clear")
+    expect tab.texts(css(".false-friend a")) == ["PM"]
+
+    // A tenth of the dictionary, from every team.
+    var memo = "", spelled_out = ""
+    for team in 0..team_count {
+      for n in 0..99 by 10 {
+        memo.add("T{team}N{n}X\n")
+        spelled_out.add("T{team}N{n}X [Term {n} of team {team}]\n")
+      }
+    }
+
+    choose(tab, "I’m not sure")
+    tab.paste("Memo", memo)
+    expect copy_of(tab) == spelled_out and tab.texts(css(".margin h2")) == ["Spelled out 500"]
+
+    tab.type("Memo", "GL")
+    _ = reader.send(suggestion("GL", "General ledger", ["company"]))
+    expect becomes_true(5s, () => memo_in(tab) == "GL [General ledger]")
+
+    tab.click("Dictionary")
+    expect tab.count(css("tbody tr")) == 25
+    tab.type(css("input[type=search]"), "T49N98X")
+    test_tabs.wait(1s)
+    expect tab.texts(css("tbody .letters, tbody .badge")) == ["T49N98X", "Team 49"]
   })
 }

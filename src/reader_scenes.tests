@@ -32,9 +32,9 @@ pub fn reading(reader: TestClient, memo: Str, source: Str) -> BrowserTab {
   tab
 }
 
-fn choose(tab: BrowserTab, source: Str) { tab.click(css(".sources button", text: source)) }
+pub fn choose(tab: BrowserTab, source: Str) { tab.click(css(".sources button", text: source)) }
 
-fn memo_in(tab: BrowserTab) -> Text { tab.texts(css(".memo-text")).join("") }
+pub fn memo_in(tab: BrowserTab) -> Text { tab.texts(css(".memo-text")).join("") }
 
 test "a memo is explained by where it came from, and can be copied" {
   play(() => {
@@ -211,7 +211,7 @@ fn reading_email(email: Str) -> BrowserTab {
   reading(firm.ann, email, "Finance")
 }
 
-fn copy_of(tab: BrowserTab) -> Text? {
+pub fn copy_of(tab: BrowserTab) -> Text? {
   tab.click("Copy")
   tab.copied()
 }
