@@ -173,6 +173,43 @@ test "a reader explains a gap for the memo's department, and only its letters ar
   })
 }
 
+test "an explained memo has no link, which would tell the server what's in it" {
+  play(() => {
+    tab = reading(stocked_company().ann, "HR AR GL AE EOD HR https://example.com", "Finance")
+    expect tab.texts(css(".explained .margin h2")).size == 4
+    expect tab.count(css(".explained [href]")) == 0
+  })
+}
+
+test "a suggestion that's begun and never sent leaves the memo's letters nowhere" {
+  play(() => {
+    (ann, since) = (Company().ann, checkpoint())
+    tab = reading(ann, "Announce the XRIF.", "Finance")
+    tab.click("Explain XRIF")
+    expect tab.value("Letters") == "XRIF"
+    expect tab.value("Stands for") == "" and tab.value("Note (optional)") == ""
+
+    tab.type("Stands for", "XRIF means layoffs")
+    wait(1m)
+    tab.hide()
+    expect not all_stored(tab).contains("XRIF") and not tab.title().contains("XRIF")
+    expect count_writes_containing("XRIF") == 0 and since.places_reached("XRIF").is_empty()
+
+    tab.reload()
+    expect not all_stored(tab).contains("XRIF") and tab.address() == "/"
+  })
+}
+
+// Every key and value that the page has left in the browser.
+fn all_stored(tab: BrowserTab) -> Text {
+  var all = ""
+  for area in test_tabs.TabStorageArea.all {
+    for key in tab.stored_keys(area) { all.add("{key}={tab.stored(area, key) else ""}\n") }
+  }
+
+  all
+}
+
 test "a memo of a hundred pages is explained to its end" {
   set_time_limit(2m)
   play(() => {

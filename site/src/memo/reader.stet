@@ -24,9 +24,14 @@ fn sources_among(choices: [Department]) -> List<Source> {
 }
 
 pub view MemoReader(glossary: Glossary, choices: [Department], own: Department?) {
-  // Nothing in here can send the memo anywhere, or store it.
+  // Nothing in here can send the memo, store it or log it.
   claim never uses network
   claim never uses Storage
+  claim never uses Log
+  claim never uses Stdout
+
+  // An address reaches the server, and stays in the browser's history. Links are left to a test.
+  claim never uses Nav
 
   live sources = sources_among(choices)
   live source = @sources.first_where(it => it.origin == @chosen)
