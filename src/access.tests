@@ -6,8 +6,8 @@ import ./account { joined, signed_in }
 import ./main { play }
 import ./people { invited }
 import ./review
-import ./company { Company, hired, suggested, suggestion }
-import ./departments
+import ./company { Company, hired, newest, suggested, suggestion }
+import ./departments { Department }
 
 // This finds each export by itself, and fails if a member can use what isn't theirs.
 test "each route keeps users apart" with scenarios {
@@ -40,9 +40,22 @@ test "only an admin can tell what a member's email address is" with scenarios {
 
 test "only the author and her editor can tell why a suggestion was declined" with scenarios {
   set_time_limit(5m)
+  expect_secret_reason(was_approved: false)
+}
+
+// Everyone is shown a retired meaning, so its reason has more ways to leak.
+test "only the author and her editor can tell why a meaning was retired" with scenarios {
+  set_time_limit(5m)
+  expect_secret_reason(was_approved: true)
+}
+
+fn expect_secret_reason(was_approved: Bool) {
   two_worlds.run(play, worlds => {
     firm = Company()
-    seen = Seen.of(suggested(firm.ann, "PO", "Post office", firm.finance))
+    legal = firm.admin.send(Server.departments.add("Legal"))
+    entry = suggested(firm.ann, "PO", "Post office", firm.finance)
+    if was_approved { firm.fay.send(Server.review.approve(Seen.of(entry))) }
+    seen = Seen.of(newest(firm.ann).entry)
     _ = worlds.secretly_either(
       owner: firm.ann,
       outsiders: [firm.sam, firm.admin, anonymous()],
@@ -50,10 +63,14 @@ test "only the author and her editor can tell why a suggestion was declined" wit
       () => firm.fay.post_call(Server.review.turn_down(seen, "That's rare.")),
     )
 
-    // The search can't make up this call by itself.
-    sales = Seen.of(departments.Department { id: firm.sales, name: "Sales" })
-    for outsider in [firm.sam, firm.admin, anonymous()] {
-      _ = outsider.post_call(Server.departments.remove(sales))
+    // The search can't make up these calls by itself. Only Legal can be removed.
+    for department in [
+      Department { id: firm.sales, name: "Sales" },
+      Department { id: legal, name: "Legal" },
+    ] {
+      for outsider in [firm.sam, anonymous(), firm.admin] {
+        _ = outsider.post_call(Server.departments.remove(Seen.of(department)))
+      }
     }
   })
 }
