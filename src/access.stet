@@ -95,6 +95,16 @@ pub fn refusal(db: State, caller: Caller, saved: Entry, action: Action) -> Str? 
     (result is none) == (is_its_editor and saved.status is not :approved)
   }
 
+  claim if action is :turn_down {
+    (result is none) == (is_its_editor and saved.status is :waiting | :approved)
+  }
+
+  // An author can reword or withdraw a suggestion until it's approved, and no other member can.
+  claim if action is :reword | :remove {
+    is_own_suggestion = saved.author_id == caller.id and saved.status is :waiting | :declined
+    if is_own_suggestion { result is none } else { is_its_editor or result is not none }
+  }
+
   entry_rules(
     action,
     saved.status,

@@ -74,6 +74,16 @@ spec fn is_as_saved(meaning: Meaning, db: State) -> Bool {
 
 // Gives the company-wide entries first, and then each department's.
 export query look_up(user: User, db: State, letters: Text) -> List<Listed> {
+  // Only its author and its editors are shown a suggestion that was declined.
+  claim if succeeds {
+    every listed in result {
+      db.entries.row(listed.entry.id) is some(saved)
+        and (saved.status is not :declined
+          or saved.author_id == user.id
+          or db.is_editor_of(saved.scope, user.id, user.role))
+    }
+  }
+
   caller = Caller.reading(user)
   found = listing.of(db, caller, access.entries_with_key(db, caller, key_of(letters)))
   found.sorted_by(listed => (listed.entry.scope is not :company, listed.used_by[..]))

@@ -79,7 +79,9 @@ pub State is saved_state.Stored {
     is_admin = roles.is_admin(tx.role)
 
     only_own_name = names.all_changes(before.names, (id, _, _) => id == tx.user_id)
-    tx.guard_rule("only an admin can set someone else's name", is_admin or only_own_name)
+    kept_names =
+      tx.keeps_rule("only an admin can set someone else's name", is_admin or only_own_name)
+    proved require kept_names
 
     same_departments = departments.all_changes(before.departments, (_, _, _) => false)
     kept_departments =
@@ -95,6 +97,11 @@ pub State is saved_state.Stored {
       is_admin or only_own_seat,
     )
     proved require kept_seats
+
+    no_editor_moved = seats.all_old_rows(before.seats, seat => not seat.is_editor)
+    kept_editors =
+      tx.keeps_rule("only an admin can move or unseat an editor", is_admin or no_editor_moved)
+    proved require kept_editors
 
     only_own_decisions = entries.all_changes(before.entries, (_, _, saved) => {
       entry = saved else return true

@@ -65,6 +65,13 @@ test "only an admin can appoint an editor or move someone else" {
   expect not is_allowed("fay", db => db.seats.put("fay", editing))
 }
 
+test "only an admin can move or unseat an editor" {
+  plain = Seat { department_id: each("finance", "sales"), is_editor: false }
+  who = each("admin", "fay")
+  expect is_allowed(who, db => db.seats.put("fay", plain)) == (who == "admin")
+  expect is_allowed(who, db => db.seats.remove("fay")) == (who == "admin")
+}
+
 test "nobody is left in a department that doesn't exist" {
   expect not is_allowed("admin", db => db.departments.remove("sales"))
   expect not is_allowed("ann", db => db.seats.put("ann", Seat {
@@ -106,6 +113,13 @@ test "a meaning keeps its department, its letters and its author" {
   expect not is_allowed("ann", db => db.entries.put("waiting", moved))
   expect is_allowed("ann", db => db.entries.put("new", suggested("GL")))
   expect not is_allowed("sam", db => db.entries.put("new", suggested("GL")))
+}
+
+test "a reason goes from a meaning's editor to its author" {
+  (sender, owner) = (each("fay", "sam", "ann", "admin"), each("ann", "sam"))
+  id = each("approved", "missing")
+  expect is_allowed(sender, db => db.feedback.put(id, Private(owner, Feedback { reason: "No." })))
+    == (sender == "fay" and owner == "ann" and id == "approved")
 }
 
 test "no meaning is left in a department that doesn't exist" {
