@@ -2,6 +2,7 @@ import test_tabs { css }
 import server/scenarios { TestClient, anonymous, checkpoint }
 import ./account { mailed_code, signed_in }
 import ./company { Company }
+import ./departments
 import ./main { play }
 import ./people
 import ./reset
@@ -110,5 +111,22 @@ test "an editor who is disabled doesn't come back as an editor" with scenarios {
     }
 
     expect not signed_in("Fay").send(Server.account.me()).is_editor
+  })
+}
+
+test "a withdrawn invitation ends its link, and frees its seat" with scenarios {
+  play(() => {
+    (admin, since) = (signed_in("admin"), checkpoint())
+    legal = admin.send(Server.departments.add("Legal"))
+    admin.send(Server.people.invite("Lee", "lee@example.com", :member))
+    (id, code) = (id_of(admin, "Lee"), mailed_code("Lee", since))
+    nowhere = Placement { department_id: none, is_editor: false }
+    seat = Placement { department_id: legal, is_editor: true }
+    _ = admin.send(Server.people.place(id, Edit.of(nowhere, seat)))
+
+    admin.send(Server.people.withdraw(id))
+    expect anonymous().send(Server.reset.set_password(code, "a-password")) fails e
+      and e.kind is :invalid
+    expect not admin.send(Server.departments.summaries())[0].is_in_use
   })
 }

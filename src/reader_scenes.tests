@@ -60,6 +60,23 @@ test "nothing is spelled out until the reader says where the memo came from" {
   })
 }
 
+test "a company-wide memo gets no department's meaning, not even the reader's" {
+  play(() => {
+    tab = reading(stocked_company().ann, "PR, HR, AE", "Company-wide")
+    expect memo_in(tab) == "PR [Public relations], HR [Human resources], AE"
+    expect tab.texts(css(".margin .clashing strong")) == ["HR", "AE"]
+    expect tab.texts(css(".margin .unexplained strong")) == ["AE"]
+  })
+}
+
+test "the longest letters and words, in the widest characters, are saved and spelled out" {
+  play(() => {
+    (firm, letters, words) = (Company(), "𐐀".repeat(16), "𐐀".repeat(120))
+    _ = suggested(firm.fay, letters, words, firm.finance)
+    expect memo_in(reading(firm.ann, letters, "Finance")) == "{letters} [{words}]"
+  })
+}
+
 test "an open memo uses a meaning from when it's approved until it's retired" {
   play(() => {
     firm = stocked_company()

@@ -38,6 +38,10 @@ test "a doubtful word counts only if it's in the dictionary" {
   expect found("Q3 Q4 DevOps FinOps NOTE URGENT CONFIDENTIAL") == "Q3 DevOps NOTE"
 }
 
+test "an unknown word has up to eight characters, and no more small letters than capitals" {
+  expect found("EBITDARM EBITDARMS E.B.I.T.D.A.R.M. SaaS XyzZy") == "EBITDARM E.B.I.T.D.A.R.M. SaaS"
+}
+
 test "a time of day isn't an acronym" {
   expect found("by 5 PM, 9:30 A.M. or 11AM") == ""
   expect found("the PM, 2 PMs, the Q1 PM and the 2027 PM") == "PM PMs PM PM"
@@ -58,6 +62,10 @@ test "links and addresses are left alone" {
   expect found("MAILTO:HR.www.PO@example.com FP&A.example.com/HR") == ""
 }
 
+test "an @ after a letter makes an address, even with no dotted name" {
+  expect found("PM@5, cc:@HR") == "HR"
+}
+
 test "other punctuation doesn't part an address from its neighbors, except at a link's start" {
   expect found("HR:hr@example.com,PO (https://example.com)PO") == ""
   expect found("HR:https://example.com/@PO") == "HR"
@@ -70,6 +78,15 @@ test "any acronym that can be saved can be found" (picks: List<u8>) {
 
   mentions = mentions_in("see {word} now", Set.of([key_of(word)]))
   expect mentions.map(mention => key_of(mention.letters)) == [key_of(word)]
+}
+
+test "the longest acronym, with the most parts, is found whole" (picks: [u8; 7]) {
+  joiners = ["-", "-", "/", ".", "&"]
+  word = "AB" + picks.map(pick => "{joiners[pick % 5]}{["C", "7", "x"][pick % 3]}").join("")
+  expect word.size == max_letters and is_acronym(word)
+
+  mentions = mentions_in("see {word} now", Set.of([key_of(word)]))
+  expect mentions.map(mention => mention.letters) == [word]
 }
 
 test "mentions are in order and never overlap" (picks: List<u8>, noise: Text) {
