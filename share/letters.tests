@@ -19,3 +19,16 @@ test "case, dots and a plural make no difference to the key" {
 test "several purchase orders aren't a point of sale" {
   expect key_of("POs") == "PO" and key_of("POS") == "POS" and key_of("DevOps") == "DEVOPS"
 }
+
+// The proofs take `key_of` on trust. If two acronyms had one key, each would get the other's
+// meanings.
+test "nothing else makes two acronyms the same" {
+  all = [
+    "PL", "LP", "P&L", "P/L", "P-L", "PLL", "PLS", "PL1", "PL2", "PL27", "1PL", "TUV", "TÜV",
+    "ABCDEFGHIJKLMNOP", "ABCDEFGHIJKLMNOQ",
+  ]
+
+  for a in all {
+    for b in all { expect (key_of(a) == key_of(b)) == (a == b) }
+  }
+}

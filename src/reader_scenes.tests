@@ -163,6 +163,20 @@ test "the margin has the warnings, the ties, the gaps and the rest" {
   })
 }
 
+test "a warning names each of the reader's meanings, and marks the first appearance" {
+  play(() => {
+    firm = stocked_company()
+    _ = suggested(firm.sam, "AR", "Acceptance rate", firm.sales)
+    tab = reading(firm.fay, "AR, AE, AR", "Sales")
+    expect tab.texts(css(".margin .clashing li")) == [
+      "AR Finance uses it for Accounts receivable or Annual report, but here it’s Acceptance rate.",
+    ]
+
+    sign = "[aria-label='Your department uses this differently']"
+    expect tab.count(css(sign)) == 1 and tab.count(css(".acronym.first.clashing {sign}")) == 1
+  })
+}
+
 test "a newcomer gets warnings once she says which department she's in" {
   play(() => {
     _ = stocked_company()

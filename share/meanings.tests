@@ -1,0 +1,33 @@
+// The proofs about ties take `meaning_key` on trust. If it gave two meanings one key, a tie would
+// be settled in silence.
+import sim
+
+// Words that are easily mistaken for one another.
+const words: [Str] = [
+  "order", "orders", "c", "c++", "resume", "résumé", "1", "2", "of", "&", "人事",
+]
+
+type Picks = List<u8> where it.size <= 14
+
+fn words_for(picks: [u8]) -> List<Text> { picks.map(pick => Text(words[pick % words.size])) }
+
+fn written_somehow(phrase: [Text]) -> Text {
+  var text = " ".repeat(Sim.below(2))
+  for word in phrase {
+    text.add(if Sim.below(2) == 0 { unicode.upper(word) } else { word })
+    text.add([" ", "  ", "-", " - ", "\t", "\u{a0}"][Sim.below(6)])
+  }
+
+  text
+}
+
+test "meanings are the same just when their words are, in order" (start: Picks, a: [u8; 2], b: u8) {
+  phrase = words_for(start + a)
+  for ending in [[a[0], a[1]], [a[1], a[0]], [a[0], b], [b, a[1]]] {
+    other = words_for(start + ending)
+    expect (meaning_key(written_somehow(phrase)) == meaning_key(written_somehow(other)))
+      == (phrase == other)
+  }
+
+  expect meaning_key(written_somehow(phrase)) != meaning_key(written_somehow(phrase[1..]))
+}
