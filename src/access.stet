@@ -60,6 +60,7 @@ pub fn current_entries(db: State) -> List<(Text, Entry)> {
   claim with_status(result, :approved) == with_status(rows, :approved)
   claim with_status(result, :waiting) == with_status(rows, :waiting)
 
+  // Leaving out the other rows loses none of either kind.
   proof current_rows_are_kept(rows, :approved)
   proof current_rows_are_kept(rows, :waiting)
   db.entries.all().to_list().filter(((_, saved)) => saved.status is :approved | :waiting)

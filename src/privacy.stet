@@ -96,6 +96,7 @@ pub fn desk_keeps_secret(edit db: State, user: User, secret: Secret) -> ProofOnl
   proof_only(identical(before, after))
 }
 
+// Lets a step compare two listings, though either may fail.
 fn listed_or_none(db: State, caller: Caller, rows: [(Text, Entry)]) -> List<Listed>? {
   listing.of(db, caller, rows) catch _ { return none }
 }

@@ -26,7 +26,6 @@ pub fn read_through(memo: Str, all: [Meaning], origin: Origin, own: Scope?) -> (
   claim every key, finding in result.0.findings { warns_rightly(finding, key, all, own) }
 
   index = index_of(all)
-  prove every key: Text { is_group(meanings_of(index, key), key, all) }
   explained = explain(memo, index, origin, own)
   prove every key, finding in explained.findings {
     applies_rightly(finding, key, all, origin) and warns_rightly(finding, key, all, own)
@@ -100,7 +99,4 @@ proof fn has_first_appearance(pieces: [Piece], key: Text) {
   require any piece in pieces { piece.acronym == key }
 
   claim any piece in pieces { piece.acronym == key and piece.is_first }
-
-  at = pieces.find_where(piece => piece.acronym == key) else return
-  prove pieces[at].is_first
 }

@@ -3,14 +3,14 @@ part promises
 
 import /share/letters { key_of }
 import /share/meanings { Meaning, Scope }
-import ./resolving { Finding, Origin, resolve, still_tells_all, tells_all }
+import ./resolving { Finding, Origin, resolve, tells_all }
 import ./scanning { Mention, mentions_in }
 
 // The approved meanings, by their letters' key.
 pub type Index = Map<Text, List<Meaning>>
 
 pub fn index_of(all: [Meaning]) -> Index {
-  // Some letters have all of their meanings, in order, and no others. So a tie keeps both sides.
+  // Each acronym has all of its meanings, in order, and no others. So a tie keeps both sides.
   claim every key: Text {
     meanings_of(result, key) == all.filter(meaning => key_of(meaning.letters) == key)
   }
@@ -93,7 +93,6 @@ fn cut_up(memo: Str, mentions: [Mention]) -> List<Piece> {
 
   var pieces = List<Piece>(), seen = Set<Text>(), done = 0
   for mention in mentions {
-    invariant are_firsts_marked(pieces)
     invariant every known: Text {
       seen.has(known) == any i in 0..pieces.size { pieces[i].acronym == known }
     }
@@ -128,19 +127,11 @@ pub fn Reading.as_text(self) -> Text {
   for done, piece in @pieces {
     invariant every i in 0..done { is_told(text.bytes, @pieces[i], @findings) }
 
-    spec earlier = text.bytes
     text.add(piece.text)
     if piece.is_first
         and @finding_for(piece) is some(finding)
         and finding.spelled_out() is some(words) {
-      proof still_tells_all(text.bytes + " [".bytes, words.bytes, "]", finding)
       text.add(" [{words}]")
-    }
-
-    prove every _, finding in @findings {
-      if tells_all(earlier, finding) { tells_all(text.bytes, finding) }
-    } by {
-      still_tells_all([], earlier, text.bytes[earlier.size..], finding)
     }
   }
 

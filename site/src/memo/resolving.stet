@@ -1,6 +1,5 @@
 // Decides what one acronym means in a memo. Each function here is given that acronym's meanings.
 import /share/meanings { Meaning, Scope, meaning_key }
-import ./containing { kept_between, kept_by_join }
 
 // Where the reader says that a memo came from.
 pub type Origin = from(Scope) | unsure
@@ -148,7 +147,6 @@ pub fn Finding.spelled_out(self) -> Text? {
     words.contains(kept.expansion) and ("either ".bytes + words.bytes).contains(kept.expansion)
   } by {
     kept_by_join(parts, " or ", i)
-    kept_between("either ", words, [], kept.expansion)
   }
 
   match @outcome() {
@@ -169,14 +167,11 @@ pub spec fn tells_all(text: [u8], finding: Finding) -> Bool {
   }
 }
 
-pub proof fn still_tells_all(before: [u8], text: [u8], after: [u8], finding: Finding) {
-  require tells_all(text, finding)
+proof fn kept_by_join(parts: [[u8]], separator: [u8], at: Int) {
+  require 0 <= at < parts.size
 
-  claim tells_all(before + text + after, finding)
+  claim parts.join(separator).contains(parts[at])
 
-  prove every same in finding.applies {
-    if text.contains(same.expansion) { (before + text + after).contains(same.expansion) }
-  } by {
-    kept_between(before, text, after, same.expansion)
-  }
+  last = parts.size - 1
+  if at < last { kept_by_join(parts[..last], separator, at) }
 }
