@@ -30,25 +30,42 @@ Times, links and email addresses are left alone. Text can't always settle what i
 
 ## What's proved and what's tested
 
-**Proved for every change that the server can make:**
+A proof is about the calls that return, so none rules out a panic or says how long something takes. Those about the server trust Stet's store and its sign-in.
+
+**Proved for every change that the server can make,** in src/state.stet:
 - Only a department's own editor can approve its meanings, or change or remove an approved one. For company-wide meanings that's an admin.
-- Only an admin can appoint an editor, move someone else, or change the list of departments.
+- Only an admin can appoint, move or unseat an editor, move or rename someone else, or change the list of departments.
 - A meaning keeps its department, its letters and its author, and no person or meaning is left in a department that has gone.
+- Only a meaning's editor can save a reason for it.
 
-**Proved about explaining a memo,** given the acronyms that were found and their meanings:
-- The meanings that apply are all of the writer's department's, or if it has none, all of the company-wide ones. Two that differ are never counted as one.
+Each is also checked before a change is saved. Rows that another release saved are only checked for departments that have gone, when the server starts.
+
+**Proved about what the server answers:**
+- The dictionary that the page downloads has each approved meaning once, just as it was saved, and no other. It says that a suggestion is waiting for just those letters that have one.
+- Looking up an acronym shows a declined suggestion only to its author and its editors. That the other lists don't show it to anyone else is only tested.
+- An editor's reason makes no difference to a look-up, a list of one's own suggestions or the review queue, or to a refusal of one, except for that meaning's author and editors. The other requests are only tested for such a leak, and timing isn't covered.
+- The check of permissions lets an editor decide on her own department's meanings, and an author reword or withdraw a suggestion until it's approved. That the request then does what was asked is only tested.
+
+**Proved about explaining a memo,** from the downloaded dictionary to the text that's copied. site/src/memo/promises.stet joins up the steps.
+- Each acronym that's found gets all of the writer's department's meanings, or if it has none, all of the company-wide ones, and no others. If the reader isn't sure of the writer, it gets every meaning that those letters have.
+- Each of those meanings is in the text. Two that differ are given as "either … or …", and one that's shared is given once. An acronym with none counts as unexplained.
 - The clashes are exactly those meanings that the reader's department would use and the memo doesn't.
-- The pieces that the memo is cut into add up to the memo, and just the first appearance of each acronym is marked for spelling out.
+- The text is the whole memo, with nothing added but those words, in brackets after each acronym's first appearance.
 
-**Checked by the compiler:** the memo's view, with all that it draws, can't use the network or the browser's storage. Only one function can read an editor's reason, and it's proved to give that only to the author and that meaning's editors.
+These proofs take three things on trust, which are only tested: finding a memo's acronyms, telling when two spellings or wordings are the same, and the views, which pass in the writer and the reader, and draw or copy the answer.
+
+**Checked by the compiler:** the memo's view, with all that it draws, can't use the network, the browser's storage or its console, or change the page's address. That leaves out links, what Stet or the browser keeps of a field by itself, and what's handed to the suggestion form. Only one function can read an editor's reason.
+
+**Checked on every change, but not proved:** a department never has the same meaning twice among those that are approved or waiting.
 
 **Only tested:**
-- Finding a memo's acronyms, telling when two spellings or wordings are the same, and giving the page only approved meanings.
 - That times and addresses are left alone, that the acronyms beside them are found, and that a no-break space changes nothing. These are tried on generated emails.
-- Everything that a screen shows or copies. The letters in the notes are measured in Chromium.
-- That the page doesn't keep a memo through a reload, a closed tab or a sign-out, and that "Explain" passes just the letters to the suggestion form.
-- Who may join, who sees declined suggestions and email addresses, and that duplicates are refused.
+- Everything that a screen shows. The letters in the notes are measured in Chromium.
+- That the page doesn't keep a memo through a reload, a closed tab or a sign-out, that an explained memo has no links, and that "Explain" passes just the letters to a form that stores nothing.
+- That suggesting, approving, turning down, rewording and removing do what was asked. Generated steps are compared with a plain list, in src/model.tests.
+- Who may join, and who sees email addresses.
 - Stale screens, people acting at once, lost replies and restarts.
+- Size. The page and the built server are each tried with 5,000 meanings. The page is also tried with a memo of a hundred pages, and with 3,000 appearances of a tie of fifty meanings.
 
 The page uses Stet's look, data table, dialogs, toasts, tabs, menus, tooltips and MultiSelect. A person's department is chosen with a plain select and not the combobox, since the list is short.
 
