@@ -2,6 +2,7 @@
 
 ## Open questions
 - **Should a colon, a comma or a dash part an email address from the text before it?** The owner's rule doesn't list them, so today they don't, and the HR in `HR:hr@example.com` is missed. Before a link it's found, since the rule says where a link begins.
+- **Should letters that look like a link be refused when they're suggested?** `Node.js/API` can be approved, but written that way in a memo it's a link, so it's left alone. Today the rule about links wins.
 
 ## Rules that must always hold
 ### Who may see and do what

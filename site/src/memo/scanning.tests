@@ -71,13 +71,22 @@ test "other punctuation doesn't part an address from its neighbors, except at a 
   expect found("HR:https://example.com/@PO") == "HR"
 }
 
-test "any acronym that can be saved can be found" (picks: List<u8>) {
+test "any acronym that can be saved can be found, unless it's written like a link" (
+  picks: List<u8>,
+) {
   parts = ["A", "B", "Ü", "s", "x", "7", "&", "/", "-", "."]
   word = picks[..min(picks.size, 6)].map(pick => Text(parts[pick % 10])).join("")
   if not is_acronym(word) { return }
 
   mentions = mentions_in("see {word} now", Set.of([key_of(word)]))
-  expect mentions.map(mention => key_of(mention.letters)) == [key_of(word)]
+  is_link = [".ss/", ".sx/", ".xs/", ".xx/"].any(ending => word.contains(ending))
+  expected: List<Text> = if is_link { [] } else { [key_of(word)] }
+  expect mentions.map(mention => key_of(mention.letters)) == expected
+}
+
+test "a link is left alone even if the dictionary has its letters" {
+  word = each("A.ss/A", "Node.js/API")
+  expect is_acronym(word) and mentions_in("see {word} now", Set.of([key_of(word)])).is_empty()
 }
 
 test "the longest acronym, with the most parts, is found whole" (picks: [u8; 7]) {
