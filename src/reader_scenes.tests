@@ -271,6 +271,20 @@ test "a meaning that two departments share is shown once, with its note" {
   })
 }
 
+test "both acronyms beside a slash are spelled out, though each has a lone letter there" {
+  play(() => {
+    firm = Company()
+    _ = suggested(firm.fay, "R&D", "Research", firm.finance)
+    _ = suggested(firm.fay, "P&L", "Profit", firm.finance)
+    _ = suggested(firm.fay, "W-2", "Wages", firm.finance)
+    _ = suggested(firm.fay, "W-4", "Withholding", firm.finance)
+    tab = reading(firm.ann, "See the R&D/P&L split and your W-2/W-4.", "Finance")
+    expect memo_in(tab)
+      == "See the R&D [Research]/P&L [Profit] split and your W-2 [Wages]/W-4 [Withholding]."
+    expect tab.texts(css(".margin h2")) == ["Spelled out 4"]
+  })
+}
+
 // Ann, who is in Sales, reads an email from Finance.
 fn reading_email(email: Str) -> BrowserTab {
   firm = stocked_company()
