@@ -84,6 +84,23 @@ test "any acronym that can be saved can be found, unless it's written like a lin
   expect mentions.map(mention => key_of(mention.letters)) == expected
 }
 
+// Between them, these begin and end with each joiner, beside a lone character or a longer part.
+const shapes: [Str] = [
+  "HR", "Q3", "R&D", "FP&A", "P&ID", "W-2", "8-K", "SOC-1", "X-RAY", "SF-86-C", "U.S", "Ph.D",
+  "M.Sc", "CI/CD", "S/4HANA",
+]
+
+type Shape = Int where 0 <= it < shapes.size
+
+test "a saved acronym is found whatever stands beside it" (picks: [(Shape, u8); 4]) {
+  gaps = ["/", "/", "-", ",", "/5 ", " 5/", "/a/b ", " a/b/", "/Z-9/"]
+  var memo = ""
+  for (shape, gap) in picks { memo.add("{shapes[shape]}{gaps[gap % 9]}") }
+
+  mentions = mentions_in(memo, Set.of(shapes.map(shape => key_of(shape))))
+  expect mentions.map(mention => mention.letters) == picks.map(((shape, _)) => Text(shapes[shape]))
+}
+
 test "a link is left alone even if the dictionary has its letters" {
   word = each("A.ss/A", "Node.js/API")
   expect is_acronym(word) and mentions_in("see {word} now", Set.of([key_of(word)])).is_empty()
