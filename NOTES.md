@@ -44,7 +44,7 @@
 - An acronym has up to 16 characters, with two capitals, or a capital and a digit. It may have &, /, - or . in it.
 - Case, dots and a plural s don't tell acronyms apart, so PoC, P.O.C. and POCs are one. "it" and "It" are never IT, but a shouted "DO IT NOW" has IT in it.
 - Two meanings are the same if their words are, apart from case, spacing and hyphens. Their notes don't count.
-- FY27 is looked up as FY, and HR/IT as HR and IT, unless the dictionary has the whole thing.
+- FY27 is looked up as FY, and HR/IT as HR and IT, unless the dictionary has the whole thing. An & never parts two acronyms, so HR&IT is one, and a row of lone letters such as A/B/C is one too.
 - A word that isn't in the dictionary is listed as unexplained only if it has at most 8 characters, at least two capitals, no more small letters than capitals, and isn't a commonly shouted word such as URGENT.
 - Longer letters after a number, as in "3 PMs", "3 PM&R" or "3 P.M.O.", are an acronym and not a time. In "SOC-2 PM" the PM is taken for a time, but SOC-2 is still read whole.
 - An @ makes an email address if a letter or a digit comes just before it, or if it's between other text and a dotted name. So @HR and cc:@HR hold an acronym, and PM@5 doesn't.

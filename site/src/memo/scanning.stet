@@ -4,7 +4,7 @@ import /share/letters {
   count_chars, is_acronym, is_joiner, is_word_char, key_of, max_letters, singular,
 }
 import ./addresses { without_addresses }
-import ./spans { Span, runs_in }
+import ./spans { Span, merged, runs_in }
 import ./times { without_times }
 
 // One appearance of an acronym, by its bytes in the memo. `letters` leaves out any ending, so it's
@@ -30,7 +30,7 @@ fn mentions_in_chunk(chunk: Str, known: Set<Text>) -> List<Mention> {
   // Most chunks have no capital, and skipping them saves most of the work.
   if count_chars(chunk, unicode.is_upper) == 0 { return [] }
 
-  words = words_in(chunk)
+  words = words_in(chunk, known)
   var mentions = List<Mention>(), done = 0
   for i, word in words {
     if word.start < done { continue }
@@ -42,27 +42,35 @@ fn mentions_in_chunk(chunk: Str, known: Set<Text>) -> List<Mention> {
   mentions
 }
 
-// Splits at punctuation, but keeps "FP&A", "U.S" and "A/B" whole.
-fn words_in(chunk: Str) -> List<Span> {
-  runs = runs_in(chunk, is_word_char)
-  var words = List<Span>()
-  for i, run in runs {
-    if i > 0 and are_inseparable(chunk, runs[i - 1], run) {
-      words[words.size - 1].end = run.end
-    } else {
-      words.push(run)
+// Splits at punctuation, but keeps "FP&A", "U.S" and "A/B" whole. The tightest bonds go first, so
+// that the D and the P of "R&D/P&L" no longer stand alone when its slash is reached.
+fn words_in(chunk: Str, known: Set<Text>) -> List<Span> {
+  var words = runs_in(chunk, is_word_char)
+  words = merged(words, (left, right) => chunk[left.end..right.start] == "&")
+  words = merged(words, (left, right) => is_pair(chunk[left.start..right.end], '.'))
+  words = with_compounds(chunk, words, known)
+  merged(words, (left, right) => is_pair(chunk[left.start..right.end], '/'))
+}
+
+fn is_pair(text: Str, joiner: u8) -> Bool { text.char_count() == 3 and text.has(joiner) }
+
+// Only the dictionary can say that the 2 in "W-2/W-4" belongs to the W before it. Its "A/B" doesn't
+// count, or that would be cut out of "A/B/C".
+fn with_compounds(chunk: Str, parts: [Span], known: Set<Text>) -> List<Span> {
+  var words = List<Span>(), done = 0
+  for i, part in parts {
+    if part.start < done { continue }
+    done = part.end
+    if i + 1 < parts.size
+        and longest_known(chunk, parts[i..], known) is some(found)
+        and found.letters.split('/').list().any(side => side.char_count() > 1) {
+      done = found.end
     }
+
+    words.push(Span { start: part.start, end: done })
   }
 
   words
-}
-
-fn are_inseparable(chunk: Str, left: Span, right: Span) -> Bool {
-  match chunk[left.end..right.start] {
-    "&" => true
-    "." | "/" => chunk[left.start..right.end].char_count() == 3
-    else => false
-  }
 }
 
 // Prefers "CI/CD" to "CI", if the dictionary has both.

@@ -28,6 +28,15 @@ test "letters that belong together are never split" {
   expect found("FP&A ran an A/B test in the U.S. today") == "FP&A A/B U.S."
 }
 
+test "a row of lone letters is read whole, even if the dictionary has its start" {
+  keys: List<Text> = ["A/B", "US"]
+  expect mentions_in("A/B/C U.S.A.", Set.of(keys)).map(it => it.letters) == ["A/B/C", "U.S.A"]
+}
+
+test "an & binds more tightly than a slash or a dot, in the dictionary or not" {
+  expect found("R&D/P&L, 1.M&A and T&E.2") == "R&D P&L M&A T&E"
+}
+
 test "an ending stays with its acronym, but isn't looked up" {
   memo = "KPIs, the CEO’s FY27 plan, PO10442 and EC2"
   expect found(memo) == "KPIs CEO’s FY27 PO10442 EC2"

@@ -18,6 +18,20 @@ pub fn runs_in(text: Str, matches: fn(Char) -> Bool) -> List<Span> {
   runs
 }
 
+// Makes one span of each row of neighbors that belong together.
+pub fn merged(spans: [Span], belong_together: fn(Span, Span) -> Bool) -> List<Span> {
+  var wholes = List<Span>()
+  for i, span in spans {
+    if i > 0 and belong_together(spans[i - 1], span) {
+      wholes[wholes.size - 1].end = span.end
+    } else {
+      wholes.push(span)
+    }
+  }
+
+  wholes
+}
+
 pub fn first_char_is(text: Str, matches: fn(Char) -> Bool) -> Bool {
   var rest = text
   rest.next_char() is some(c) and matches(c)
