@@ -285,6 +285,16 @@ test "both acronyms beside a slash are spelled out, though each has a lone lette
   })
 }
 
+test "the plural of an acronym that ends in a small letter is spelled out" {
+  play(() => {
+    firm = Company()
+    _ = suggested(firm.fay, "MSc", "Master of Science", firm.finance)
+    tab = reading(firm.ann, "We fund two MScs. Each MSc takes a year.", "Finance")
+    expect memo_in(tab) == "We fund two MScs [Master of Science]. Each MSc takes a year."
+    expect tab.texts(css(".margin h2")) == ["Spelled out 1"]
+  })
+}
+
 // Ann, who is in Sales, reads an email from Finance.
 fn reading_email(email: Str) -> BrowserTab {
   firm = stocked_company()
