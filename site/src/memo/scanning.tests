@@ -110,6 +110,14 @@ test "a saved acronym is found whatever stands beside it" (picks: [(Shape, u8); 
   expect mentions.map(mention => mention.letters) == picks.map(((shape, _)) => Text(shapes[shape]))
 }
 
+test "a saved acronym of any shape is found in the plural" {
+  for letters in shapes + ["MWh", "CapEx", "SaaS", "ABCDEFGH-IJKLMNO"] {
+    key = key_of(letters)
+    mentions = mentions_in("two {letters}s", Set.of([copy key]))
+    expect mentions.map(it => (key_of(it.letters), it.end)) == [(key, letters.size + 5)]
+  }
+}
+
 test "a link is left alone even if the dictionary has its letters" {
   word = each("A.ss/A", "Node.js/API")
   expect is_acronym(word) and mentions_in("see {word} now", Set.of([key_of(word)])).is_empty()
