@@ -42,7 +42,7 @@
 - A declined or retired meaning doesn't count as a duplicate, so it can be suggested afresh. The old one then can't come back beside the new.
 - Every member can see waiting and retired meanings. A declined one is seen only by its author and its editors, and goes back to waiting if its author rewords it.
 - An acronym has up to 16 characters, with two capitals, or a capital and a digit. It may have &, /, - or . in it.
-- Case, dots and a plural s don't tell acronyms apart, so PoC, P.O.C. and POCs are one. "it" and "It" are never IT, but a shouted "DO IT NOW" has IT in it.
+- Case, dots and a plural s don't tell acronyms apart, so PoC, P.O.C. and POCs are one. After a small letter, as in MScs, an s is a plural only in a memo, and only if the dictionary has just the word without it. "it" and "It" are never IT, but a shouted "DO IT NOW" has IT in it.
 - Two meanings are the same if their words are, apart from case, spacing and hyphens. Their notes don't count.
 - FY27 is looked up as FY, and HR/IT as HR and IT, unless the dictionary has the whole thing. An & never parts two acronyms, so HR&IT is one, and a row of lone letters such as A/B/C is one too.
 - A word that isn't in the dictionary is listed as unexplained only if it has at most 8 characters, at least two capitals, no more small letters than capitals, and isn't a commonly shouted word such as URGENT.

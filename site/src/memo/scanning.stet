@@ -77,14 +77,21 @@ fn with_compounds(chunk: Str, parts: [Span], known: Set<Text>) -> List<Span> {
 fn longest_known(chunk: Str, words: [Span], known: Set<Text>) -> Mention? {
   start = (try words.first()).start
   for word in reverse words[..min(words.size, max_letters / 2)] {
-    text = chunk[start..word.end]
-    if is_acronym(text) and known.has(key_of(text)) {
-      return Mention { start, end: word.end, letters: singular(text) }
-    }
+    found = known_letters(chunk[start..word.end], known) else continue
+    return Mention { start, end: word.end, letters: found }
   }
 
   none
 }
+
+// Only the dictionary can say that the s of "MScs" is a plural's, and that of "DevOps" isn't.
+fn known_letters(text: Str, known: Set<Text>) -> Text? {
+  if is_known(text, known) { return singular(text) }
+  stem = try text.strip_suffix("s")
+  if is_known(stem, known) { stem } else { none }
+}
+
+fn is_known(text: Str, known: Set<Text>) -> Bool { is_acronym(text) and known.has(key_of(text)) }
 
 // Decides about a word that the dictionary doesn't have as it's written.
 fn guess(chunk: Str, word: Span, known: Set<Text>) -> Mention? {
