@@ -295,6 +295,27 @@ test "the plural of an acronym that ends in a small letter is spelled out" {
   })
 }
 
+test "an acronym gets its own meaning, however its hyphen or its accent was typed" {
+  play(() => {
+    firm = Company()
+    _ = suggested(firm.fay, "SOC", "Security office", firm.finance)
+    _ = suggested(firm.fay, "SOC-2", "Audit report", firm.finance)
+    _ = suggested(firm.fay, "TÜV", "Inspectors", firm.finance)
+    tab = reading(firm.ann, "Send the SOC\u{2011}2 to TU\u{308}V and the SOC.", "Finance")
+    expect copy_of(tab)
+      == "Send the SOC\u{2011}2 [Audit report] to TU\u{308}V [Inspectors] and the SOC [Security office]."
+  })
+}
+
+test "a reader isn't warned of the same words with another hyphen" {
+  play(() => {
+    firm = Company()
+    _ = suggested(firm.fay, "POS", "Point\u{2011}of\u{2011}sale", firm.finance)
+    _ = suggested(firm.sam, "POS", "Point-of-sale", firm.sales)
+    expect reading(firm.ann, "POS", "Finance").texts(css(".margin h2")) == ["Spelled out 1"]
+  })
+}
+
 // Ann, who is in Sales, reads an email from Finance.
 fn reading_email(email: Str) -> BrowserTab {
   firm = stocked_company()
