@@ -4,7 +4,7 @@ import sim
 
 // Words that are easily mistaken for one another.
 const words: [Str] = [
-  "order", "orders", "c", "c++", "resume", "résumé", "1", "2", "of", "&", "人事",
+  "order", "orders", "c", "c++", "resume", "résumé", "1", "2", "of", "&", "人事", "order's",
 ]
 
 type Picks = List<u8> where it.size <= 14
@@ -14,8 +14,9 @@ fn words_for(picks: [u8]) -> List<Text> { picks.map(pick => Text(words[pick % wo
 fn written_somehow(phrase: [Text]) -> Text {
   var text = " ".repeat(Sim.below(2))
   for word in phrase {
-    text.add(if Sim.below(2) == 0 { unicode.upper(word) } else { word })
-    text.add([" ", "  ", "-", " - ", "\t", "\u{a0}"][Sim.below(6)])
+    typed = if Sim.below(2) == 0 { unicode.nfd(word).replace("'", "’") } else { word }
+    text.add(if Sim.below(2) == 0 { unicode.upper(typed) } else { typed })
+    text.add([" ", "  ", "-", " - ", "\t", "\u{a0}", "\u{2010}", "\u{2011}"][Sim.below(8)])
   }
 
   text

@@ -118,6 +118,21 @@ test "a saved acronym of any shape is found in the plural" {
   }
 }
 
+test "what's found doesn't depend on how a hyphen or an accent was typed" (picks: [u8; 8]) {
+  scraps = ["SOC", "-2", "-", "TÜV", "É", "U", "s", "27", ".", "/", "&", " ", "ÉÉÉÉ-ÉÉÉÉÉ"]
+  memo = picks.map(pick => Text(scraps[pick % 13])).join("")
+  saved: List<Text> = ["SOC", "SOC-2", "TÜV", "É-U", "UÉs", "ÉÉÉÉ-ÉÉÉÉÉ"]
+  expected = keys_found(memo, saved)
+  expect keys_found(memo, saved.map(letters => unicode.nfd(letters))) == expected
+  for hyphen in ["-", "\u{2010}", "\u{2011}"] {
+    expect keys_found(unicode.nfd(memo).replace("-", hyphen), saved) == expected
+  }
+}
+
+fn keys_found(memo: Str, saved: [Text]) -> List<Text> {
+  mentions_in(memo, Set.of(saved.map(it => key_of(it)))).map(it => key_of(it.letters))
+}
+
 test "a link is left alone even if the dictionary has its letters" {
   word = each("A.ss/A", "Node.js/API")
   expect is_acronym(word) and mentions_in("see {word} now", Set.of([key_of(word)])).is_empty()
