@@ -57,6 +57,6 @@ pub EntryIndexes is store.Indexes<Text, Entry> {
     @scope.add(entry.scope.id())
     if entry.status is :waiting { @waiting_in.add(entry.scope.id()) }
     @author.add(entry.author_id)
-    if not entry.status.is_turned_down() { @identity.add_unique(entry.identity()) }
+    if not entry.status.is_turned_down() { @identity.add(entry.identity()) }
   }
 }

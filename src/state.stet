@@ -137,6 +137,15 @@ pub State is saved_state.Stored {
       tx.keeps_rule("a meaning keeps its department, its letters and its author", never_moved)
     proved require kept_places
 
+    // This isn't a unique index, which would stop the server from starting if a release came to
+    // take two saved wordings for the same one.
+    no_twins = entries.all_changes(before.entries, (_, _, saved) => {
+      entry = saved else return true
+      entry.status.is_turned_down() or entries.count_by(it => it.identity, entry.identity()) == 1
+    })
+
+    tx.guard_rule("a department isn't given a meaning that it has", no_twins)
+
     only_own_feedback = feedback.all_changes(before.feedback, (id, _, saved) => {
       row = saved else return true
       entries.get(id) is some(entry)

@@ -115,6 +115,16 @@ test "a meaning keeps its department, its letters and its author" {
   expect not is_allowed("sam", db => db.entries.put("new", suggested("GL")))
 }
 
+test "a department isn't given a meaning that it has" {
+  letters = each("PO", "A.R.")
+  expect not is_allowed("ann", db => db.entries.put("new", suggested(letters)))
+  expect is_allowed("ann", db => db.entries.put("new", suggested(letters, scope: :company)))
+
+  status = each(Status.approved, Status.retired)
+  twin = Entry { ..decided(letters, status, "fay"), author_id: "fay" }
+  expect is_allowed("fay", db => db.entries.put("new", twin)) == (status is :retired)
+}
+
 test "a reason goes from a meaning's editor to its author" {
   (sender, owner) = (each("fay", "sam", "ann", "admin"), each("ann", "sam"))
   id = each("approved", "missing")

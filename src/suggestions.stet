@@ -72,8 +72,8 @@ export mutation remove(edit db: State, edit tx: Tx, seen: Seen<Shown>) {
 }
 
 pub fn check_not_duplicate(db: State, id: Str, entry: Entry) {
-  (twin_id, twin) = db.entries.find(it => it.identity, entry.identity()) else return
-  if twin_id == id { return }
+  alike = db.entries.all_with_key(it => it.identity, entry.identity()).to_list()
+  (_, twin) = alike.first_where(((other_id, _)) => other_id != id) else return
 
   progress = if twin.status is :approved { "approved" } else { "suggested" }
   name = access.scope_name(db, entry.scope)
