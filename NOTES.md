@@ -18,7 +18,7 @@
 - Nobody but its editor can change or remove an approved meaning.
 - A meaning never moves to another department, to other letters or into another person's name.
 - Only an admin can appoint an editor, so nobody becomes one by changing departments.
-- A department never has the same meaning twice for the same letters.
+- A department is never given the same meaning twice for the same letters.
 - A department that has people or meanings can't be removed.
 - Only the author and the department's editors can read why a meaning was declined or retired.
 
@@ -44,6 +44,7 @@
 - An acronym has up to 16 characters, with two capitals, or a capital and a digit. It may have &, /, - or . in it.
 - Case, dots and a plural s don't tell acronyms apart, so PoC, P.O.C. and POCs are one. After a small letter, as in MScs, an s is a plural only in a memo, and only if the dictionary has just the word without it. "it" and "It" are never IT, but a shouted "DO IT NOW" has IT in it.
 - Two meanings are the same if their words are, apart from case, spacing and hyphens. Their notes don't count.
+- In a memo or a meaning, a no-break hyphen is a hyphen, a curly apostrophe is an apostrophe, and it doesn't matter whether an accent was typed apart from its letter. A dash isn't a hyphen.
 - FY27 is looked up as FY, and HR/IT as HR and IT, unless the dictionary has the whole thing. An & never parts two acronyms, so HR&IT is one, and a row of lone letters such as A/B/C is one too.
 - A word that isn't in the dictionary is listed as unexplained only if it has at most 8 characters, at least two capitals, no more small letters than capitals, and isn't a commonly shouted word such as URGENT.
 - Longer letters after a number, as in "3 PMs", "3 PM&R" or "3 P.M.O.", are an acronym and not a time. In "SOC-2 PM" the PM is taken for a time, but SOC-2 is still read whole.

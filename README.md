@@ -56,7 +56,7 @@ These proofs take three things on trust, which are only tested: finding a memo's
 
 **Checked by the compiler:** the memo's view, with all that it draws, can't use the network, the browser's storage or its console, or change the page's address. That leaves out links, what Stet or the browser keeps of a field by itself, and what's handed to the suggestion form. Only one function can read an editor's reason.
 
-**Checked on every change, but not proved:** a department never has the same meaning twice among those that are approved or waiting.
+**Checked on every change, but not proved:** a department isn't given a meaning that it already has among those that are approved or waiting. Twins that an earlier release saved stay until an editor retires one, and a memo shows them once.
 
 **Only tested:**
 - That times and addresses are left alone, that the acronyms beside them are found, and that a no-break space changes nothing. These are tried on generated emails.

@@ -1,5 +1,6 @@
 // What counts as an acronym, and when two spellings are the same one.
 import unicode
+import ./typography { plain }
 
 pub const max_letters = 16
 
@@ -50,4 +51,4 @@ pub fn singular(word: Str) -> Str {
 }
 
 // Spellings that have the same key are the same acronym.
-pub fn key_of(word: Str) -> Text { unicode.upper(singular(word.replace(".", ""))) }
+pub fn key_of(word: Str) -> Text { unicode.upper(singular(plain(word).replace(".", ""))) }

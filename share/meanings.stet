@@ -1,6 +1,7 @@
 // What some letters stand for, and who uses them that way.
 import fields
 import unicode
+import ./typography { plain }
 
 pub type Scope = company | department(id: Text)
 
@@ -44,7 +45,7 @@ pub Meaning is fields.Fields
 
 // Expansions that have the same key are the same meaning. It ignores case, spacing and hyphens.
 pub fn meaning_key(expansion: Str) -> Text {
-  unicode.words(unicode.lower(expansion).replace("-", " ")).join(" ")
+  unicode.words(plain(unicode.lower(expansion)).replace("-", " ")).join(" ")
 }
 
 expect meaning_key(" Point-of-Sale ") == meaning_key("point of  sale")

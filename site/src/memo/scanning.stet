@@ -3,6 +3,7 @@ import unicode
 import /share/letters {
   count_chars, is_acronym, is_joiner, is_word_char, key_of, max_letters, singular,
 }
+import /share/typography { plain }
 import ./addresses { without_addresses }
 import ./spans { Span, merged, runs_in }
 import ./times { without_times }
@@ -52,7 +53,7 @@ fn words_in(chunk: Str, known: Set<Text>) -> List<Span> {
   merged(words, (left, right) => is_pair(chunk[left.start..right.end], '/'))
 }
 
-fn is_pair(text: Str, joiner: u8) -> Bool { text.char_count() == 3 and text.has(joiner) }
+fn is_pair(text: Str, joiner: u8) -> Bool { text.has(joiner) and plain(text).char_count() == 3 }
 
 // Only the dictionary can say that the 2 in "W-2/W-4" belongs to the W before it. Its "A/B" doesn't
 // count, or that would be cut out of "A/B/C".
@@ -77,7 +78,7 @@ fn with_compounds(chunk: Str, parts: [Span], known: Set<Text>) -> List<Span> {
 fn longest_known(chunk: Str, words: [Span], known: Set<Text>) -> Mention? {
   start = (try words.first()).start
   for word in reverse words[..min(words.size, max_letters / 2)] {
-    found = known_letters(chunk[start..word.end], known) else continue
+    found = known_letters(plain(chunk[start..word.end]), known) else continue
     return Mention { start, end: word.end, letters: found }
   }
 
@@ -95,7 +96,8 @@ fn is_known(text: Str, known: Set<Text>) -> Bool { is_acronym(text) and known.ha
 
 // Decides about a word that the dictionary doesn't have as it's written.
 fn guess(chunk: Str, word: Span, known: Set<Text>) -> Mention? {
-  stem = without_number(singular(chunk[word.start..word.end]))
+  text = plain(chunk[word.start..word.end])
+  stem = without_number(singular(text))
   if not is_acronym(stem) { return none }
   if not known.has(key_of(stem)) and is_ordinary_word(stem) { return none }
   Mention { start: word.start, end: word.end, letters: stem }
