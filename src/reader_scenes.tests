@@ -163,6 +163,16 @@ test "the margin has the warnings, the ties, the gaps and the rest" {
   })
 }
 
+test "another department's meaning isn't passed off as the suggestion that's waiting" {
+  play(() => {
+    firm = stocked_company()
+    _ = suggested(firm.ann, "AE", "Accrued expense", firm.finance)
+    expect reading(firm.fay, "AE", "Finance").texts(css(".margin li")) == [
+      "AE A suggestion is waiting for approval. Only explained elsewhere: Explain Account executive Sales",
+    ]
+  })
+}
+
 test "a warning names each of the reader's meanings, and marks the first appearance" {
   play(() => {
     firm = stocked_company()
