@@ -173,6 +173,23 @@ test "another department's meaning isn't passed off as the suggestion that's wai
   })
 }
 
+test "a note on a gap says each thing that's true of it, and no other" {
+  play(() => {
+    (firm, is_waiting, has_hint) = (Company(), each(false, true), each(false, true))
+    if is_waiting { _ = suggested(firm.ann, "AE", "Accrued expense", "company") }
+    if has_hint {
+      _ = suggested(firm.sam, "AE", "Account executive", firm.sales)
+    }
+
+    tab = reading(firm.fay, "AE", each("Finance", "Company-wide"))
+    note = tab.texts(css(".margin .unexplained li")).join("")
+    expect note.contains("waiting for approval") == is_waiting
+    expect note.contains("Account executive") == has_hint
+    expect note.contains("Only explained elsewhere") == has_hint
+    expect note.contains("Nobody has explained") == not (is_waiting or has_hint)
+  })
+}
+
 test "a warning names each of the reader's meanings, and marks the first appearance" {
   play(() => {
     firm = stocked_company()
