@@ -75,17 +75,16 @@ pub view Meanings(all: [Meaning]) {
   }
 }
 
+table gap_text(is_awaited: Bool, has_hints: Bool) -> Str {
+  false | false => "Nobody has explained this."
+  false | true  => "Only explained elsewhere:"
+  true  | false => "A suggestion is waiting for approval."
+  true  | true  => "A suggestion is waiting for approval. Only explained elsewhere:"
+}
+
 view Gap(finding: Finding, is_awaited: Bool, writer: Scope?) {
   <div class="gap">
-    <p class="muted">
-      if is_awaited {
-        "A suggestion is waiting for approval."
-      } else if finding.hints.is_empty() {
-        "Nobody has explained this."
-      } else {
-        "Only explained elsewhere:"
-      }
-    </p>
+    <p class="muted">{gap_text(is_awaited, not finding.hints.is_empty())}</p>
     <button
       class="small"
       aria-label="Explain {finding.letters}"
