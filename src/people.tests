@@ -114,6 +114,26 @@ test "an editor who is disabled doesn't come back as an editor" with scenarios {
   })
 }
 
+test "someone who has left can't be made an editor" with scenarios, test_tabs {
+  play(() => {
+    firm = Company()
+    tab = firm.admin.open_tab("/people")
+    tab.click("Change ann@example.com")
+    tab.click("Set department or editor")
+    tab.click("Editor of that department")
+    firm.admin.send(Server.people.set_disabled(id_of(firm.admin, "Ann"), true))
+    tab.click("Save")
+    expect firm.sam.send(Server.departments.summaries())[1].editors == ["Sam"]
+    expect tab.is_visible("A disabled account can't be an editor.")
+
+    // She can still be moved, or her department could never be removed.
+    tab.click("Editor of that department")
+    tab.type("Their department", "Finance")
+    tab.click("Save")
+    expect firm.sam.send(Server.departments.summaries()).map(it => it.people) == [2, 1]
+  })
+}
+
 test "a withdrawn invitation ends its link, and frees its seat" with scenarios {
   play(() => {
     (admin, since) = (signed_in("admin"), checkpoint())
