@@ -103,6 +103,13 @@ pub State is saved_state.Stored {
       tx.keeps_rule("only an admin can move or unseat an editor", is_admin or no_editor_moved)
     proved require kept_editors
 
+    no_leaver_edits = seats.all_changes(before.seats, (id, _, seat) => {
+      seat?.is_editor != true or tx.members.get(id)?.disabled != true
+    })
+
+    kept_leavers_out = tx.keeps_rule("a disabled account isn't made an editor", no_leaver_edits)
+    proved require kept_leavers_out
+
     only_own_decisions = entries.all_changes(before.entries, (_, _, saved) => {
       entry = saved else return true
       entry.status is :waiting

@@ -72,6 +72,19 @@ test "only an admin can move or unseat an editor" {
   expect is_allowed(who, db => db.seats.remove("fay")) == (who == "admin")
 }
 
+test "a disabled account isn't made an editor" {
+  (before, is_disabled, is_editor) = (sample_state(), each(false, true), each(false, true))
+  var after = copy before, tx = saved_state.fake_tx("admin", Moment.epoch(), Role.admin.rank())
+  lee = members.add_account(edit tx, "lee@example.com", members.no_password(), database)
+  if is_disabled {
+    members.disable(edit tx, lee.id, members.allowed_by_app(), database)
+  }
+
+  after.seats.put(lee.id, Seat { department_id: "sales", is_editor })
+  saved_state.run_rules(before, after, edit tx)
+  expect (tx.broken_rule is not none) == (is_disabled and is_editor)
+}
+
 test "nobody is left in a department that doesn't exist" {
   expect not is_allowed("admin", db => db.departments.remove("sales"))
   expect not is_allowed("ann", db => db.seats.put("ann", Seat {
