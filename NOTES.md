@@ -37,7 +37,7 @@
 - A person belongs to one department. A department may have several editors.
 - A suggestion for several departments is decided by each of them separately.
 - An editor's own suggestion is approved at once for her own department. In a department with no editor, suggestions wait until it has one.
-- An editor can't change her own department unless she's an admin, and stops being an editor if her account is disabled.
+- An editor can't change her own department, unless she's an admin and uses the People screen. She stops being an editor if her account is disabled, and can't be made one until it's enabled.
 - Turning a meaning down takes a reason. Its editor can later approve it after all, or delete it.
 - A declined or retired meaning doesn't count as a duplicate, so it can be suggested afresh. The old one then can't come back beside the new.
 - Every member can see waiting and retired meanings. A declined one is seen only by its author and its editors, and goes back to waiting if its author rewords it.

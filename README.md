@@ -35,6 +35,7 @@ A proof is about the calls that return, so none rules out a panic or says how lo
 **Proved for every change that the server can make,** in src/state.stet:
 - Only a department's own editor can approve its meanings, or change or remove an approved one. For company-wide meanings that's an admin.
 - Only an admin can appoint, move or unseat an editor, move or rename someone else, or change the list of departments.
+- A disabled account can't be made an editor. That disabling an editor unseats her is only tested.
 - A meaning keeps its department, its letters and its author, and no person or meaning is left in a department that has gone.
 - Only a meaning's editor can save a reason for it.
 

@@ -71,6 +71,10 @@ export mutation place(edit db: State, edit tx: Tx, id: Text, change: Edit<Placem
   if not db.names.has(id) { fail calls.not_found("That account has been removed.") }
 
   placement = change.over(placement_of(db, id))
+  if placement.is_editor and tx.members.get(id)?.disabled == true {
+    fail calls.invalid("A disabled account can't be an editor.")
+  }
+
   if placement.department_id is some(department_id) {
     _ = access.department_name(db, department_id)
     db.seats.put(id, Seat { department_id, is_editor: placement.is_editor })
