@@ -3,7 +3,7 @@ import calls { Seen }
 import server/backend { Tx, User }
 import server/private_rows { Private }
 import ../share/letters { key_of }
-import ../share/meanings { meaning_key }
+import ../share/meanings { Scope, meaning_key }
 import ./access { Caller }
 import ./entry { Feedback, Reason }
 import ./listing { Listed, Shown }
@@ -30,28 +30,45 @@ export query desk(user: User, db: State) -> Desk {
   decided.sort_by(row => row.1.decision?.at else row.1.suggested_at)
   decided.reverse()
   decided.truncate(recent_decisions)
+  scopes = access.edited_scopes(db, caller)
+  approved = approved_for(db, scopes)
   Desk {
-    scope_names: access.edited_scopes(db, caller).map(scope => access.scope_name(db, scope)),
-    waiting: listing.of(db, caller, waiting).map(listed => with_rivals(db, listed)),
+    scope_names: scopes.map(scope => access.scope_name(db, scope)),
+    waiting: listing.of(db, caller, waiting).map(listed => with_rivals(listed, approved)),
     decided: listing.of(db, caller, decided),
   }
 }
 
-fn with_rivals(db: State, listed: Listed) -> Proposal {
-  var proposal = Proposal { listed }
-  for rival in db.entries.all_with_key(it => it.letters, key_of(listed.entry.letters)).values() {
-    expansion = rival.wording.expansion
-    if rival.status is not :approved { continue }
-    if meaning_key(expansion) == meaning_key(listed.entry.wording.expansion) { continue }
+// Approved expansions, by their letters' key and their scope's id.
+type Approved = Map<(Text, Text), List<Text>>
 
-    if rival.scope == listed.entry.scope {
-      proposal.ties_with.push(expansion)
-    } else if rival.scope is :company {
-      proposal.overrides.push(expansion)
+// Covers these scopes and the company. It's gathered once, since many suggestions may share
+// letters.
+fn approved_for(db: State, scopes: [Scope]) -> Approved {
+  var approved = Approved()
+  for scope_id in Set.of(scopes.map(scope => scope.id()) + [Scope.company.id()]) {
+    for saved in db.entries.all_with_key(it => it.scope, scope_id).values() {
+      if saved.status is :approved {
+        approved.get_or_insert((key_of(saved.letters), scope_id), []).push(saved.wording.expansion)
+      }
     }
   }
 
-  proposal
+  approved
+}
+
+fn with_rivals(listed: Listed, approved: Approved) -> Proposal {
+  entry = listed.entry
+  Proposal {
+    listed,
+    ties_with: rivals_in(entry.scope, entry, approved),
+    overrides: if entry.scope is :company { [] } else { rivals_in(:company, entry, approved) },
+  }
+}
+
+fn rivals_in(scope: Scope, entry: Shown, approved: Approved) -> List<Text> {
+  expansions = approved.get((key_of(entry.letters), scope.id())) else return []
+  expansions.filter(rival => meaning_key(rival) != meaning_key(entry.wording.expansion))
 }
 
 // This also brings back a meaning that was declined or retired.

@@ -47,6 +47,19 @@ test "an editor is told what a suggestion would tie with or override" with test_
   })
 }
 
+test "a company-wide suggestion overrides nothing, and the same words are no rival" {
+  play(() => {
+    firm = Company()
+    _ = suggested(firm.admin, "P.R.", "Public relations", "company")
+    _ = suggested(firm.ann, "PRs", "Press release", "company")
+    _ = suggested(firm.ann, "PR", "public-relations", firm.finance)
+    (for_company, for_finance) =
+      (firm.admin.send(Server.review.desk()).waiting, firm.fay.send(Server.review.desk()).waiting)
+    expect for_company[0].ties_with == ["Public relations"] and for_company[0].overrides.is_empty()
+    expect for_finance[0].ties_with.is_empty() and for_finance[0].overrides.is_empty()
+  })
+}
+
 test "a member isn't offered the queue, and can't open it" with test_tabs {
   play(() => {
     tab = Company().ann.open_tab("/suggestions")
