@@ -3,23 +3,29 @@
 import assert from "node:assert"
 import { repeat, withServer } from "./support/server.mjs"
 
-const count = 10_000
+const count = 10_000, atLimit = /400 .*at most 10,000 meanings/
 
 // A query takes a small part of this, unless its work grows faster than the rows do.
 const slowestMs = 8000
 
+async function addDepartments(call, departments) {
+  const ids = []
+  for (let n = 0; n < departments; n++) ids.push(await call("departments/add", { name: `Team ${n}` }))
+  return ids
+}
+
+// Each wording is different, and as large as one can be.
+function suggest(call, n, letters, scope_ids) {
+  const wording = { expansion: `${n} ${"𐐀".repeat(114)}`, note: "𐐀".repeat(400) }
+  return call("suggestions/add", { letters, wording, scope_ids })
+}
+
 // The admin suggests for departments that have no editor, and then becomes the first one's.
 async function suggestAndRead({ departments, acronyms }) {
   await withServer(async call => {
-    const scope_ids = [], each = count / departments
-    await repeat(departments, async n => scope_ids.push(await call("departments/add", { name: `Team ${n}` })))
-    const suggest = n => call("suggestions/add", {
-      letters: `PO${n % acronyms}`,
-      wording: { expansion: `${n} ${"𐐀".repeat(114)}`, note: "𐐀".repeat(400) },
-      scope_ids,
-    })
+    const scope_ids = await addDepartments(call, departments), each = count / departments
+    await repeat(each, n => suggest(call, n, `PO${n % acronyms}`, scope_ids))
 
-    await repeat(each, suggest)
     const [admin] = await call("people/list")
     const seat = { department_id: scope_ids[0], is_editor: true }
     await call("people/place", { id: admin.id, change: { was: admin.placement, now: seat } })
@@ -42,3 +48,10 @@ async function suggestAndRead({ departments, acronyms }) {
 await suggestAndRead({ departments: 1, acronyms: 1 })
 await suggestAndRead({ departments: 50, acronyms: 1 })
 await suggestAndRead({ departments: 50, acronyms: 200 })
+
+// Someone who goes on and on is stopped before the dictionary is too large to open.
+await withServer(async call => {
+  const scope_ids = await addDepartments(call, 50)
+  await repeat(1500, n => suggest(call, n, `PO${n}`, scope_ids).catch(error => assert.match(error.message, atLimit)))
+  assert.equal((await call("dictionary/glossary")).awaited.length, count)
+})
