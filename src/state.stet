@@ -25,6 +25,10 @@ pub SeatIndexes is store.Indexes<Text, Seat> {
   fn add_keys(edit self, _user_id: Text, seat: Seat) { @department.add(seat.department_id) }
 }
 
+// Without a limit, one member could make the dictionary too large for anyone to open. This is twice
+// the size of a large company's whole dictionary.
+pub const max_entries_per_author = 10_000
+
 pub type State {
   // By user id. Others are shown these, and not email addresses.
   pub names: store.Table<Text, UserName> = store.Table(),
@@ -152,6 +156,15 @@ pub State is saved_state.Stored {
     })
 
     tx.guard_rule("a department isn't given a meaning that it has", no_twins)
+
+    within_limit = entries.all_changes(before.entries, (_, old_entry, new_entry) => {
+      entry = new_entry else return true
+      old_entry is not none
+        or entries.count_by(it => it.author, entry.author_id) <= max_entries_per_author
+    })
+
+    kept_limit = tx.keeps_rule("nobody adds meanings beyond their limit", within_limit)
+    proved require kept_limit
 
     only_own_feedback = feedback.all_changes(before.feedback, (id, _, saved) => {
       row = saved else return true

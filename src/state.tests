@@ -138,6 +138,20 @@ test "a department isn't given a meaning that it has" {
   expect is_allowed("fay", db => db.entries.put("new", twin)) == (status is :retired)
 }
 
+test "nobody adds meanings beyond their limit" {
+  set_time_limit(2m)
+  (earlier, author) = (each(9_999, 10_000), each("ann", "sam"))
+  var before = State {}
+  for n in 0..earlier {
+    before.entries.insert("{n}", suggested("PO{n}", scope: :company))
+  }
+
+  var after = copy before, tx = saved_state.fake_tx(author, Moment.epoch(), Role.member.rank())
+  after.entries.insert("new", Entry { ..suggested("GL", scope: :company), author_id: author })
+  saved_state.run_rules(before, after, edit tx)
+  expect (tx.broken_rule is not none) == (earlier == 10_000 and author == "ann")
+}
+
 test "a reason goes from a meaning's editor to its author" {
   (sender, owner) = (each("fay", "sam", "ann", "admin"), each("ann", "sam"))
   id = each("approved", "missing")
