@@ -37,6 +37,7 @@ A proof is about the calls that return, so none rules out a panic or says how lo
 - Only an admin can appoint, move or unseat an editor, move or rename someone else, or change the list of departments.
 - A disabled account can't be made an editor. That disabling an editor unseats her is only tested.
 - A meaning keeps its department, its letters and its author, and no person or meaning is left in a department that has gone.
+- Nobody can add a meaning if 10,000 are in their name. That they can until then is only tested.
 - Only a meaning's editor can save a reason for it.
 
 Each is also checked before a change is saved. Rows that another release saved are only checked for departments that have gone, when the server starts.
@@ -66,7 +67,7 @@ These proofs take three things on trust, which are only tested: finding a memo's
 - That suggesting, approving, turning down, rewording and removing do what was asked. Generated steps are compared with a plain list, in src/model.tests.
 - Who may join, and who sees email addresses.
 - Stale screens, people acting at once, lost replies and restarts.
-- Size. The page and the built server are each tried with 5,000 meanings. The page is also tried with a memo of a hundred pages, and with 3,000 appearances of a tie of fifty meanings.
+- Size. The page and the built server are each tried with 5,000 meanings, and the server's queries are timed with 10,000 of the largest suggestions. The page is also tried with a memo of a hundred pages, and with 3,000 appearances of a tie of fifty meanings.
 
 The page uses Stet's look, data table, dialogs, toasts, tabs, menus, tooltips and MultiSelect. A person's department is chosen with a plain select and not the combobox, since the list is short.
 

@@ -157,13 +157,10 @@ pub State is saved_state.Stored {
 
     tx.guard_rule("a department isn't given a meaning that it has", no_twins)
 
-    within_limit = entries.all_changes(before.entries, (_, old_entry, new_entry) => {
-      entry = new_entry else return true
-      old_entry is not none
-        or entries.count_by(it => it.author, entry.author_id) <= max_entries_per_author
-    })
-
-    kept_limit = tx.keeps_rule("nobody adds meanings beyond their limit", within_limit)
+    none_added = entries.all_changes(before.entries, (_, old_entry, _) => old_entry is not none)
+    within_limit = entries.count_by(it => it.author, tx.user_id) <= max_entries_per_author
+    kept_limit =
+      tx.keeps_rule("nobody adds meanings beyond their limit", none_added or within_limit)
     proved require kept_limit
 
     only_own_feedback = feedback.all_changes(before.feedback, (id, _, saved) => {

@@ -6,7 +6,7 @@ import ../share/meanings { Scope, Wording }
 import ./access { Caller }
 import ./entry { Entry }
 import ./listing { Listed, Shown }
-import ./state { State }
+import ./state { State, max_entries_per_author }
 
 // Gives the newest first.
 export query mine(user: User, db: State) -> List<Listed> {
@@ -47,6 +47,11 @@ export mutation add(
     id = tx.new_id()
     check_not_duplicate(db, id, entry)
     db.entries.insert(id, entry)
+  }
+
+  if db.entries.count_by(it => it.author, tx.user_id) > max_entries_per_author {
+    most = max_entries_per_author.with_commas()
+    fail calls.invalid("One person can suggest at most {most} meanings.")
   }
 
   undecided
