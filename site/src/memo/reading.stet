@@ -42,6 +42,9 @@ pub fn explain(memo: Str, index: Index, origin: Origin, own: Scope?) -> Reading 
   // What's marked is just what the scan found. The scan itself is only tested.
   claim marks_just(result.pieces, memo, mentions_in(memo, Set.of(index.keys())))
 
+  // Each is marked where it was found, and not where a link or a time has the same letters.
+  claim are_in_place(result.pieces, mentions_in(memo, Set.of(index.keys())))
+
   // Every acronym that's marked in the memo has a finding, and there are no other findings.
   claim every key: Text {
     result.findings.has(key) == any piece in result.pieces { piece.acronym == key }
@@ -87,9 +90,20 @@ spec fn marks_just(pieces: [Piece], memo: Str, mentions: [Mention]) -> Bool {
   }
 }
 
+// Before each acronym is a plain piece, which is as long as the gap since the last one.
+spec fn are_in_place(pieces: [Piece], mentions: [Mention]) -> Bool {
+  pieces.size == 2 * mentions.size + 1 and every i, mention in mentions {
+    last_end = if i == 0 { 0 } else { mentions[i - 1].end }
+    pieces[2 * i].text.size == mention.start - last_end
+      and pieces[2 * i + 1].text.size == mention.end - mention.start
+      and pieces[2 * i + 1].acronym is not none
+  }
+}
+
 fn cut_up(memo: Str, mentions: [Mention]) -> List<Piece> {
   claim result.flat_map(piece => piece.text.bytes) == memo.bytes and are_firsts_marked(result)
   claim marks_just(result, memo, mentions)
+  claim are_in_place(result, mentions)
 
   var pieces = List<Piece>(), seen = Set<Text>(), done = 0
   for mention in mentions {
