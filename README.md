@@ -38,7 +38,7 @@ A proof is about the calls that return, so none rules out a panic or says how lo
 - A disabled account can't be made an editor. That disabling an editor unseats her is only tested.
 - A meaning keeps its department, its letters and its author, and no person or meaning is left in a department that has gone.
 - Nobody can add a meaning if 10,000 are in their name. That they can until then is only tested.
-- Only a meaning's editor can save a reason for it.
+- Only a meaning's editor can save a reason for it, and only its editor or its author can erase one.
 
 Each is also checked before a change is saved. Rows that another release saved are only checked for departments that have gone, when the server starts.
 

@@ -173,6 +173,17 @@ pub State is saved_state.Stored {
     kept_feedback =
       tx.keeps_rule("a reason goes from a meaning's editor to its author", only_own_feedback)
     proved require kept_feedback
+
+    only_involved = feedback.all_changes(before.feedback, (id, _, saved) => {
+      saved is not none
+        or (before.entries.get(id) is some(entry)
+          and (entry.author_id == tx.user_id
+            or before.is_editor_of(entry.scope, tx.user_id, tx.role)))
+    })
+
+    kept_reasons =
+      tx.keeps_rule("only a meaning's author or editor can erase a reason", only_involved)
+    proved require kept_reasons
   }
 
   fn invariants(before: State, after: State, edit checks: saved_state.Checks) {

@@ -14,6 +14,8 @@ fn sample_state() -> State {
   db.departments.insert("unstaffed", "Unstaffed")
   db.entries.insert("waiting", suggested("PO"))
   db.entries.insert("approved", decided("AR", :approved, "fay"))
+  db.entries.insert("declined", decided("FX", :declined, "fay"))
+  db.feedback.insert("declined", Private("ann", Feedback { reason: "No." }))
   db.entries.insert("stray", suggested("PO", scope: :department("unstaffed")))
   db
 }
@@ -157,6 +159,11 @@ test "a reason goes from a meaning's editor to its author" {
   id = each("approved", "missing")
   expect is_allowed(sender, db => db.feedback.put(id, Private(owner, Feedback { reason: "No." })))
     == (sender == "fay" and owner == "ann" and id == "approved")
+}
+
+test "only a meaning's author or editor can erase a reason" {
+  expect is_allowed(each("ann", "fay"), db => db.feedback.remove("declined"))
+  expect not is_allowed(each("sam", "admin"), db => db.feedback.remove("declined"))
 }
 
 test "no meaning is left in a department that doesn't exist" {
