@@ -4,6 +4,7 @@ import server/scenarios { anonymous, becomes_true }
 import ./company { Company, hired, newest, suggested }
 import ./main { play }
 import ./people { Placement, id_of }
+import ./dictionary
 
 with scenarios
 
@@ -152,5 +153,28 @@ test "an approval that arrives after its editor has been moved is refused" with 
     _ = firm.admin.send(Server.people.place(id_of(firm.admin, "Fay"), move))
     expect becomes_true(5s, () => tab.is_visible("Only its own editor can decide."))
     expect newest(firm.ann).entry.status is :waiting
+  })
+}
+
+// src/access.tests can't try a leaver with other people's ids, since it finds none that worked.
+test "an editor who has left can't use what she had open" {
+  play(() => {
+    firm = Company()
+    _ = suggested(firm.ann, "PO", "Purchase order", firm.finance)
+    entry = firm.fay.send(Server.review.desk()).waiting[0].listed.entry
+    has_left = each(false, true)
+    if has_left {
+      firm.admin.send(Server.people.set_disabled(id_of(firm.admin, "Fay"), true))
+    }
+
+    rewording = calls.Edit.of(entry.wording, entry.wording)
+    reply = match each("approve", "decline", "reword", "read") {
+      "approve" => firm.fay.post_call(Server.review.approve(Seen.of(entry)))
+      "decline" => firm.fay.post_call(Server.review.turn_down(Seen.of(entry), "No."))
+      "reword" => firm.fay.post_call(Server.suggestions.reword(entry.id, rewording))
+      else => firm.fay.post_call(Server.dictionary.look_up("PO"))
+    }
+
+    expect reply.status() == if has_left { 401 } else { 200 }
   })
 }
