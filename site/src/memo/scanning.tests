@@ -71,6 +71,11 @@ test "links and addresses are left alone" {
   expect found("MAILTO:HR.www.PO@example.com FP&A.example.com/HR") == ""
 }
 
+test "a link is left alone, however its hyphens and accents were typed" {
+  expect found(each("HR\u{2011}portal.example.com/forms", "example.que\u{301}bec/HR")) == ""
+  expect found(unicode.nfd("SOCÉÉÉÉ\u{2010}ÉÉÉÉÉSOCSOC.ss/")) == ""
+}
+
 test "an @ after a letter makes an address, even with no dotted name" {
   expect found("PM@5, cc:@HR") == "HR"
 }
