@@ -6,3 +6,5 @@ pub fn plain(text: Str) -> Text {
   if text.is_ascii() { return text }
   unicode.nfc(text).replace("\u{2010}", "-").replace("\u{2011}", "-").replace("’", "'")
 }
+
+pub fn is_hyphen(c: Char) -> Bool { c is '-' | '\u{2010}' | '\u{2011}' }

@@ -1,6 +1,7 @@
 // Spelling out part of a link or an email address would break it.
 import unicode
 import /share/letters { is_word_char }
+import /share/typography { is_hyphen, plain }
 import ./spans { Span, blank_out, first_char_is, last_char_is, runs_in }
 
 // Blanks out each address, from its start to the next white space, < or >.
@@ -45,12 +46,12 @@ fn ends_with_www(text: Str) -> Bool {
 
 // Its last part has to be two or more small letters, so "H.R./PO" is no link.
 fn ends_with_dotted_name(text: Str) -> Bool {
-  (earlier, last_part) = unicode.split_suffix_where(text, unicode.is_lower)
+  (earlier, last_part) = unicode.split_suffix_where(text, c => unicode.is_lower(c) or unicode.mark_category(c) is not none)
   stem = earlier.strip_suffix(".") else return false
-  last_part.char_count() >= 2 and last_char_is(stem, unicode.is_word_char)
+  plain(last_part).char_count() >= 2 and last_char_is(stem, unicode.is_word_char)
 }
 
-fn is_name_char(c: Char) -> Bool { is_word_char(c) or c is '.' | '-' | '_' | '+' | '&' }
+fn is_name_char(c: Char) -> Bool { is_word_char(c) or is_hyphen(c) or c is '.' | '_' | '+' | '&' }
 
 // Where the scheme or the dotted name at the end of the text begins. An ellipsis is no part of one.
 fn name_start(text: Str) -> Int {
