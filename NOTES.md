@@ -1,8 +1,14 @@
 # Notes
 
 ## Open questions
-- **Should a colon, a comma or a dash part an email address from the text before it?** The owner's rule doesn't list them, so today they don't, and the HR in `HR:hr@example.com` is missed. Before a link it's found, since the rule says where a link begins.
+- **Should an admin be able to appoint herself as an editor?** Today she can, and so she can approve for any department by moving in and out again, with nobody told. If another admin had to appoint her, a company with one admin would need a second.
+- **Should a colon, a comma or a dash part an email address from the text before it?** The owner's rule doesn't list them, so today they don't, and the HR in `HR:hr@example.com` is missed. So is every acronym in a line of CSV, or a paragraph of Chinese or Japanese, that has an address and no spaces. Before a link they're found, since the rule says where a link begins.
+- **Should `example.com:8080/HR`, `10.0.0.5/HR` and `\\server\HR` count as links?** By the owner's rule they don't, so a meaning is put inside them, and the copied address no longer works.
 - **Should letters that look like a link be refused when they're suggested?** `Node.js/API` can be approved, but written that way in a memo it's a link, so it's left alone. Today the rule about links wins.
+- **Is 10,000 meanings the right limit for one person, and should the company have one too?** The spec gives none. About eight accounts that each saved 10,000 of the longest suggestions could still make the dictionary too large to open, and there's no way to remove a person's suggestions all at once.
+- **Should "A suggestion is waiting" count only those that could explain this memo?** Today it counts any department's, so a reader of a Finance memo may wait for a Sales suggestion that will never apply.
+- **Should a reader be warned when their own meaning is one side of a tie?** Today the tie is shown with no warning, so "I'm not sure" never gives one.
+- **Should a meaning need a visible letter or digit?** Today "-", or a space that has no width, can be suggested. If its editor approves it, the acronym counts as explained.
 
 ## Rules that must always hold
 ### Who may see and do what
@@ -50,6 +56,7 @@
 - A word that isn't in the dictionary is listed as unexplained only if it has at most 8 characters, at least two capitals, no more small letters than capitals, and isn't a commonly shouted word such as URGENT.
 - Longer letters after a number, as in "3 PMs", "3 PM&R" or "3 P.M.O.", are an acronym and not a time. In "SOC-2 PM" the PM is taken for a time, but SOC-2 is still read whole.
 - An @ makes an email address if a letter or a digit comes just before it, or if it's between other text and a dotted name. So @HR and cc:@HR hold an acronym, and PM@5 doesn't.
+- A dot after dotted letters stays with them, ahead of their meaning. That suits U.S., but also happens to an ASP.NET that ends a sentence.
 - An acronym is spelled out even if the memo's author has already done so.
 - If the reader isn't sure where a memo came from, every approved meaning is equally entitled. A company-wide memo gets only company-wide meanings.
 - In the notes beside a memo, letters of up to eight characters stay on one line, on a phone too. If they leave too little room, their note goes below them.

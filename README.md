@@ -37,7 +37,7 @@ A proof is about the calls that return, so none rules out a panic or says how lo
 - Only an admin can appoint, move or unseat an editor, move or rename someone else, or change the list of departments.
 - A disabled account can't be made an editor. That disabling an editor unseats her is only tested.
 - A meaning keeps its department, its letters and its author, and no person or meaning is left in a department that has gone.
-- Nobody can add a meaning if 10,000 are in their name. That they can until then is only tested.
+- Nobody can add a meaning that leaves over 10,000 in their name. That they can reach 10,000 is only tested.
 - Only a meaning's editor can save a reason for it, and only its editor or its author can erase one.
 
 Each is also checked before a change is saved. Rows that another release saved are only checked for departments that have gone, when the server starts.
@@ -61,6 +61,7 @@ These proofs take three things on trust, which are only tested: finding a memo's
 **Checked on every change, but not proved:** a department isn't given a meaning that it already has among those that are approved or waiting. Twins that an earlier release saved stay until an editor retires one, and a memo shows them once.
 
 **Only tested:**
+- That a saved acronym is found beside others, in the plural, and however its hyphens and accents were typed.
 - That times and addresses are left alone, that the acronyms beside them are found, and that a no-break space changes nothing. These are tried on generated emails.
 - Everything that a screen shows. The letters in the notes are measured in Chromium.
 - That the page doesn't keep a memo through a reload, a closed tab or a sign-out, that an explained memo has no links, and that "Explain" passes just the letters to a form that stores nothing.

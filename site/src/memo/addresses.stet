@@ -46,12 +46,17 @@ fn ends_with_www(text: Str) -> Bool {
 
 // Its last part has to be two or more small letters, so "H.R./PO" is no link.
 fn ends_with_dotted_name(text: Str) -> Bool {
-  (earlier, last_part) = unicode.split_suffix_where(text, c => unicode.is_lower(c) or unicode.mark_category(c) is not none)
+  (earlier, last_part) = unicode.split_suffix_where(
+    text,
+    c => unicode.is_lower(c) or unicode.mark_category(c) is not none,
+  )
   stem = earlier.strip_suffix(".") else return false
   plain(last_part).char_count() >= 2 and last_char_is(stem, unicode.is_word_char)
 }
 
-fn is_name_char(c: Char) -> Bool { is_word_char(c) or is_hyphen(c) or c is '.' | '_' | '+' | '&' }
+fn is_name_char(c: Char) -> Bool {
+  is_word_char(c) or is_hyphen(c) or c is '.' | '_' | '+' | '&'
+}
 
 // Where the scheme or the dotted name at the end of the text begins. An ellipsis is no part of one.
 fn name_start(text: Str) -> Int {
