@@ -20,15 +20,18 @@ function suggest(call, n, letters, scope_ids) {
   return call("suggestions/add", { letters, wording, scope_ids })
 }
 
-// The admin suggests for departments that have no editor, and then becomes the first one's.
-async function suggestAndRead({ departments, acronyms }) {
+// The admin suggests for departments that have no editor, and then becomes the first one's. What
+// she adds to it after that is approved at once.
+async function suggestAndRead({ departments, acronyms, approved = 0 }) {
   await withServer(async call => {
-    const scope_ids = await addDepartments(call, departments), each = count / departments
+    const scope_ids = await addDepartments(call, departments)
+    const waiting = count - approved, each = waiting / departments
     await repeat(each, n => suggest(call, n, `PO${n % acronyms}`, scope_ids))
 
     const [admin] = await call("people/list")
     const seat = { department_id: scope_ids[0], is_editor: true }
     await call("people/place", { id: admin.id, change: { was: admin.placement, now: seat } })
+    await repeat(approved, n => suggest(call, each + n, `PO${n % acronyms}`, [scope_ids[0]]))
 
     async function quickly(name, args) {
       const start = performance.now(), reply = await call(name, args), ms = Math.round(performance.now() - start)
@@ -39,7 +42,7 @@ async function suggestAndRead({ departments, acronyms }) {
     assert.equal((await quickly("review/desk")).waiting.length, each)
     assert.equal(await quickly("review/waiting_count"), each)
     assert.equal((await quickly("departments/summaries"))[0].waiting, each)
-    assert.equal((await quickly("dictionary/glossary")).awaited.length, count)
+    assert.equal((await quickly("dictionary/glossary")).awaited.length, waiting)
     assert.equal((await quickly("dictionary/look_up", { letters: "PO0" })).length, count / acronyms)
     assert.equal((await quickly("suggestions/mine")).length, count)
   })
@@ -48,6 +51,7 @@ async function suggestAndRead({ departments, acronyms }) {
 await suggestAndRead({ departments: 1, acronyms: 1 })
 await suggestAndRead({ departments: 50, acronyms: 1 })
 await suggestAndRead({ departments: 50, acronyms: 200 })
+await suggestAndRead({ departments: 1, acronyms: 1, approved: 50 })
 
 // Someone who goes on and on is stopped before the dictionary is too large to open.
 await withServer(async call => {
