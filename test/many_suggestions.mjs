@@ -8,6 +8,9 @@ const count = 10_000, atLimit = /400 .*at most 10,000 meanings/
 // A query takes a small part of this, unless its work grows faster than the rows do.
 const slowestMs = 8000
 
+// The largest wording is about 2 KB. A reply mustn't grow faster than the rows do either.
+const mostBytesPerRow = 6000
+
 async function addDepartments(call, departments) {
   const ids = []
   for (let n = 0; n < departments; n++) ids.push(await call("departments/add", { name: `Team ${n}` }))
@@ -21,21 +24,24 @@ function suggest(call, n, letters, scope_ids) {
 }
 
 // The admin suggests for departments that have no editor, and then becomes the first one's. What
-// she adds to it after that is approved at once.
-async function suggestAndRead({ departments, acronyms, approved = 0 }) {
+// she adds to it after that is approved at once, and so is what's company-wide.
+async function suggestAndRead({ departments, acronyms, approved = 0, companyWide = 0 }) {
   await withServer(async call => {
     const scope_ids = await addDepartments(call, departments)
-    const waiting = count - approved, each = waiting / departments
+    const waiting = count - approved - companyWide, each = waiting / departments
     await repeat(each, n => suggest(call, n, `PO${n % acronyms}`, scope_ids))
 
     const [admin] = await call("people/list")
     const seat = { department_id: scope_ids[0], is_editor: true }
     await call("people/place", { id: admin.id, change: { was: admin.placement, now: seat } })
     await repeat(approved, n => suggest(call, each + n, `PO${n % acronyms}`, [scope_ids[0]]))
+    await repeat(companyWide, n => suggest(call, each + n, `PO${n % acronyms}`, ["company"]))
 
     async function quickly(name, args) {
       const start = performance.now(), reply = await call(name, args), ms = Math.round(performance.now() - start)
       assert(ms < slowestMs, `${name} took ${ms} ms`)
+      const bytes = Buffer.byteLength(JSON.stringify(reply))
+      assert(bytes < count * mostBytesPerRow, `${name} sent ${bytes} bytes`)
       return reply
     }
 
@@ -52,6 +58,8 @@ await suggestAndRead({ departments: 1, acronyms: 1 })
 await suggestAndRead({ departments: 50, acronyms: 1 })
 await suggestAndRead({ departments: 50, acronyms: 200 })
 await suggestAndRead({ departments: 1, acronyms: 1, approved: 50 })
+await suggestAndRead({ departments: 1, acronyms: 1, approved: 2500, companyWide: 2500 })
+await suggestAndRead({ departments: 1, acronyms: 100, approved: 1000, companyWide: 1000 })
 
 // Someone who goes on and on is stopped before the dictionary is too large to open.
 await withServer(async call => {
