@@ -45,6 +45,7 @@
 - One person can have at most 10,000 meanings in their name, whatever their status. A suggestion counts once for each of its departments.
 - An editor's own suggestion is approved at once for her own department. In a department with no editor, suggestions wait until it has one.
 - An editor can't change her own department, unless she's an admin and uses the People screen. She stops being an editor if her account is disabled, and can't be made one until it's enabled.
+- An editor's queue names up to three meanings that a suggestion would tie with, and three that it would come before, and counts the rest. The acronym's own page has them all.
 - Turning a meaning down takes a reason. Its editor can later approve it after all, or delete it.
 - A declined or retired meaning doesn't count as a duplicate, so it can be suggested afresh. The old one then can't come back beside the new.
 - Every member can see waiting and retired meanings. A declined one is seen only by its author and its editors, and goes back to waiting if its author rewords it.

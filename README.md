@@ -68,7 +68,7 @@ These proofs take three things on trust, which are only tested: finding a memo's
 - That suggesting, approving, turning down, rewording and removing do what was asked. Generated steps are compared with a plain list, in src/model.tests.
 - Who may join, and who sees email addresses.
 - Stale screens, people acting at once, lost replies and restarts.
-- Size. The page and the built server are each tried with 5,000 meanings, and the server's queries are timed with 10,000 of the largest suggestions. The page is also tried with a memo of a hundred pages, and with 3,000 appearances of a tie of fifty meanings.
+- Size. The page and the built server are each tried with 5,000 meanings, and the server's queries are timed and their replies measured with 10,000 of the largest meanings, up to half of them approved. The page is also tried with a memo of a hundred pages, and with 3,000 appearances of a tie of fifty meanings.
 
 The page uses Stet's look, data table, dialogs, toasts, tabs, menus, tooltips and MultiSelect. A person's department is chosen with a plain select and not the combobox, since the list is short.
 

@@ -11,7 +11,12 @@ import ./state { State }
 import ./suggestions
 
 // A waiting suggestion, with the approved meanings that it would compete with.
-pub data Proposal { listed: Listed, ties_with: List<Text> = [], overrides: List<Text> = [] }
+pub data Proposal { listed: Listed, ties_with: Rivals, overrides: Rivals }
+
+// Only the first few are named, or a queue would grow as its suggestions times their rivals.
+pub data Rivals { named: List<Text> = [], unnamed: Int = 0 }
+
+const most_named = 3
 
 pub data Desk { scope_names: List<Text>, waiting: List<Proposal>, decided: List<Listed> }
 
@@ -39,8 +44,8 @@ export query desk(user: User, db: State) -> Desk {
   }
 }
 
-// Approved expansions, by their letters' key and their scope's id.
-type Approved = Map<(Text, Text), List<Text>>
+// Approved expansions, by their letters' key and their scope's id, and then by their own key.
+type Approved = Map<(Text, Text), Map<Text, Text>>
 
 // Covers these scopes and the company. It's gathered once, since many suggestions may share
 // letters.
@@ -48,9 +53,9 @@ fn approved_for(db: State, scopes: [Scope]) -> Approved {
   var approved = Approved()
   for scope_id in Set.of(scopes.map(scope => scope.id()) + [Scope.company.id()]) {
     for saved in db.entries.all_with_key(it => it.scope, scope_id).values() {
-      if saved.status is :approved {
-        approved.get_or_insert((key_of(saved.letters), scope_id), []).push(saved.wording.expansion)
-      }
+      if saved.status is not :approved { continue }
+      edit expansions = approved.get_or_insert((key_of(saved.letters), scope_id), Map())
+      expansions[meaning_key(saved.wording.expansion)] = saved.wording.expansion
     }
   }
 
@@ -62,13 +67,25 @@ fn with_rivals(listed: Listed, approved: Approved) -> Proposal {
   Proposal {
     listed,
     ties_with: rivals_in(entry.scope, entry, approved),
-    overrides: if entry.scope is :company { [] } else { rivals_in(:company, entry, approved) },
+    overrides: if entry.scope is :company {
+      Rivals {}
+    } else {
+      rivals_in(:company, entry, approved)
+    },
   }
 }
 
-fn rivals_in(scope: Scope, entry: Shown, approved: Approved) -> List<Text> {
-  expansions = approved.get((key_of(entry.letters), scope.id())) else return []
-  expansions.filter(rival => meaning_key(rival) != meaning_key(entry.wording.expansion))
+fn rivals_in(scope: Scope, entry: Shown, approved: Approved) -> Rivals {
+  expansions = approved.get((key_of(entry.letters), scope.id())) else return Rivals {}
+  own_key = meaning_key(entry.wording.expansion)
+  var named = List<Text>()
+  for key, expansion in expansions {
+    if named.size == most_named { break }
+    if key != own_key { named.push(expansion) }
+  }
+
+  total = if expansions.has(own_key) { expansions.size - 1 } else { expansions.size }
+  Rivals { named, unnamed: total - named.size }
 }
 
 // This also brings back a meaning that was declined or retired.

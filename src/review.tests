@@ -56,8 +56,33 @@ test "a company-wide suggestion overrides nothing, and the same words are no riv
     _ = suggested(firm.ann, "PR", "public-relations", firm.finance)
     (for_company, for_finance) =
       (firm.admin.send(Server.review.desk()).waiting, firm.fay.send(Server.review.desk()).waiting)
-    expect for_company[0].ties_with == ["Public relations"] and for_company[0].overrides.is_empty()
-    expect for_finance[0].ties_with.is_empty() and for_finance[0].overrides.is_empty()
+    expect for_company[0].ties_with == Rivals { named: ["Public relations"] }
+    expect for_company[0].overrides == Rivals {}
+    expect for_finance[0].ties_with == Rivals {} and for_finance[0].overrides == Rivals {}
+  })
+}
+
+test "three rivals of each kind are named, and the rest are counted" with test_tabs {
+  play(() => {
+    firm = Company()
+    for n in 1..=5 {
+      _ = suggested(firm.fay, "PR", "Ours {n}", firm.finance)
+      _ = suggested(firm.admin, "PR", "Shared {n}", "company")
+    }
+
+    // The same words are neither named nor counted, whether they come first or last.
+    (same, first) = each((1, 2), (5, 1))
+    _ = suggested(firm.ann, "PR", "shared-{same}", firm.finance)
+    expect firm.fay.open_tab("/review").texts(css(".effect")) == [
+      "If you approve it, memos will show it side by side with “Ours 1”.",
+      "If you approve it, memos will show it side by side with “Ours 2”.",
+      "If you approve it, memos will show it side by side with “Ours 3”.",
+      "The same goes for 2 others.",
+      "In memos from Finance, it will come before the company-wide “Shared {first}”.",
+      "In memos from Finance, it will come before the company-wide “Shared {first + 1}”.",
+      "In memos from Finance, it will come before the company-wide “Shared {first + 2}”.",
+      "The same goes for 1 other.",
+    ]
   })
 }
 

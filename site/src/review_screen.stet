@@ -1,6 +1,6 @@
 // An editor's queue. For anyone else the query is refused, and they get the error page.
 import widgets/tabs
-import ../../src/review { Proposal }
+import ../../src/review { Proposal, Rivals }
 import ./entry_card { EntryCard }
 import ./shell { Shell }
 
@@ -42,13 +42,20 @@ view ReviewScreen(edit tray: Tray = :waiting) at "/review" in Shell {
 
 view ProposalCard(proposal: Proposal) {
   <EntryCard listed={proposal.listed}>
-    for rival in proposal.ties_with {
-      <p class="effect">"If you approve it, memos will show it side by side with “{rival}”."</p>
-    }
-    for rival in proposal.overrides {
-      <p class="effect">
-        "In memos from {proposal.listed.used_by}, it will come before the company-wide “{rival}”."
-      </p>
-    }
+    <Effects
+      lead="If you approve it, memos will show it side by side with"
+      rivals={proposal.ties_with}
+    />
+    <Effects
+      lead="In memos from {proposal.listed.used_by}, it will come before the company-wide"
+      rivals={proposal.overrides}
+    />
   </EntryCard>
+}
+
+view Effects(lead: Str, rivals: Rivals) {
+  for rival in rivals.named { <p class="effect">"{lead} “{rival}”."</p> }
+  if rivals.unnamed > 0 {
+    <p class="effect">"The same goes for {rivals.unnamed.with_noun("other", "others")}."</p>
+  }
 }
