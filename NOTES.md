@@ -1,13 +1,8 @@
 # Notes
 
 ## Open questions
-- **Should an admin be able to appoint herself as an editor?** Today she can, and so she can approve for any department by moving in and out again, with nobody told. If another admin had to appoint her, a company with one admin would need a second.
-- **Should a colon, a comma or a dash part an email address from the text before it?** The owner's rule doesn't list them, so today they don't, and the HR in `HR:hr@example.com` is missed. So is every acronym in a line of CSV, or a paragraph of Chinese or Japanese, that has an address and no spaces. Before a link they're found, since the rule says where a link begins.
-- **Should `example.com:8080/HR`, `10.0.0.5/HR` and `\\server\HR` count as links?** By the owner's rule they don't, so a meaning is put inside them, and the copied address no longer works.
-- **Should letters that look like a link be refused when they're suggested?** `Node.js/API` can be approved, but written that way in a memo it's a link, so it's left alone. Today the rule about links wins.
 - **Is 10,000 meanings the right limit for one person, and should the company have one too?** The spec gives none. About eight accounts that each saved 10,000 of the longest suggestions could still make the dictionary too large to open, and there's no way to remove a person's suggestions all at once.
 - **Should "A suggestion is waiting" count only those that could explain this memo?** Today it counts any department's, so a reader of a Finance memo may wait for a Sales suggestion that will never apply.
-- **Should a reader be warned when their own meaning is one side of a tie?** Today the tie is shown with no warning, so "I'm not sure" never gives one.
 - **Should a meaning need a visible letter or digit?** Today "-", or a space that has no width, can be suggested. If its editor approves it, the acronym counts as explained.
 
 ## Rules that must always hold
@@ -20,7 +15,7 @@
 
 ### The dictionary
 - An editor can approve meanings only for her own department.
-- Only an admin can approve a company-wide meaning. Being an admin gives no say over a department's meanings, though an admin can appoint herself as one's editor.
+- Only an admin can approve a company-wide meaning. Being an admin gives no say over a department's meanings, though an admin can appoint herself as one's editor. Each approval shows who gave it.
 - Nobody but its editor can change or remove an approved meaning.
 - A meaning never moves to another department, to other letters or into another person's name.
 - Only an admin can appoint an editor, so nobody becomes one by changing departments.
@@ -36,7 +31,7 @@
 - Only approved meanings are used.
 - The meaning of the department that wrote the memo comes before the company-wide one, and another department's is never put in its mouth.
 - When two meanings are equally entitled to apply, both are shown and neither is chosen.
-- A reader who has chosen a department is warned whenever it would take the letters to mean something that isn't shown. A department with no meaning of its own uses the company-wide one.
+- A reader who has chosen a department is warned whenever it would take the letters to mean something that isn't shown. A department with no meaning of its own uses the company-wide one. A tie that includes the reader's own meaning needs no warning.
 - An acronym that has no meaning to apply is listed as unexplained. Other departments' meanings are only hints beside it.
 
 ## Other rules

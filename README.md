@@ -21,12 +21,17 @@ Times, links and email addresses are left alone. Text can't always settle what i
 - "Phase 2 PM" is taken for a time, and a time that's split over two lines isn't.
 
 **A link** begins with a scheme such as `https://`, or with `www.` in any case, or with a dotted name whose last part is two or more small letters followed by a slash.
-- File names such as `HR.pdf` are ordinary text. So are `HR.example.com`, `EXAMPLE.COM/HR` and `example.com:8080/HR`, and a WWW that ends a sentence.
-- `HR.pdf/PO.pdf` and `Node.js/API` are taken for links, and so is the whole of `HR-https://example.com` or `HR.www.example.com`.
+- File names such as `HR.pdf` are ordinary text. So are `HR.example.com`, `EXAMPLE.COM/HR`, `example.com:8080/HR`, `10.0.0.5/HR` and `\\server\HR`, and a WWW that ends a sentence. A meaning can be put inside these, and the copied address then no longer works.
+- `HR.pdf/PO.pdf` and `Node.js/API` are taken for links, and so is the whole of `HR-https://example.com` or `HR.www.example.com`. Letters such as `Node.js/API` can be suggested and approved, but are left alone where a memo writes them that way.
 
 **An address** is a link or an email address. White space of any kind, < and > part it from the text around it, and so does a ( or [ just before its start. Brackets inside a link belong to it.
 - Nothing else ends an address, so the PO is missed in `hr@example.com,PO` and in `(https://example.com)PO`.
 - Nothing else starts an email address, so the HR is missed in `HR:hr@example.com`. It's found in `HR:https://example.com`, since a link shows where it begins.
+- So every acronym is missed in a line of CSV, or a paragraph of Chinese or Japanese, that has an email address and no spaces.
+
+## Other limits
+
+- A memo with 20,000 acronyms may be slow to draw. Only its reader's tab waits.
 
 ## What's proved and what's tested
 
