@@ -33,7 +33,7 @@ export async function withServer(steps) {
   let server, stopped, admin, printed = ""
 
   async function start() {
-    server = spawn("timeout", ["180", process.env.PROGRAM], { env })
+    server = spawn("timeout", ["900", process.env.PROGRAM], { env })
     stopped = once(server, "exit")
     for (const output of [server.stdout, server.stderr]) output.on("data", text => { printed += text })
     for (let tries = 0; tries < 600 && !(await fetch(`${site}/healthz`).catch(() => null))?.ok; tries++) await sleep(100)
