@@ -25,6 +25,7 @@
 
 ### A memo
 - A pasted memo is never saved or shown to anyone else.
+- No number of waiting suggestions keeps anyone from reading a memo, or from opening the Dictionary screen.
 - Each acronym is spelled out at its first appearance, and only there. None of the memo's own text is lost or changed, its spaces included.
 - Nothing inside a time, a link or an email address is spelled out, warned about, listed or counted as a first appearance. README.md says what counts as one.
 - Changing an ordinary space to a no-break one never changes which acronyms are found.
@@ -54,6 +55,7 @@
 - An @ makes an email address if a letter or a digit comes just before it, or if it's between other text and a dotted name. So @HR and cc:@HR hold an acronym, and PM@5 doesn't.
 - A dot after dotted letters stays with them, ahead of their meaning. That suits U.S., but also happens to an ASP.NET that ends a sentence.
 - An acronym is spelled out even if the memo's author has already done so.
+- The Read screen doesn't wait to hear which suggestions are waiting. Until it has, the note on an unexplained acronym says that they haven't loaded.
 - If the reader isn't sure where a memo came from, every approved meaning is equally entitled. A company-wide memo gets only company-wide meanings.
 - In the notes beside a memo, letters of up to eight characters stay on one line, on a phone too. If they leave too little room, their note goes below them.
 - A memo lasts while its tab moves between screens, and is gone after a reload or a sign-out.

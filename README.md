@@ -48,7 +48,8 @@ A proof is about the calls that return, so none rules out a panic or says how lo
 Each is also checked before a change is saved. Rows that another release saved are only checked for departments that have gone, when the server starts.
 
 **Proved about what the server answers:**
-- The dictionary that the page downloads has each approved meaning once, just as it was saved, and no other. It says that a suggestion is waiting for just those letters that have one.
+- The dictionary that the page downloads has each approved meaning once, just as it was saved, and no other.
+- The server says that a suggestion is waiting for just those letters that have one.
 - Looking up an acronym shows a declined suggestion only to its author and its editors. That the other lists don't show it to anyone else is only tested.
 - An editor's reason makes no difference to a look-up, a list of one's own suggestions or the review queue, or to a refusal of one, except for that meaning's author and editors. The other requests are only tested for such a leak, and timing isn't covered.
 - The check of permissions lets an editor decide on her own department's meanings, and an author reword or withdraw a suggestion until it's approved. That the request then does what was asked is only tested.

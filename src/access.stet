@@ -53,32 +53,6 @@ pub fn edited_entries(db: State, caller: Caller) -> List<(Text, Entry)> {
   scopes.flat_map(scope => db.entries.all_with_key(it => it.scope, scope.id()).to_list())
 }
 
-// Every member may see what's approved, and what's waiting to be.
-pub fn current_entries(db: State) -> List<(Text, Entry)> {
-  spec rows = db.entries.entries()
-  claim every row in result { row.1.status is :approved | :waiting }
-  claim with_status(result, :approved) == with_status(rows, :approved)
-  claim with_status(result, :waiting) == with_status(rows, :waiting)
-
-  // Leaving out the other rows loses none of either kind.
-  proof current_rows_are_kept(rows, :approved)
-  proof current_rows_are_kept(rows, :waiting)
-  db.entries.all().to_list().filter(((_, saved)) => saved.status is :approved | :waiting)
-}
-
-pub spec fn with_status(rows: [(Text, Entry)], status: Status) -> [(Text, Entry)] {
-  rows.filter(((_, saved)) => saved.status == status)
-}
-
-proof fn current_rows_are_kept(rows: [(Text, Entry)], status: Status) {
-  require status is :approved | :waiting
-
-  spec current = rows.filter(((_, saved)) => saved.status is :approved | :waiting)
-  claim with_status(current, status) == with_status(rows, status)
-
-  if rows.size > 0 { current_rows_are_kept(rows[..rows.size - 1], status) }
-}
-
 pub fn entries_with_key(db: State, caller: Caller, key: Str) -> List<(Text, Entry)> {
   rows = db.entries.all_with_key(it => it.letters, key).to_list()
   rows.filter(((_, saved)) => saved.status is not :declined or is_involved(db, caller, saved))

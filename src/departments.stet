@@ -35,13 +35,12 @@ fn summarize(db: State, department: Department) -> Summary {
   id = department.id
   people = db.seats.all_with_key(it => it.department, id).to_list()
   editors = people.filter(((_, seat)) => seat.is_editor)
-  entries = db.entries.all_with_key(it => it.scope, id).values()
   Summary {
     department,
     editors: editors.map(((user_id, _)) => account.name_of(db, user_id)).sorted(),
     people: people.size,
-    approved: entries.count(entry => entry.status is :approved),
-    waiting: entries.count(entry => entry.status is :waiting),
+    approved: db.entries.count_by(it => it.approved_in, id),
+    waiting: db.entries.count_by(it => it.waiting_in, id),
     is_in_use: db.is_in_use(id),
   }
 }

@@ -2,30 +2,33 @@
 import server/backend { User }
 import ../share/letters { key_of }
 import ../share/meanings { Meaning, company_wide }
-import ./access { Caller, with_status }
+import ./access { Caller }
+import ./entry { Status }
 import ./listing { Listed }
 import ./state { State }
 
-// `awaited` has the keys of the letters for which a suggestion is waiting.
-pub data Glossary { meanings: List<Meaning> = [], awaited: List<Text> = [] }
+pub data Glossary { meanings: List<Meaning> = [] }
 
 // Every approved meaning. The page takes all of them, since asking for just a memo's acronyms would
-// tell the server what's in the memo.
+// tell the server what's in the memo. No suggestion is read here, so no number of them can stop it.
 export query glossary(_: User, db: State) -> Glossary {
   spec rows = db.entries.entries()
 
   // Each approved meaning is given once, just as it was saved, and nothing else is.
   claim if succeeds {
-    result.meanings.map(it => it.id) == with_status(rows, :approved).map(row => row.0)
+    every id: Text {
+      result.meanings.any(it => it.id == id) == (db.entries.row(id)?.status == Status.approved)
+    }
+  }
+
+  claim if succeeds {
+    every i in 0..result.meanings.size {
+      every j in 0..i { result.meanings[i].id != result.meanings[j].id }
+    }
   }
 
   claim if succeeds {
     every meaning in result.meanings { is_as_saved(meaning, db) }
-  }
-
-  // A declined or retired meaning isn't given away as one that's waiting.
-  claim if succeeds {
-    result.awaited == with_status(rows, :waiting).map(row => key_of(row.1.letters))
   }
 
   // It's only refused if a meaning's department has gone, which `State.invariants` rules out.
@@ -35,29 +38,17 @@ export query glossary(_: User, db: State) -> Glossary {
     }
   }
 
-  var glossary = Glossary {}
-  current = access.current_entries(db)
-  for done, (id, entry) in current {
-    invariant glossary.meanings.map(it => it.id)
-      == with_status(current[..done], :approved).map(row => row.0)
-    invariant glossary.awaited
-      == with_status(current[..done], :waiting).map(row => key_of(row.1.letters))
-
-    if entry.status is :approved {
-      glossary.meanings.push(Meaning {
-        id,
-        letters: entry.letters,
-        expansion: entry.wording.expansion,
-        note: entry.wording.note,
-        scope: entry.scope,
-        used_by: access.scope_name(db, entry.scope),
-      })
-    } else {
-      glossary.awaited.push(key_of(entry.letters))
-    }
+  approved = db.entries.all_with_key(it => it.status, Status.approved.name).to_list()
+  Glossary {
+    meanings: approved.map(((id, entry)) => Meaning {
+      id,
+      letters: entry.letters,
+      expansion: entry.wording.expansion,
+      note: entry.wording.note,
+      scope: entry.scope,
+      used_by: access.scope_name(db, entry.scope),
+    }),
   }
-
-  glossary
 }
 
 spec fn is_as_saved(meaning: Meaning, db: State) -> Bool {
@@ -70,6 +61,35 @@ spec fn is_as_saved(meaning: Meaning, db: State) -> Bool {
       :company => meaning.used_by == company_wide
       :department(id) => db.departments.row(id) == meaning.used_by
     }
+}
+
+// The keys of the letters for which a suggestion is waiting. This has no limit on its size, so no
+// screen may `await` it.
+export query awaited(_: User, db: State) -> Set<Text> {
+  // A declined or retired meaning isn't given away as one that's waiting.
+  claim succeeds and every key: Text {
+    result.has(key) == any id: Text {
+      db.entries.row(id) is some(saved)
+        and saved.status is :waiting
+        and key_of(saved.letters) == key
+    }
+  }
+
+  var keys = Set<Text>()
+  for row in db.entries.all_with_key(it => it.status, Status.waiting.name) {
+    invariant every key: Text {
+      keys.has(key) == any id: Text {
+        db.entries.row(id) is some(saved)
+          and saved.status is :waiting
+          and key_of(saved.letters) == key
+          and _rest.rows_left().get(id) is none
+      }
+    }
+
+    keys.add(key_of(row.value().letters))
+  }
+
+  keys
 }
 
 // Gives the company-wide entries first, and then each department's.

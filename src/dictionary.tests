@@ -75,6 +75,7 @@ test "an empty dictionary says so" with test_tabs {
 test "a stranger can't read the dictionary" {
   play(() => {
     expect anonymous().send(Server.dictionary.glossary()) fails e and e.kind is :signed_out
+    expect anonymous().send(Server.dictionary.awaited()) fails e and e.kind is :signed_out
     expect anonymous().send(Server.dictionary.look_up("PO")) fails e and e.kind is :signed_out
   })
 }

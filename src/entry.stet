@@ -46,6 +46,8 @@ pub fn Entry.identity(self) -> (Text, Text, Text) {
 pub data EntryIndexes {
   letters: store.Index<Text>,
   scope: store.Index<Text>,
+  status: store.Index<Text>,
+  approved_in: store.Index<Text>,
   waiting_in: store.Index<Text>,
   author: store.Index<Text>,
   identity: store.Index<(Text, Text, Text)>,
@@ -55,6 +57,8 @@ pub EntryIndexes is store.Indexes<Text, Entry> {
   fn add_keys(edit self, _id: Text, entry: Entry) {
     @letters.add(key_of(entry.letters))
     @scope.add(entry.scope.id())
+    @status.add(entry.status.name)
+    if entry.status is :approved { @approved_in.add(entry.scope.id()) }
     if entry.status is :waiting { @waiting_in.add(entry.scope.id()) }
     @author.add(entry.author_id)
     if not entry.status.is_turned_down() { @identity.add(entry.identity()) }

@@ -1,5 +1,6 @@
 // A reader pastes a memo into the real page.
 import calls { Seen }
+import test_server
 import test_tabs { BrowserTab, css }
 import server/scenarios { TestClient, becomes_true, checkpoint, count_writes_containing, wait }
 import ../share/meanings { Wording }
@@ -96,6 +97,22 @@ test "a memo is explained with no help from the server" {
     tab.paste("Memo", "PR")
     choose(tab, "Finance")
     expect memo_in(tab) == "PR [Purchase request]"
+  })
+}
+
+test "a memo is read even if the waiting suggestions can't be fetched" {
+  play(() => {
+    tab = stocked_company().ann.open_tab("/dictionary")
+    tab.set_network(:lost_request(test_server.every_time), only: "/dictionary/awaited")
+    tab.click("Read")
+    tab.paste("Memo", "PR GL AE")
+    choose(tab, "Finance")
+    expect memo_in(tab) == "PR [Purchase request] GL AE"
+    expect tab.texts(css(".gap p"))
+      == ["Suggestions haven’t loaded.", "Suggestions haven’t loaded. Only explained elsewhere:"]
+
+    tab.set_network(:ok)
+    expect becomes_true(1m, () => tab.is_visible("A suggestion is waiting for approval."))
   })
 }
 

@@ -25,8 +25,8 @@ pub SeatIndexes is store.Indexes<Text, Seat> {
   fn add_keys(edit self, _user_id: Text, seat: Seat) { @department.add(seat.department_id) }
 }
 
-// Without a limit, one member could make the dictionary too large for anyone to open. This is twice
-// the size of a large company's whole dictionary.
+// Without a limit, one member could make an editor's queue too large to open. This is twice the
+// size of a large company's whole dictionary.
 pub const max_entries_per_author = 10_000
 
 pub type State {

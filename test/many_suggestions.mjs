@@ -48,7 +48,8 @@ async function suggestAndRead({ departments, acronyms, approved = 0, companyWide
     assert.equal((await quickly("review/desk")).waiting.length, each)
     assert.equal(await quickly("review/waiting_count"), each)
     assert.equal((await quickly("departments/summaries"))[0].waiting, each)
-    assert.equal((await quickly("dictionary/glossary")).awaited.length, waiting)
+    assert.equal((await quickly("dictionary/glossary")).meanings.length, count - waiting)
+    assert.equal((await quickly("dictionary/awaited")).length, acronyms)
     assert.equal((await quickly("dictionary/look_up", { letters: "PO0" })).length, count / acronyms)
     assert.equal((await quickly("suggestions/mine")).length, count)
   })
@@ -61,9 +62,9 @@ await suggestAndRead({ departments: 1, acronyms: 1, approved: 50 })
 await suggestAndRead({ departments: 1, acronyms: 1, approved: 2500, companyWide: 2500 })
 await suggestAndRead({ departments: 1, acronyms: 100, approved: 1000, companyWide: 1000 })
 
-// Someone who goes on and on is stopped before the dictionary is too large to open.
+// Someone who goes on and on is stopped at their limit.
 await withServer(async call => {
   const scope_ids = await addDepartments(call, 50)
   await repeat(1500, n => suggest(call, n, `PO${n}`, scope_ids).catch(error => assert.match(error.message, atLimit)))
-  assert.equal((await call("dictionary/glossary")).awaited.length, count)
+  assert.equal((await call("suggestions/mine")).length, count)
 })

@@ -10,6 +10,9 @@ view ReadScreen() at "/" in Shell {
   live me = await Server.account.me()
   live choices = await Server.departments.list()
   live glossary = await Server.dictionary.glossary()
+
+  // This isn't awaited, so a memo can be read even if there are too many suggestions to send.
+  live awaited = Server.dictionary.awaited()
   live own = @choices.first_where(department => department.id == @me.department_id)
 
   <title>"Read a memo"</title>
@@ -31,5 +34,5 @@ view ReadScreen() at "/" in Shell {
       <OwnDepartmentForm me={@me} choices={@choices}/>
     </div>
   }
-  <MemoReader glossary={@glossary} choices={@choices} own={@own}/>
+  <MemoReader glossary={@glossary} awaited={@awaited} choices={@choices} own={@own}/>
 }

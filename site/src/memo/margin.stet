@@ -6,7 +6,7 @@ import ../suggest_dialog
 import ./resolving { Finding, are_alike, without_repeats }
 
 // `writer` is where the memo came from, if that's known.
-pub view Margin(findings: [Finding], awaited: [Text], writer: Scope?, own_name: Str) {
+pub view Margin(findings: [Finding], awaited: Set<Text>?, writer: Scope?, own_name: Str) {
   live clashing = findings.filter(finding => not finding.clashes.is_empty())
   live tied = findings.filter(finding => finding.outcome() is :tied)
   live unexplained = findings.filter(finding => finding.outcome() is :unexplained)
@@ -22,7 +22,7 @@ pub view Margin(findings: [Finding], awaited: [Text], writer: Scope?, own_name: 
     </Notes>
     <Notes class="unexplained" title="Not explained yet" findings={@unexplained}>
       view note(finding) {
-        <Gap finding={finding} is_awaited={awaited.has(key_of(finding.letters))} writer={writer}/>
+        <Gap finding={finding} is_awaited={awaited?.has(key_of(finding.letters))} writer={writer}/>
       }
     </Notes>
     <Notes class="clear" title="Spelled out" findings={@clear}>
@@ -75,14 +75,16 @@ pub view Meanings(all: [Meaning]) {
   }
 }
 
-table gap_text(is_awaited: Bool, has_hints: Bool) -> Str {
-  false | false => "Nobody has explained this."
-  false | true  => "Only explained elsewhere:"
-  true  | false => "A suggestion is waiting for approval."
-  true  | true  => "A suggestion is waiting for approval. Only explained elsewhere:"
+table gap_text(is_awaited: Bool?, has_hints: Bool) -> Str {
+  some(false) | false => "Nobody has explained this."
+  some(false) | true  => "Only explained elsewhere:"
+  some(true)  | false => "A suggestion is waiting for approval."
+  some(true)  | true  => "A suggestion is waiting for approval. Only explained elsewhere:"
+  none        | false => "Suggestions haven’t loaded."
+  none        | true  => "Suggestions haven’t loaded. Only explained elsewhere:"
 }
 
-view Gap(finding: Finding, is_awaited: Bool, writer: Scope?) {
+view Gap(finding: Finding, is_awaited: Bool?, writer: Scope?) {
   <div class="gap">
     <p class="muted">{gap_text(is_awaited, not finding.hints.is_empty())}</p>
     <button

@@ -23,7 +23,13 @@ fn sources_among(choices: [Department]) -> List<Source> {
   ]
 }
 
-pub view MemoReader(glossary: Glossary, choices: [Department], own: Department?) {
+// `awaited` is none if it hasn't come.
+pub view MemoReader(
+  glossary: Glossary,
+  awaited: Set<Text>?,
+  choices: [Department],
+  own: Department?,
+) {
   // Nothing in here can send the memo, store it or log it.
   claim never uses network
   claim never uses Storage
@@ -61,7 +67,7 @@ pub view MemoReader(glossary: Glossary, choices: [Department], own: Department?)
       <Paper explained={explained} title={title_for(source)}/>
       <Margin
         findings={explained.findings.values()}
-        awaited={glossary.awaited}
+        awaited={awaited}
         writer={source.origin.scope()}
         own_name={own?.name else ""}
       />
