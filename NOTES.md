@@ -39,6 +39,7 @@
 - A person belongs to one department. A department may have several editors.
 - A suggestion for several departments is decided by each of them separately.
 - One person can have at most 10,000 meanings in their name, whatever their status. A suggestion counts once for each of its departments.
+- The People screen shows how many suggestions each person has waiting, counted once for each department.
 - An editor's own suggestion is approved at once for her own department. In a department with no editor, suggestions wait until it has one.
 - An editor can't change her own department, unless she's an admin and uses the People screen. She stops being an editor if her account is disabled, and can't be made one until it's enabled.
 - An editor's queue names up to three meanings that a suggestion would tie with, and three that it would come before, and counts the rest. The acronym's own page has them all.

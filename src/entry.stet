@@ -49,6 +49,7 @@ pub data EntryIndexes {
   status: store.Index<Text>,
   approved_in: store.Index<Text>,
   waiting_in: store.Index<Text>,
+  waiting_from: store.Index<Text>,
   author: store.Index<Text>,
   identity: store.Index<(Text, Text, Text)>,
 }
@@ -60,6 +61,7 @@ pub EntryIndexes is store.Indexes<Text, Entry> {
     @status.add(entry.status.name)
     if entry.status is :approved { @approved_in.add(entry.scope.id()) }
     if entry.status is :waiting { @waiting_in.add(entry.scope.id()) }
+    if entry.status is :waiting { @waiting_from.add(entry.author_id) }
     @author.add(entry.author_id)
     if not entry.status.is_turned_down() { @identity.add(entry.identity()) }
   }

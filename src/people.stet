@@ -42,6 +42,7 @@ pub data Person {
   role: Role,
   placement: Placement,
   department: Text,
+  waiting: Int,  // A suggestion counts once for each of its departments.
   is_invited: Bool,
   is_disabled: Bool,
   is_me: Bool,
@@ -59,6 +60,7 @@ export query list(admin: Staff) -> List<Person> {
       role: if roles.is_admin(member.role) { :admin } else { :member },
       placement,
       department: database.state().departments.get(placement.department_id else "") else "None yet",
+      waiting: database.state().entries.count_by(it => it.waiting_from, member.id),
       is_invited: member.invited,
       is_disabled: member.disabled,
       is_me: member.id == admin.id,

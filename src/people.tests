@@ -78,10 +78,10 @@ test "an admin moves someone and makes her an editor" with scenarios, test_tabs 
     tab.type("Their department", "Finance")
     tab.click("Save")
     expect tab.texts(css("tbody tr")) == [
-      "Admin admin@example.com None yet Admin",
-      "Ann ann@example.com Finance Editor",
-      "Fay fay@example.com Finance Editor",
-      "Sam sam@example.com Sales Editor",
+      "Admin admin@example.com None yet 0 Admin",
+      "Ann ann@example.com Finance 0 Editor",
+      "Fay fay@example.com Finance 0 Editor",
+      "Sam sam@example.com Sales 0 Editor",
     ]
   })
 }

@@ -14,6 +14,7 @@ view PeopleScreen() at "/people" in Shell {
     data_table.column("name", "Name"),
     data_table.column("email", "Email"),
     data_table.column("department", "Department", filter: true),
+    data_table.column("waiting", "Waiting", numeric: true, searchable: false),
     data_table.column("role", "Role", has_data: false),
     data_table.actions_column("Actions"),
   ]
