@@ -1,7 +1,6 @@
 # Notes
 
 ## Open questions
-- **Is 10,000 meanings the right limit for one person, and should the company have one too?** The spec gives none. About eight accounts that each saved 10,000 of the longest suggestions could still make the dictionary too large to open, and there's no way to remove a person's suggestions all at once.
 - **Should "A suggestion is waiting" count only those that could explain this memo?** Today it counts any department's, so a reader of a Finance memo may wait for a Sales suggestion that will never apply.
 - **Should a meaning need a visible letter or digit?** Today "-", or a space that has no width, can be suggested. If its editor approves it, the acronym counts as explained.
 
@@ -15,7 +14,8 @@
 
 ### The dictionary
 - An editor can approve meanings only for her own department.
-- Only an admin can approve a company-wide meaning. Being an admin gives no say over a department's meanings, though an admin can appoint herself as one's editor. Each approval shows who gave it.
+- Only an admin can approve a company-wide meaning. Apart from clearing up, being an admin gives no say over a department's meanings, though an admin can appoint herself as one's editor. Each approval shows who gave it.
+- Clearing up withdraws all of one disabled account's waiting suggestions, in every department, and removes nothing else. Only an admin can do it, and only while the account is disabled. Disabling an account removes nothing by itself.
 - Nobody but its editor can change or remove an approved meaning.
 - A meaning never moves to another department, to other letters or into another person's name.
 - Only an admin can appoint an editor, so nobody becomes one by changing departments.
@@ -38,8 +38,8 @@
 ## Other rules
 - A person belongs to one department. A department may have several editors.
 - A suggestion for several departments is decided by each of them separately.
-- One person can have at most 10,000 meanings in their name, whatever their status. A suggestion counts once for each of its departments.
-- The People screen shows how many suggestions each person has waiting, counted once for each department.
+- One person can have at most 10,000 meanings in their name, whatever their status. A suggestion counts once for each of its departments. The company has no limit.
+- The People screen shows how many suggestions each person has waiting, counted once for each department. Before an admin clears them up, she confirms whose they are and how many. If that number changes meanwhile, nothing is withdrawn, and she's told.
 - An editor's own suggestion is approved at once for her own department. In a department with no editor, suggestions wait until it has one.
 - An editor can't change her own department, unless she's an admin and uses the People screen. She stops being an editor if her account is disabled, and can't be made one until it's enabled.
 - An editor's queue names up to three meanings that a suggestion would tie with, and three that it would come before, and counts the rest. The acronym's own page has them all.

@@ -29,6 +29,13 @@ Times, links and email addresses are left alone. Text can't always settle what i
 - Nothing else starts an email address, so the HR is missed in `HR:hr@example.com`. It's found in `HR:https://example.com`, since a link shows where it begins.
 - So every acronym is missed in a line of CSV, or a paragraph of Chinese or Japanese, that has an email address and no spaces.
 
+## A flood of suggestions
+
+One person can have 10,000 meanings in their name, and the company has no limit. The Read and Dictionary screens open however many suggestions are waiting, but a flood may keep an editor's queue or an acronym's own page from opening until it's cleared. To recover, an admin:
+1. Opens People, from the account menu, and sorts it by Waiting.
+2. Chooses "Disable" in the menu of each account that's to blame.
+3. Chooses "Withdraw waiting suggestions" in the same menu, and confirms. That person's approved, declined and retired meanings stay, and the account can be enabled again.
+
 ## Other limits
 
 - A memo with 20,000 acronyms may be slow to draw. Only its reader's tab waits.
@@ -39,6 +46,7 @@ A proof is about the calls that return, so none rules out a panic or says how lo
 
 **Proved for every change that the server can make,** in src/state.stet:
 - Only a department's own editor can approve its meanings, or change or remove an approved one. For company-wide meanings that's an admin.
+- Nobody but its author or its editor can change or remove a suggestion, except that an admin can remove one that's waiting if its author is disabled.
 - Only an admin can appoint, move or unseat an editor, move or rename someone else, or change the list of departments.
 - A disabled account can't be made an editor. That disabling an editor unseats her is only tested.
 - A meaning keeps its department, its letters and its author, and no person or meaning is left in a department that has gone.
@@ -50,6 +58,7 @@ Each is also checked before a change is saved. Rows that another release saved a
 **Proved about what the server answers:**
 - The dictionary that the page downloads has each approved meaning once, just as it was saved, and no other.
 - The server says that a suggestion is waiting for just those letters that have one.
+- Clearing up succeeds only for an admin and a disabled account. It then removes all of that person's waiting suggestions, and leaves every other meaning and every reason as it was. That it does succeed for an admin is only tested.
 - Looking up an acronym shows a declined suggestion only to its author and its editors. That the other lists don't show it to anyone else is only tested.
 - An editor's reason makes no difference to a look-up, a list of one's own suggestions or the review queue, or to a refusal of one, except for that meaning's author and editors. The other requests are only tested for such a leak, and timing isn't covered.
 - The check of permissions lets an editor decide on her own department's meanings, and an author reword or withdraw a suggestion until it's approved. That the request then does what was asked is only tested.

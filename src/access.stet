@@ -58,6 +58,15 @@ pub fn entries_with_key(db: State, caller: Caller, key: Str) -> List<(Text, Entr
   rows.filter(((_, saved)) => saved.status is not :declined or is_involved(db, caller, saved))
 }
 
+// The one say that an admin has over a department's suggestions.
+pub fn check_may_clear_up(tx: Tx, author_id: Str) {
+  check_admin(tx)
+  author = tx.members.get(author_id) else fail calls.not_found("That account has been removed.")
+  if not author.disabled {
+    fail calls.forbidden("That account is enabled, so its suggestions can't be withdrawn.")
+  }
+}
+
 pub type Action = approve | turn_down | reword | remove
 
 // Returns why the caller may not do this, or none if they may. The lists ask this too, so the page

@@ -3,7 +3,7 @@
 //
 // Nothing here sets a password or an address, since whoever can do that can sign in as anyone, and
 // read what's private to them. People choose their own passwords, by a link that's mailed to them.
-import calls { Edit }
+import calls { Edit, Seen }
 import fields
 import server/backend { After, Staff, Tx }
 import server/members
@@ -133,5 +133,52 @@ export mutation set_disabled(
     members.disable(edit tx, id, members.as_staff(admin), database)
   } else {
     members.enable(edit tx, id, members.as_staff(admin), database)
+  }
+}
+
+// What an admin is told before she clears up: whose suggestions they are, and how many.
+pub data Backlog { author_id: Text, name: Text, waiting: Int }
+
+// Withdraws all of a disabled account's waiting suggestions, in every department.
+export mutation clear_up(_: Staff, edit db: State, edit tx: Tx, seen: Seen<Backlog>) {
+  spec leaver = seen.value.author_id
+
+  claim if succeeds {
+    tx.role >= Role.admin.rank() and tx.members.get(leaver)?.disabled == true
+  }
+
+  // Just those go, and every other meaning and every reason stays as it was.
+  claim if succeeds {
+    every id: Text {
+      was = (old db).entries.row(id)
+      if was is some(entry) and entry.author_id == leaver and entry.status is :waiting {
+        db.entries.row(id) is none
+      } else {
+        identical(db.entries.row(id), was)
+      }
+    }
+  }
+
+  claim identical(db.feedback, old db.feedback)
+
+  author_id = seen.value.author_id
+  access.check_may_clear_up(tx, author_id)
+  ids = db.entries.all_with_key(it => it.waiting_from, author_id).keys()
+  seen.check_unchanged(Backlog {
+    author_id,
+    name: account.name_of(db, author_id),
+    waiting: ids.size,
+  })
+
+  for done, id in ids {
+    invariant every other: Text {
+      if ids[..done].has(other) {
+        db.entries.row(other) is none
+      } else {
+        identical(db.entries.row(other), (old db).entries.row(other))
+      }
+    }
+
+    db.entries.remove(id)
   }
 }

@@ -127,13 +127,16 @@ pub State is saved_state.Stored {
     )
     proved require kept_decisions
 
-    only_own_entries = entries.all_old_rows(before.entries, entry => {
+    only_own_entries = entries.all_changes(before.entries, (_, old_entry, new_entry) => {
+      entry = old_entry else return true
+      is_leavers = entry.status is :waiting and tx.members.get(entry.author_id)?.disabled == true
       before.is_editor_of(entry.scope, tx.user_id, tx.role)
         or (entry.author_id == tx.user_id and entry.status is :waiting | :declined)
+        or (is_admin and is_leavers and new_entry is none)
     })
 
     kept_entries = tx.keeps_rule(
-      "only its editor can change a meaning, or its author until it's approved",
+      "only its editor, its author until it's approved, or a clearing up changes a meaning",
       only_own_entries,
     )
     proved require kept_entries

@@ -119,6 +119,32 @@ test "only its editor can change a meaning, or its author until it's approved" {
   expect not is_allowed("ann", db => db.entries.put("approved", suggested("AR")))
 }
 
+test "an admin can also remove a disabled account's waiting suggestion, and do no more" {
+  (role, is_disabled) = (each(Role.admin, Role.member), each(false, true))
+  status = each(Status.waiting, Status.approved, Status.declined, Status.retired)
+  var before = sample_state(), tx = saved_state.fake_tx("someone", Moment.epoch(), role.rank())
+  lee = members.add_account(edit tx, "lee@example.com", members.no_password(), database)
+  if is_disabled {
+    members.disable(edit tx, lee.id, members.allowed_by_app(), database)
+  }
+
+  entry = Entry { ..suggested("GL"), author_id: lee.id, status }
+  before.entries.insert("lee's", entry)
+
+  var after = copy before
+  change = each("removes", "rewords", "removes another's")
+  match change {
+    "removes" => after.entries.remove("lee's")
+    "rewords" =>
+      after.entries.put("lee's", Entry { ..entry, wording: Wording { expansion: "New" } })
+    else => after.entries.remove("waiting")
+  }
+
+  saved_state.run_rules(before, after, edit tx)
+  expect (tx.broken_rule is none)
+    == (role is :admin and is_disabled and status is :waiting and change == "removes")
+}
+
 test "a meaning keeps its department, its letters and its author" {
   moved = each(suggested("PO", scope: :company), suggested("GL"), Entry {
     ..suggested("PO"),

@@ -1,9 +1,11 @@
 // The admins' list of accounts. For anyone else the query is refused, and they get the error page.
+import calls
 import icons { Icon }
 import extra/data_table { DataTable }
+import widgets/dialog
 import widgets/menus
 import ../../src/departments
-import ../../src/people { Person }
+import ../../src/people { Backlog, Person }
 import ./people_dialogs { InviteDialog, PlacementDialog }
 import ./shell { Shell }
 
@@ -57,10 +59,31 @@ view Badges(person: Person) {
 }
 
 view PersonMenu(person: Person, on.place) {
+  live decision =
+    calls.deciding_on(Backlog { author_id: person.id, name: person.name, waiting: person.waiting })
+
+  // This outlasts its menu item, so that she's told why if the account is enabled meanwhile.
+  action clear_up() {
+    skip if running
+
+    amount = person.waiting.with_noun("waiting suggestion")
+    is_sure = await dialog.confirm(
+      "Withdraw {person.name}’s {amount}?",
+      detail: "This covers all that {person.email} has waiting, in every department, and can’t be "
+        + "undone. Their approved, declined and retired meanings stay.",
+      accept: "Withdraw",
+      is_destructive: true,
+    )
+    if is_sure { await Server.people.clear_up(@decision.seen) }
+  }
+
   <menus.Menu aria-label="Change {person.email}" class="ghost icon small">
     view label() { <Icon name={icons.ellipsis}/> }
     <menus.MenuItem on.click={on.place()}>"Set department or editor"</menus.MenuItem>
     if not person.is_me { <AccountItems person={person}/> }
+    if person.is_disabled and person.waiting > 0 {
+      <menus.MenuItem on.click={clear_up()}>"Withdraw waiting suggestions"</menus.MenuItem>
+    }
   </menus.Menu>
 }
 
