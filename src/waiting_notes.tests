@@ -1,9 +1,11 @@
 // When the note on an unexplained acronym says that a suggestion is waiting.
+import calls { Seen }
 import test_tabs { BrowserTab, css }
-import server/scenarios { becomes_true }
+import server/scenarios { becomes_true, wait }
 import ./company { Company, suggested }
 import ./main { play }
 import ./reader_scenes { choose, reading }
+import ./review
 
 with scenarios, test_tabs
 
@@ -43,5 +45,42 @@ test "another department's meaning is a hint, and its suggestion isn't mentioned
     _ = suggested(firm.ann, "AE", "Area expert", firm.sales)
     expect reading(firm.ann, "Ask the AE.", "Finance").texts(css(".margin .unexplained li"))
       == ["AE Only explained elsewhere: Explain Account executive Sales"]
+  })
+}
+
+// The letters of the unexplained acronyms whose notes have this text, after their source's name.
+fn gaps_saying(tab: BrowserTab, text: Str) -> List<Text> {
+  var gaps = List<Text>()
+  for source in sources {
+    choose(tab, source)
+    for note in tab.texts(css(".margin .unexplained li")) {
+      if note.contains(text) { gaps.push("{source}: {note.cut(' ').0}") }
+    }
+  }
+
+  gaps
+}
+
+// This has no rule of its own. It approves the suggestion, and sees which acronyms that explains.
+test "a suggestion is said to be waiting beside just the acronyms that approving it explains" {
+  set_time_limit(2m)
+  play(() => {
+    firm = Company()
+    (scope_id, editor) =
+      each((firm.finance, firm.fay), (firm.sales, firm.sam), ("company", firm.admin))
+    _ = suggested(firm.sam, "HR/IT", "Back office", firm.sales)
+    entry = suggested(
+      firm.ann,
+      each("G.L.", "FY", "FY27", "PO17", "MSc", "CI/CD", "HR"),
+      "Words",
+      scope_id,
+    )
+    tab = reading(firm.ann, "GLs FY27 PO17 PO18 MScs CI/CD HR/IT", "Finance")
+    (gaps, awaited) = (gaps_saying(tab, "Explain"), gaps_saying(tab, waiting))
+
+    editor.send(Server.review.approve(Seen.of(entry)))
+    wait(5s)
+    gaps_left = gaps_saying(tab, "Explain")
+    expect awaited == gaps.filter(gap => not gaps_left.has(gap))
   })
 }
