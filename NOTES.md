@@ -1,7 +1,6 @@
 # Notes
 
 ## Open questions
-- **Should "A suggestion is waiting" count only those that could explain this memo?** Today it counts any department's, so a reader of a Finance memo may wait for a Sales suggestion that will never apply.
 - **Should a meaning need a visible letter or digit?** Today "-", or a space that has no width, can be suggested. If its editor approves it, the acronym counts as explained.
 
 ## Rules that must always hold
@@ -34,6 +33,7 @@
 - When two meanings are equally entitled to apply, both are shown and neither is chosen.
 - A reader who has chosen a department is warned whenever it would take the letters to mean something that isn't shown. A department with no meaning of its own uses the company-wide one. A tie that includes the reader's own meaning needs no warning.
 - An acronym that has no meaning to apply is listed as unexplained. Other departments' meanings are only hints beside it.
+- Beside an unexplained acronym, a suggestion is said to be waiting exactly when approving one would explain it in that memo. For a department's memo that's one for that department or a company-wide one, for a company-wide memo only a company-wide one, and with "I'm not sure" any.
 
 ## Other rules
 - A person belongs to one department. A department may have several editors.
@@ -56,6 +56,7 @@
 - An @ makes an email address if a letter or a digit comes just before it, or if it's between other text and a dotted name. So @HR and cc:@HR hold an acronym, and PM@5 doesn't.
 - A dot after dotted letters stays with them, ahead of their meaning. That suits U.S., but also happens to an ASP.NET that ends a sentence.
 - An acronym is spelled out even if the memo's author has already done so.
+- A suggestion for FY27, CI/CD or MSc counts as waiting beside the FY, CI or MScs that it would explain, if it covers every appearance.
 - The Read screen doesn't wait to hear which suggestions are waiting. Until it has, the note on an unexplained acronym says that they haven't loaded.
 - If the reader isn't sure where a memo came from, every approved meaning is equally entitled. A company-wide memo gets only company-wide meanings.
 - In the notes beside a memo, letters of up to eight characters stay on one line, on a phone too. If they leave too little room, their note goes below them.

@@ -39,6 +39,7 @@ One person can have 10,000 meanings in their name, and the company has no limit.
 ## Other limits
 
 - A memo with 20,000 acronyms may be slow to draw. Only its reader's tab waits.
+- If two waiting suggestions overlap in a memo, as CI/CD and CD/CT do in `CI/CD/CT`, the notes go by how it would be read with both approved. So CT isn't said to be waiting.
 
 ## What's proved and what's tested
 
@@ -57,7 +58,7 @@ Each is also checked before a change is saved. Rows that another release saved a
 
 **Proved about what the server answers:**
 - The dictionary that the page downloads has each approved meaning once, just as it was saved, and no other.
-- The server says that a suggestion is waiting for just those letters that have one.
+- The server says that a suggestion is waiting for just those letters and departments that have one.
 - Clearing up succeeds only for an admin and a disabled account. It then removes all of that person's waiting suggestions, and leaves every other meaning and every reason as it was. That it does succeed for an admin is only tested.
 - Looking up an acronym shows a declined suggestion only to its author and its editors. That the other lists don't show it to anyone else is only tested.
 - An editor's reason makes no difference to a look-up, a list of one's own suggestions or the review queue, or to a refusal of one, except for that meaning's author and editors. The other requests are only tested for such a leak, and timing isn't covered.
@@ -68,6 +69,7 @@ Each is also checked before a change is saved. Rows that another release saved a
 - Each of those meanings is in the text. Two that differ are given as "either … or …", and one that's shared is given once. An acronym with none counts as unexplained.
 - The clashes are exactly those meanings that the reader's department would use and the memo doesn't.
 - The text is the whole memo, with nothing added but those words, in brackets after each acronym's first appearance.
+- The waiting suggestions that count for a memo are just those whose department's meanings it would use. Matching them to its acronyms is only tested, by approving each and seeing what it explains.
 
 These proofs take three things on trust, which are only tested: finding a memo's acronyms, telling when two spellings or wordings are the same, and the views, which pass in the writer and the reader, and draw or copy the answer.
 

@@ -1,7 +1,7 @@
 // Looking things up.
 import server/backend { User }
 import ../share/letters { key_of }
-import ../share/meanings { Meaning, company_wide }
+import ../share/meanings { Meaning, Scope, company_wide }
 import ./access { Caller }
 import ./entry { Status }
 import ./listing { Listed }
@@ -63,33 +63,38 @@ spec fn is_as_saved(meaning: Meaning, db: State) -> Bool {
     }
 }
 
-// The keys of the letters for which a suggestion is waiting. This has no limit on its size, so no
-// screen may `await` it.
-export query awaited(_: User, db: State) -> Set<Text> {
+// For each scope, the keys of the letters for which a suggestion is waiting.
+pub type Awaited = Map<Scope, Set<Text>>
+
+// This has no limit on its size, so no screen may `await` it.
+export query awaited(_: User, db: State) -> Awaited {
   // A declined or retired meaning isn't given away as one that's waiting.
-  claim succeeds and every key: Text {
-    result.has(key) == any id: Text {
-      db.entries.row(id) is some(saved)
-        and saved.status is :waiting
-        and key_of(saved.letters) == key
-    }
+  claim succeeds and every scope: Scope, key: Text {
+    lists(result, scope, key) == any id: Text { is_waiting_for(db, id, scope, key) }
   }
 
-  var keys = Set<Text>()
+  var found = Awaited()
   for row in db.entries.all_with_key(it => it.status, Status.waiting.name) {
-    invariant every key: Text {
-      keys.has(key) == any id: Text {
-        db.entries.row(id) is some(saved)
-          and saved.status is :waiting
-          and key_of(saved.letters) == key
-          and _rest.rows_left().get(id) is none
+    invariant every scope: Scope, key: Text {
+      lists(found, scope, key) == any id: Text {
+        is_waiting_for(db, id, scope, key) and _rest.rows_left().get(id) is none
       }
     }
 
-    keys.add(key_of(row.value().letters))
+    entry = row.value()
+    found.get_or_insert(entry.scope, Set()).add(key_of(entry.letters))
   }
 
-  keys
+  found
+}
+
+spec fn lists(found: Awaited, scope: Scope, key: Str) -> Bool {
+  found.get(scope) is some(keys) and keys.has(key)
+}
+
+spec fn is_waiting_for(db: State, id: Str, scope: Scope, key: Str) -> Bool {
+  saved = db.entries.row(id) else return false
+  saved.status is :waiting and saved.scope == scope and key_of(saved.letters) == key
 }
 
 // Gives the company-wide entries first, and then each department's.

@@ -4,7 +4,7 @@ import test_tabs { BrowserTab, css }
 import server/scenarios { becomes_true, wait }
 import ./company { Company, suggested }
 import ./main { play }
-import ./reader_scenes { choose, reading }
+import ./reader_scenes { choose, memo_in, reading }
 import ./review
 
 with scenarios, test_tabs
@@ -48,17 +48,10 @@ test "another department's meaning is a hint, and its suggestion isn't mentioned
   })
 }
 
-// The letters of the unexplained acronyms whose notes have this text, after their source's name.
+// The letters of the unexplained acronyms whose notes have this text.
 fn gaps_saying(tab: BrowserTab, text: Str) -> List<Text> {
-  var gaps = List<Text>()
-  for source in sources {
-    choose(tab, source)
-    for note in tab.texts(css(".margin .unexplained li")) {
-      if note.contains(text) { gaps.push("{source}: {note.cut(' ').0}") }
-    }
-  }
-
-  gaps
+  notes = tab.texts(css(".margin .unexplained li")).filter(note => note.contains(text))
+  notes.map(note => Text(note.cut(' ').0))
 }
 
 // This has no rule of its own. It approves the suggestion, and sees which acronyms that explains.
@@ -76,11 +69,20 @@ test "a suggestion is said to be waiting beside just the acronyms that approving
       scope_id,
     )
     tab = reading(firm.ann, "GLs FY27 PO17 PO18 MScs CI/CD HR/IT", "Finance")
-    (gaps, awaited) = (gaps_saying(tab, "Explain"), gaps_saying(tab, waiting))
+    var before = List<(List<Text>, List<Text>)>()
+    for source in sources {
+      choose(tab, source)
+      before.push((gaps_saying(tab, "Explain"), gaps_saying(tab, waiting)))
+    }
 
     editor.send(Server.review.approve(Seen.of(entry)))
     wait(5s)
-    gaps_left = gaps_saying(tab, "Explain")
-    expect awaited == gaps.filter(gap => not gaps_left.has(gap))
+    for i, (gaps, awaited) in before {
+      choose(tab, sources[i])
+
+      // Another department's CI/CD also takes CI off the list, but it explains nothing.
+      (is_used, gaps_left) = (memo_in(tab).contains("Words"), gaps_saying(tab, "Explain"))
+      expect awaited == gaps.filter(gap => is_used and not gaps_left.has(gap))
+    }
   })
 }

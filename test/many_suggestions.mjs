@@ -49,7 +49,7 @@ async function suggestAndRead({ departments, acronyms, approved = 0, companyWide
     assert.equal(await quickly("review/waiting_count"), each)
     assert.equal((await quickly("departments/summaries"))[0].waiting, each)
     assert.equal((await quickly("dictionary/glossary")).meanings.length, count - waiting)
-    assert.equal((await quickly("dictionary/awaited")).length, acronyms)
+    assert.equal((await quickly("dictionary/awaited")).flatMap(([, keys]) => keys).length, departments * acronyms)
     assert.equal((await quickly("dictionary/look_up", { letters: "PO0" })).length, count / acronyms)
     assert.equal((await quickly("suggestions/mine")).length, count)
   })

@@ -5,7 +5,8 @@ import /share/meanings { Meaning, Scope }
 import ../suggest_dialog
 import ./resolving { Finding, are_alike, without_repeats }
 
-// `writer` is where the memo came from, if that's known.
+// `awaited` has the keys of the acronyms that a waiting suggestion would explain, and `writer` is
+// where the memo came from. Each is none if it isn't known.
 pub view Margin(findings: [Finding], awaited: Set<Text>?, writer: Scope?, own_name: Str) {
   live clashing = findings.filter(finding => not finding.clashes.is_empty())
   live tied = findings.filter(finding => finding.outcome() is :tied)

@@ -2,7 +2,8 @@
 import icons { Icon }
 import /share/meanings { Scope, company_wide }
 import /src/departments { Department }
-import /src/dictionary { Glossary }
+import /src/dictionary { Awaited, Glossary }
+import ./awaiting
 import ./false_friends { FalseFriends }
 import ./margin { Margin }
 import ./paper { Paper }
@@ -26,7 +27,7 @@ fn sources_among(choices: [Department]) -> List<Source> {
 // `awaited` is none if it hasn't come.
 pub view MemoReader(
   glossary: Glossary,
-  awaited: Set<Text>?,
+  awaited: Awaited?,
   choices: [Department],
   own: Department?,
 ) {
@@ -44,6 +45,11 @@ pub view MemoReader(
   live index = reading.index_of(glossary.meanings)
   live own_scope = own.map(department => Scope.department(department.id))
   live explained = @source.map(it => reading.explain(@memo, @index, it.origin, @own_scope))
+  live prospects = if @source is some(source) and awaited is some(all) {
+    awaiting.prospects_for(source.origin, all, @index)
+  } else {
+    none
+  }
 
   <div class="card stack">
     <MemoField/>
@@ -67,7 +73,7 @@ pub view MemoReader(
       <Paper explained={explained} title={title_for(source)}/>
       <Margin
         findings={explained.findings.values()}
-        awaited={awaited}
+        awaited={@prospects?.awaited_in(@memo, explained)}
         writer={source.origin.scope()}
         own_name={own?.name else ""}
       />
