@@ -7,7 +7,7 @@ import ./review
 
 with scenarios
 
-fn fill_in(tab: BrowserTab, letters: Str, expansion: Str, users: [Str]) {
+pub fn fill_in(tab: BrowserTab, letters: Str, expansion: Str, users: [Str]) {
   tab.click("Suggest a meaning")
   tab.type("Letters", letters)
   tab.type("Stands for", expansion)
