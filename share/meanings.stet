@@ -1,6 +1,7 @@
 // What some letters stand for, and who uses them that way.
 import fields
 import unicode
+import ./letters { count_chars }
 import ./typography { plain }
 
 pub type Scope = company | department(id: Text)
@@ -22,6 +23,11 @@ pub const company_wide = "Company-wide"
 pub type Expansion = Text
   where not unicode.trim(it).is_empty() and it.char_count() <= 120,
     "Say what it stands for, in up to 120 characters."
+
+// This isn't part of `Expansion`, since earlier releases saved meanings that fail it.
+pub fn says_something(expansion: Str) -> Bool {
+  count_chars(expansion, c => unicode.is_letter(c) or unicode.is_digit(c)) > 0
+}
 
 pub type Note = Text where it.char_count() <= 400, "Keep the note to 400 characters."
 

@@ -32,3 +32,29 @@ test "meanings are the same just when their words are, in order" (start: Picks, 
 
   expect meaning_key(written_somehow(phrase)) != meaning_key(written_somehow(phrase[1..]))
 }
+
+// Punctuation, symbols, spaces, a lone accent, and characters that can't be seen.
+const fillers: [Str] = [
+  "-",
+  "…",
+  "?",
+  "_",
+  "+",
+  "€",
+  "🙂",
+  " ",
+  "\u{a0}",
+  "\u{301}",
+  "\u{200b}",
+  "\u{feff}",
+  "\u{ad}",
+]
+
+test "a meaning says something just if it has a letter or a digit, anywhere" (a: Picks, b: Picks) {
+  (before, after) =
+    (a.map(n => fillers[n % fillers.size]).join(""), b.map(n => fillers[n % fillers.size]).join(""))
+  expect not says_something(before + after)
+  for one in ["a", "Z", "7", "é", "ж", "株", "ב", "ก", "٣", "७", "𐐀"] {
+    expect says_something("{before}{one}{after}")
+  }
+}

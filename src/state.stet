@@ -4,7 +4,7 @@ import server/members
 import server/private_rows { Private }
 import server/saved_state
 import server/store
-import ../share/meanings { Scope }
+import ../share/meanings { Scope, says_something }
 import ./entry { Entry, EntryIndexes, Feedback }
 import ./roles { Role }
 
@@ -159,6 +159,15 @@ pub State is saved_state.Stored {
     })
 
     tx.guard_rule("a department isn't given a meaning that it has", no_twins)
+
+    // One that an earlier release saved can still be turned down.
+    none_empty = entries.all_changes(before.entries, (_, _, saved) => {
+      entry = saved else return true
+      entry.status.is_turned_down() or says_something(entry.wording.expansion)
+    })
+
+    kept_words = tx.keeps_rule("a meaning that's suggested or approved says something", none_empty)
+    proved require kept_words
 
     none_added = entries.all_changes(before.entries, (_, old_entry, _) => old_entry is not none)
     within_limit = entries.count_by(it => it.author, tx.user_id) <= max_entries_per_author

@@ -166,6 +166,16 @@ test "a department isn't given a meaning that it has" {
   expect is_allowed("fay", db => db.entries.put("new", twin)) == (status is :retired)
 }
 
+test "a meaning that's suggested or approved says something" {
+  status = each(Status.waiting, Status.approved, Status.declined, Status.retired)
+  empty = Entry {
+    ..decided("PO", status, "fay"),
+    wording: Wording { expansion: "-", note: "Words" },
+  }
+
+  expect is_allowed("fay", db => db.entries.put("waiting", empty)) == status.is_turned_down()
+}
+
 test "nobody adds meanings beyond their limit" {
   set_time_limit(2m)
   (earlier, author) = (each(9_999, 10_000), each("ann", "sam"))
