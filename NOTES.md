@@ -1,7 +1,7 @@
 # Notes
 
 ## Open questions
-- **Should a meaning need a visible letter or digit?** Today "-", or a space that has no width, can be suggested. If its editor approves it, the acronym counts as explained.
+There are none.
 
 ## Rules that must always hold
 ### Who may see and do what
@@ -18,6 +18,7 @@
 - Nobody but its editor can change or remove an approved meaning.
 - A meaning never moves to another department, to other letters or into another person's name.
 - Only an admin can appoint an editor, so nobody becomes one by changing departments.
+- A meaning with no letter or digit, in any script, can't be suggested, reworded to or approved. Its note doesn't count. One that's already saved stays as it is, and can be reworded, turned down or removed.
 - A department is never given the same meaning twice for the same letters.
 - A department that has people or meanings can't be removed.
 - Only the author and the department's editors can read why a meaning was declined or retired.
@@ -57,6 +58,7 @@
 - A dot after dotted letters stays with them, ahead of their meaning. That suits U.S., but also happens to an ASP.NET that ends a sentence.
 - An acronym is spelled out even if the memo's author has already done so.
 - A suggestion for FY27, CI/CD or MSc counts as waiting beside the FY, CI or MScs that it would explain, if it covers every appearance.
+- An old suggestion with no letter or digit can't be approved, so beside a memo it isn't said to be waiting until it's reworded.
 - The Read screen doesn't wait to hear which suggestions are waiting. Until it has, the note on an unexplained acronym says that they haven't loaded.
 - If the reader isn't sure where a memo came from, every approved meaning is equally entitled. A company-wide memo gets only company-wide meanings.
 - In the notes beside a memo, letters of up to eight characters stay on one line, on a phone too. If they leave too little room, their note goes below them.

@@ -38,6 +38,7 @@ One person can have 10,000 meanings in their name, and the company has no limit.
 
 ## Other limits
 
+- A meaning needs a letter or a decimal digit, as Unicode counts them. So ½ or Ⅳ alone is refused, and the few invisible characters that it counts as letters, such as the Hangul filler U+3164, are accepted.
 - A memo with 20,000 acronyms may be slow to draw. Only its reader's tab waits.
 - If two waiting suggestions overlap in a memo, as CI/CD and CD/CT do in `CI/CD/CT`, the notes go by how it would be read with both approved. So CT isn't said to be waiting.
 
@@ -51,6 +52,7 @@ A proof is about the calls that return, so none rules out a panic or says how lo
 - Only an admin can appoint, move or unseat an editor, move or rename someone else, or change the list of departments.
 - A disabled account can't be made an editor. That disabling an editor unseats her is only tested.
 - A meaning keeps its department, its letters and its author, and no person or meaning is left in a department that has gone.
+- No change leaves a meaning that it touches waiting or approved with no letter or digit. Telling what is a letter or a digit is only tested.
 - Nobody can add a meaning that leaves over 10,000 in their name. That they can reach 10,000 is only tested.
 - Only a meaning's editor can save a reason for it, and only its editor or its author can erase one.
 
@@ -58,7 +60,7 @@ Each is also checked before a change is saved. Rows that another release saved a
 
 **Proved about what the server answers:**
 - The dictionary that the page downloads has each approved meaning once, just as it was saved, and no other.
-- The server says that a suggestion is waiting for just those letters and departments that have one.
+- The server says that a suggestion is waiting for just those letters and departments that have one with a letter or a digit in its meaning.
 - Clearing up succeeds only for an admin and a disabled account. It then removes all of that person's waiting suggestions, and leaves every other meaning and every reason as it was. That it does succeed for an admin is only tested.
 - Looking up an acronym shows a declined suggestion only to its author and its editors. That the other lists don't show it to anyone else is only tested.
 - An editor's reason makes no difference to a look-up, a list of one's own suggestions or the review queue, or to a refusal of one, except for that meaning's author and editors. The other requests are only tested for such a leak, and timing isn't covered.

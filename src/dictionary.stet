@@ -1,7 +1,7 @@
 // Looking things up.
 import server/backend { User }
 import ../share/letters { key_of }
-import ../share/meanings { Meaning, Scope, company_wide }
+import ../share/meanings { Meaning, Scope, company_wide, says_something }
 import ./access { Caller }
 import ./entry { Status }
 import ./listing { Listed }
@@ -63,7 +63,7 @@ spec fn is_as_saved(meaning: Meaning, db: State) -> Bool {
     }
 }
 
-// For each scope, the keys of the letters for which a suggestion is waiting.
+// For each scope, the keys of the letters for which a suggestion is waiting and could be approved.
 pub type Awaited = Map<Scope, Set<Text>>
 
 // This has no limit on its size, so no screen may `await` it.
@@ -82,7 +82,9 @@ export query awaited(_: User, db: State) -> Awaited {
     }
 
     entry = row.value()
-    found.get_or_insert(entry.scope, Set()).add(key_of(entry.letters))
+    if says_something(entry.wording.expansion) {
+      found.get_or_insert(entry.scope, Set()).add(key_of(entry.letters))
+    }
   }
 
   found
@@ -94,7 +96,7 @@ spec fn lists(found: Awaited, scope: Scope, key: Str) -> Bool {
 
 spec fn is_waiting_for(db: State, id: Str, scope: Scope, key: Str) -> Bool {
   saved = db.entries.row(id) else return false
-  saved.status is :waiting and saved.scope == scope and key_of(saved.letters) == key
+  saved.status is :waiting and saved.scope == scope and key_of(saved.letters) == key and says_something(saved.wording.expansion)
 }
 
 // Gives the company-wide entries first, and then each department's.

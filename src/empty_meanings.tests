@@ -1,10 +1,11 @@
 // A meaning has to say something.
-import calls { Edit, Seen }
 import test_tabs { css }
-import server/scenarios
-import ../share/meanings { Wording }
-import ./company { Company, newest, suggested, suggestion }
-import ./main { play }
+import server/scenarios { TestClient, anonymous, becomes_true, checkpoint }
+import ./account { mailed_code, signed_in }
+import ./company { Company, newest, suggested }
+import ./main { play, play_with }
+import ./reader_scenes { memo_in, reading }
+import ./reset
 import ./suggestions { fill_in }
 
 with scenarios
@@ -43,5 +44,59 @@ test "one letter or digit is enough, in any script" {
     ] {
       expect suggested(firm.fay, letters, expansion, firm.finance).status is :approved
     }
+  })
+}
+
+// An earlier release saved these. Fay edits Finance, which has "-" approved for AR. Ann has
+// suggested "-" for GL there.
+const old_state_0: [u8] = embed "../test/old_data/state.0"
+const old_state_1: [u8] = embed "../test/old_data/state.1"
+
+fn play_on_old_data(scene: fn()) {
+  play_with([], files: [("data/state.0", old_state_0), ("data/state.1", old_state_1)], scene)
+}
+
+// A scene can't check a password that was saved outside it, so they choose a new one.
+fn returning(name: Str) -> TestClient {
+  since = checkpoint()
+  anonymous().send(Server.reset.send_link("{name}@example.com"))
+  anonymous().send(Server.reset.set_password(mailed_code(name, since), "a-password"))
+  signed_in(name)
+}
+
+test "an empty meaning that was approved stays until it's retired, and can't come back"
+    with test_tabs {
+  play_on_old_data(() => {
+    (fay, ann) = (returning("fay"), returning("ann"))
+    expect memo_in(reading(ann, "Send the AR.", "Finance")) == "Send the AR [-]."
+
+    tab = fay.open_tab("/dictionary/AR")
+    tab.click("Retire - for Finance")
+    tab.type("Reason", "It says nothing.")
+    tab.click("Retire it")
+    tab.click("Approve - for Finance")
+    expect tab.is_visible(refusal) and newest(fay).entry.status is :retired
+
+    tab.click("Delete - for Finance")
+    tab.click("Delete it")
+    expect fay.send(Server.suggestions.mine()).is_empty()
+  })
+}
+
+test "an empty suggestion can't be approved, and isn't awaited, until it's reworded"
+    with test_tabs {
+  play_on_old_data(() => {
+    (fay, ann) = (returning("fay"), returning("ann"))
+    (tab, memo) = (fay.open_tab("/review"), reading(ann, "GL", "Finance"))
+    tab.click("Approve - for Finance")
+    expect tab.is_visible(refusal) and newest(ann).entry.status is :waiting
+    expect memo.is_visible("Nobody has explained this.")
+
+    tab.click("Reword - for Finance")
+    tab.type("Stands for", "General ledger")
+    tab.click("Save")
+    expect becomes_true(5s, () => memo.is_visible("A suggestion is waiting for approval."))
+    tab.click("Approve General ledger for Finance")
+    expect becomes_true(5s, () => memo_in(memo) == "GL [General ledger]")
   })
 }

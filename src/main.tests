@@ -5,7 +5,7 @@ import ./account { joined }  // so that stet eval has it
 // Starts the server and runs a scene.
 pub fn play(scene: fn()) { play_with(["COMPANY_DOMAIN=example.com"], scene) }
 
-pub fn play_with(more_settings: [Str], scene: fn()) {
+pub fn play_with(more_settings: [Str], files: [(Str, [u8])] = [], scene: fn()) {
   settings: [Str] = [
     "ADMIN_EMAIL=admin@example.com",
     "ADMIN_PASSWORD=a-password",
@@ -14,5 +14,5 @@ pub fn play_with(more_settings: [Str], scene: fn()) {
     "SITE_URL=https://app.example",
   ]
 
-  scenarios.run(main, settings: settings + more_settings, scene)
+  scenarios.run(main, settings: settings + more_settings, files: files, scene)
 }

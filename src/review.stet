@@ -93,6 +93,7 @@ export mutation approve(edit db: State, edit tx: Tx, seen: Seen<Shown>) {
   id = seen.value.id
   var entry = access.entry_for(db, Caller.writing(tx), id, :approve)
   seen.check_unchanged(Shown(id, entry))
+  suggestions.check_says_something(entry)
   suggestions.check_not_duplicate(db, id, entry)
   entry.decide(:approved, tx)
   db.feedback.remove(id)

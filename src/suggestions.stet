@@ -2,7 +2,7 @@
 import calls { Edit, Seen }
 import server/backend { Tx, User }
 import ../share/letters { Letters }
-import ../share/meanings { Scope, Wording }
+import ../share/meanings { Scope, Wording, says_something }
 import ./access { Caller }
 import ./entry { Entry }
 import ./listing { Listed, Shown }
@@ -45,6 +45,7 @@ export mutation add(
     }
 
     id = tx.new_id()
+    check_says_something(entry)
     check_not_duplicate(db, id, entry)
     db.entries.insert(id, entry)
   }
@@ -62,6 +63,7 @@ export mutation reword(edit db: State, edit tx: Tx, id: Text, change: Edit<Wordi
   var entry = access.entry_for(db, Caller.writing(tx), id, :reword)
   entry.wording = change.over(entry.wording).trimmed()
   if entry.status is :approved { entry.decide(:approved, tx) } else { entry.reopen() }
+  check_says_something(entry)
   check_not_duplicate(db, id, entry)
   db.entries.put(id, entry)
   db.feedback.remove(id)
@@ -74,6 +76,12 @@ export mutation remove(edit db: State, edit tx: Tx, seen: Seen<Shown>) {
   seen.check_unchanged(Shown(id, entry))
   db.entries.remove(id)
   db.feedback.remove(id)
+}
+
+pub fn check_says_something(entry: Entry) {
+  if not says_something(entry.wording.expansion) {
+    fail calls.invalid("A meaning needs at least one letter or digit.", field: "expansion")
+  }
 }
 
 pub fn check_not_duplicate(db: State, id: Str, entry: Entry) {
