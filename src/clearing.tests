@@ -4,10 +4,12 @@ import tasks
 import test_tabs { BrowserTab, css }
 import server/scenarios { TestClient, anonymous, kill, start, wait }
 import ./company { Company, hired, newest, suggested, suggestion }
+import ./departments
 import ./dictionary
 import ./listing { Shown }
 import ./main { play }
 import ./people { Backlog, id_of, invited }
+import ./reader_scenes { memo_in, reading }
 import ./review
 
 with scenarios
@@ -165,5 +167,36 @@ test "when an editor approves as an admin clears up, one of them is refused" {
       expect entries_in(firm)
         == if worked[0] { the_rest } else { ["Bo GL approved", "Bo GL waiting"] + the_rest }
     })
+  })
+}
+
+// test/flood.mjs has twelve such members, but no page.
+test "the screens work with 10,000 suggestions, before and after clearing up" with test_tabs {
+  set_time_limit(3m)
+  play(() => {
+    firm = Company()
+    var scope_ids: List<Text> = [firm.finance, firm.sales]
+    for n in 2..50 {
+      scope_ids.push(firm.admin.send(Server.departments.add("Team {n}")))
+    }
+
+    _ = suggested(firm.fay, "PO", "Purchase order", firm.finance)
+    bo = hired(firm.admin, "Bo", firm.sales)
+    for n in 0..200 { _ = bo.send(suggestion("PO", "Meaning {n}", scope_ids)) }
+
+    ann = reading(firm.ann, "Send the PO.", "Finance")
+    expect memo_in(ann) == "Send the PO [Purchase order]."
+    ann.click("Dictionary")
+    expect ann.texts(css("tbody tr")) == ["PO Purchase order Finance"]
+
+    _ = disable_bo(firm)
+    tab = firm.admin.open_tab("/people")
+    expect row_of(tab, "Bo") == "Bo bo@example.com Sales 10,000 Disabled"
+    ask_to_clear_up(tab)
+    expect tab.is_visible("Withdraw Bo’s 10,000 waiting suggestions?")
+    tab.click("Withdraw")
+    expect firm.fay.open_tab("/review").is_visible("Nothing is waiting for you.")
+    ann.click("PO")
+    expect ann.texts(css(".entry h3")) == ["PO Purchase order"]
   })
 }

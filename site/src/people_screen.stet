@@ -35,6 +35,7 @@ view PeopleScreen() at "/people" in Shell {
   <DataTable table={@table} label="People">
     view cell(person, field) {
       match field {
+        "waiting" => "{person.waiting.with_commas()}"
         "role" => <Badges person={person}/>
         "actions" => <PersonMenu person={person} on.place={@placing_id = person.id}/>
         else => "{@table.cell_text(person, field)}"
