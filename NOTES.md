@@ -1,7 +1,7 @@
 # Notes
 
 ## Open questions
-There are none.
+- **Are two gaps in "said to be waiting exactly when" acceptable?** Both put reading the memo first, and README.md describes them. The page can't ask about just a memo's letters, so with about two million suggestions it gets no list, and says so. And it scans a memo once for all of them, so two that overlap there are judged together.
 
 ## Rules that must always hold
 ### Who may see and do what

@@ -36,6 +36,10 @@ One person can have 10,000 meanings in their name, and the company has no limit.
 2. Chooses "Disable" in the menu of each account that's to blame.
 3. Chooses "Withdraw waiting suggestions" in the same menu, and confirms. That person's approved, declined and retired meanings stay, and the account can be enabled again.
 
+If a flood has filled the server's memory, nothing new can be saved, and with 1 GB or less there may be no room to withdraw it either. Restart with a higher STET_MEMORY, and then clear up.
+
+The notes beside a memo take longer to say what's waiting in a flood: under a second with 120,000 suggestions, and ten seconds with 1.2 million. With two million they only say "Suggestions haven't loaded", and the memo is still explained at once.
+
 ## Other limits
 
 - A meaning needs a letter or a decimal digit, as Unicode counts them. So ½ or Ⅳ alone is refused, and the few invisible characters that it counts as letters, such as the Hangul filler U+3164, are accepted.
@@ -87,6 +91,8 @@ These proofs take three things on trust, which are only tested: finding a memo's
 - That suggesting, approving, turning down, rewording and removing do what was asked. Generated steps are compared with a plain list, in src/model.tests.
 - Who may join, and who sees email addresses.
 - Stale screens, people acting at once, lost replies and restarts.
+- That no flood changes what the Read and Dictionary screens wait for. The built server is tried with 120,000 of the largest suggestions, and slow/floods.mjs spreads them in other ways.
+- That the server starts on an earlier release's data, which is in test/old_data, and keeps its empty meanings.
 - Size. The page and the built server are each tried with 5,000 meanings, and the server's queries are timed and their replies measured with 10,000 of the largest meanings, up to half of them approved. The page is also tried with a memo of a hundred pages, and with 3,000 appearances of a tie of fifty meanings.
 
 The page uses Stet's look, data table, dialogs, toasts, tabs, menus, tooltips and MultiSelect. A person's department is chosen with a plain select and not the combobox, since the list is short.
