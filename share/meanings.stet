@@ -1,7 +1,6 @@
 // What some letters stand for, and who uses them that way.
 import fields
 import unicode
-import ./letters { count_chars }
 import ./typography { plain }
 
 pub type Scope = company | department(id: Text)
@@ -26,7 +25,11 @@ pub type Expansion = Text
 
 // This isn't part of `Expansion`, since earlier releases saved meanings that fail it.
 pub fn says_something(expansion: Str) -> Bool {
-  count_chars(expansion, c => unicode.is_letter(c) or unicode.is_digit(c)) > 0
+  for c in expansion.chars {
+    if unicode.is_letter(c) or unicode.is_digit(c) { return true }
+  }
+
+  false
 }
 
 pub type Note = Text where it.char_count() <= 400, "Keep the note to 400 characters."

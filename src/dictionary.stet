@@ -82,6 +82,13 @@ export query awaited(_: User, db: State) -> Awaited {
     }
 
     entry = row.value()
+    prove every scope: Scope, key: Text {
+      is_waiting_for(db, row.key(), scope, key)
+        == (scope == entry.scope
+          and key == key_of(entry.letters)
+          and says_something(entry.wording.expansion))
+    }
+
     if says_something(entry.wording.expansion) {
       found.get_or_insert(entry.scope, Set()).add(key_of(entry.letters))
     }
@@ -96,7 +103,10 @@ spec fn lists(found: Awaited, scope: Scope, key: Str) -> Bool {
 
 spec fn is_waiting_for(db: State, id: Str, scope: Scope, key: Str) -> Bool {
   saved = db.entries.row(id) else return false
-  saved.status is :waiting and saved.scope == scope and key_of(saved.letters) == key and says_something(saved.wording.expansion)
+  saved.status is :waiting
+    and saved.scope == scope
+    and key_of(saved.letters) == key
+    and says_something(saved.wording.expansion)
 }
 
 // Gives the company-wide entries first, and then each department's.

@@ -86,3 +86,14 @@ test "a suggestion is said to be waiting beside just the acronyms that approving
     }
   })
 }
+
+// The memo is scanned once more for all its notes, and not once for each.
+test "a thousand unexplained acronyms each get their note" {
+  set_time_limit(1m)
+  play(() => {
+    firm = Company()
+    _ = suggested(firm.ann, "A999X/IT", "Words", firm.finance)
+    tab = reading(firm.ann, List.filled_by(1_000, n => "A{n}X").join(" ") + "/IT", "Finance")
+    expect gaps_saying(tab, waiting) == ["A999X", "IT"] and gaps_saying(tab, nobody).size == 999
+  })
+}

@@ -5,6 +5,7 @@ import { longLetters, withFlood } from "./support/flood.mjs"
 
 await withFlood({ members: 12, departments: 50, lettersFor: () => "PO" }, async ({ admin, fay, ann, restart }) => {
   assert.deepEqual((await ann("dictionary/glossary")).meanings.map(it => it.expansion), ["Purchase order"])
+  assert.deepEqual((await ann("dictionary/awaited")).map(([, keys]) => keys), Array(50).fill(["PO"]))
   const people = await admin("people/list")
   assert.deepEqual(people.map(it => it.waiting), [0, 0, 0, ...Array(12).fill(10_000)])
 
