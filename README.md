@@ -38,7 +38,7 @@ One person can have 10,000 meanings in their name, and the company has no limit.
 
 If a flood has filled the server's memory, nothing new can be saved, and with 1 GB or less there may be no room to withdraw it either. Restart with a higher STET_MEMORY, and then clear up.
 
-The notes beside a memo take longer to say what's waiting in a flood: under a second with 120,000 suggestions, and ten seconds with 1.2 million. With two million they only say "Suggestions haven't loaded", and the memo is still explained at once.
+The notes beside a memo take longer to say what's waiting in a flood. With the longest letters, that took under a second with 120,000 suggestions, and ten seconds with 1.2 million. With two million they only say "Suggestions haven't loaded", and the memo is still explained at once.
 
 ## Other limits
 
