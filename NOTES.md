@@ -1,7 +1,7 @@
 # Notes
 
 ## Open questions
-- **Are two gaps in "said to be waiting exactly when" acceptable?** Both put reading the memo first, and README.md describes them. The page can't ask about just a memo's letters, so with about two million suggestions it gets no list, and says so. And it scans a memo once for all of them, so two that overlap there are judged together.
+- **Should a download of over 5,000 meanings or 2 MB be importable whole?** The download has every approved meaning and should import again, but a sheet that large is refused. The limit is kept, so such a file has to be split first.
 
 ## Rules that must always hold
 ### Who may see and do what
@@ -34,7 +34,15 @@
 - When two meanings are equally entitled to apply, both are shown and neither is chosen.
 - A reader who has chosen a department is warned whenever it would take the letters to mean something that isn't shown. A department with no meaning of its own uses the company-wide one. A tie that includes the reader's own meaning needs no warning.
 - An acronym that has no meaning to apply is listed as unexplained. Other departments' meanings are only hints beside it.
-- Beside an unexplained acronym, a suggestion is said to be waiting exactly when approving one would explain it in that memo. For a department's memo that's one for that department or a company-wide one, for a company-wide memo only a company-wide one, and with "I'm not sure" any.
+- Beside an unexplained acronym, a suggestion is said to be waiting exactly when approving one would explain it in that memo. For a department's memo that's one for that department or a company-wide one, for a company-wide memo only a company-wide one, and with "I'm not sure" any. The owner has accepted two limits to this, which README.md gives: in a flood of about two million suggestions, and where two overlap in a memo.
+
+### Importing, deciding together and downloading
+- A preview saves nothing. An import saves exactly what its preview showed, or nothing, and never changes a meaning that was already saved.
+- Importing the same sheet twice in a row adds nothing the second time.
+- An import doesn't add a meaning that its department has retired, or has declined where the importer may see that. The form still can.
+- Suggestions that are decided together are all decided, or none is. They're just those that were ticked, as they were when they were ticked.
+- Neither importing nor deciding together lets anyone approve, decline or learn of anything that she couldn't one at a time.
+- The download has every approved meaning and no other, and no cell of it runs as a formula. Importing it gives back the same letters, meanings, departments and notes, apart from an old meaning with no letter or digit, which is a problem like any other.
 
 ## Other rules
 - A person belongs to one department. A department may have several editors.
@@ -63,3 +71,9 @@
 - If the reader isn't sure where a memo came from, every approved meaning is equally entitled. A company-wide memo gets only company-wide meanings.
 - In the notes beside a memo, letters of up to eight characters stay on one line, on a phone too. If they leave too little room, their note goes below them.
 - A memo lasts while its tab moves between screens, and is gone after a reload or a sign-out.
+- A row of a sheet gets the first outcome that fits: a problem, already there, turned down before, will be approved, or will wait. Only the last two are saved, as ordinary meanings in the importer's name.
+- A row's outcome has also changed if it has gained or lost its mark as a tie, or if its department's name has passed to another department. Two rows that tie with each other are both marked.
+- An import that would take someone past 10,000 meanings can be previewed, and is refused when it's confirmed. Only the rows that it would save count.
+- For rows that have no department, the choice starts at the importer's own, or at Company-wide if she has none.
+- Only waiting suggestions can be decided together, up to 5,000 at once. With more than that, ticking them all takes the oldest.
+- A ticked suggestion has no buttons of its own until it's unticked. If deciding together is refused, the ticks are cleared, and one button brings back those that weren't at fault.

@@ -44,6 +44,7 @@ The notes beside a memo take longer to say what's waiting in a flood. With the l
 
 - A meaning needs a letter or a decimal digit, as Unicode counts them. So ½ or Ⅳ alone is refused, and the few invisible characters that it counts as letters, such as the Hangul filler U+3164, are accepted.
 - A memo with 20,000 acronyms may be slow to draw. Only its reader's tab waits.
+- With about two million waiting suggestions, the notes beside a memo can't say which are waiting (see above).
 - If two waiting suggestions overlap in a memo, as CI/CD and CD/CT do in `CI/CD/CT`, the notes go by how it would be read with both approved. So CT isn't said to be waiting.
 
 ## What's proved and what's tested
