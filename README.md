@@ -64,7 +64,7 @@ A proof is about the calls that return, so none rules out a panic or says how lo
 Each is also checked before a change is saved. Rows that another release saved are only checked for departments that have gone, when the server starts.
 
 **Proved about what the server answers:**
-- The dictionary that the page downloads has each approved meaning once, just as it was saved, and no other.
+- The dictionary that the page downloads has each approved meaning once, just as it was saved, and no other. They're in the order of their ids, which the store gives out as they're suggested.
 - The server says that a suggestion is waiting for just those letters and departments that have one with a letter or a digit in its meaning.
 - Clearing up succeeds only for an admin and a disabled account. It then removes all of that person's waiting suggestions, and leaves every other meaning and every reason as it was. That it does succeed for an admin is only tested.
 - Looking up an acronym shows a declined suggestion only to its author and its editors. That the other lists don't show it to anyone else is only tested.

@@ -13,6 +13,7 @@ pub data Glossary { meanings: List<Meaning> = [] }
 // tell the server what's in the memo. No suggestion is read here, so no number of them can stop it.
 export query glossary(_: User, db: State) -> Glossary {
   spec rows = db.entries.entries()
+  spec approved_ids = rows.filter(row => row.1.status is :approved).map(row => row.0)
 
   // Each approved meaning is given once, just as it was saved, and nothing else is.
   claim if succeeds {
@@ -27,6 +28,9 @@ export query glossary(_: User, db: State) -> Glossary {
     }
   }
 
+  // They come in the order of their ids, which is the order in which they were suggested.
+  claim if succeeds { result.meanings.map(it => it.id) == approved_ids }
+
   claim if succeeds {
     every meaning in result.meanings { is_as_saved(meaning, db) }
   }
@@ -39,6 +43,15 @@ export query glossary(_: User, db: State) -> Glossary {
   }
 
   approved = db.entries.all_with_key(it => it.status, Status.approved.name).to_list()
+
+  // The index and the table both go in order of id, and they have the same approved rows.
+  spec found_ids = approved.map(row => row.0)
+  prove found_ids.strictly_sorted((a, b) => a < b)
+  prove approved_ids.strictly_sorted((a, b) => a < b)
+  prove every id in found_ids { approved_ids.has(id) }
+  prove every id in approved_ids { found_ids.has(id) }
+  proof same_members_sorted(found_ids, approved_ids, (a, b) => a < b)
+
   Glossary {
     meanings: approved.map(((id, entry)) => Meaning {
       id,
