@@ -1,6 +1,8 @@
 // A glossary as a spreadsheet has it.
+import csv
 import unicode
 import ./cells { BadQuote, Cells }
+import ./meanings { Meaning }
 
 pub const max_rows = 5_000
 pub const max_bytes = 2_000_000
@@ -47,6 +49,8 @@ pub fn Unreadable.message(self) -> Text {
       "A cell in row {row} begins with a quote, and has more text after its closing quote."
   }
 }
+
+// ## Reading
 
 pub fn read(text: Str) -> Sheet {
   if text.size > max_bytes { fail Unreadable.too_large }
@@ -98,5 +102,35 @@ fn Header.row_of(self, found: Cells) -> Row {
 
 fn Header.cell(self, found: Cells, column: Column) -> Text {
   place = @places.get(column) else return ""
-  found.texts.get(place) else ""
+  without_marks(found.texts.get(place) else "")
+}
+
+// Takes off each ' that `write` puts in to stop a formula. A cell that it wouldn't have written,
+// such as '90s music, keeps its own.
+fn without_marks(cell: Str) -> Text {
+  unmarked = csv.unescape_formula(cell)
+  if unmarked == cell { return cell }
+
+  var writer = new_writer()
+  writer.write_row([unmarked])
+  rewritten = csv.rows(writer.take_text(), ',') catch _ { panic("a writer's text is valid CSV") }
+  if rewritten[0][0] == cell { unicode.trim(unmarked) } else { cell }
+}
+
+// ## Writing
+
+// The rows end in LF, so that a CR LF in a cell is read back as it was.
+fn new_writer() -> csv.Writer {
+  csv.Writer.for_people(',', List.filled(Column.all.size, :words), line_ending: :lf)
+}
+
+// Excel needs the byte-order mark to tell that it's UTF-8.
+pub fn write(meanings: [Meaning]) -> Text {
+  var writer = new_writer()
+  writer.write_row(Column.all.map(column => Text(column.title)))
+  for meaning in meanings {
+    writer.write_row([meaning.letters, meaning.expansion, meaning.used_by, meaning.note])
+  }
+
+  "\u{feff}{writer.take_text()}"
 }

@@ -63,3 +63,43 @@ test "2 MB is read, and no more" {
   expect read(text).rows.size == 1
   expect read(text + "x") fails Unreadable.too_large
 }
+
+test "another program's apostrophes are kept" {
+  meaning = each("'90s music", "'tis", "'A1' grade", "Rock 'n' roll", "'")
+  expect read("Letters,Meaning\nXY,{meaning}").rows[0].meaning == meaning
+}
+
+const pieces: List<Text> = "a é 株 0 7 E5 TRUE = + - @ ＝ ' ' \" , ; % . sep=".words()
+    .list()
+    .map(it => Text(it))
+  + [" ", "\t", "\n", "\r", "\u{feff}"]
+
+// Whatever is saved has been trimmed.
+fn text_of(drawn: [u8]) -> Text {
+  unicode.trim(drawn.map(n => pieces[n % pieces.size]).join(""))
+}
+
+test "what's written is read back, and no cell begins a formula" (
+  drawn: List<(List<u8>, List<u8>, List<u8>)>,
+) {
+  meanings = drawn.map(((expansion, used_by, note)) => Meaning {
+    id: "",
+    letters: ["PO", "1E5", "TRUE", "R&D"][note.size % 4],
+    expansion: text_of(expansion),
+    note: text_of(note),
+    scope: :company,
+    used_by: text_of(used_by),
+  })
+
+  text = write(meanings)
+  expect read(text).rows.map(it => (it.letters, it.meaning, it.department, it.note))
+    == meanings.map(it => (it.letters, it.expansion, it.used_by, it.note))
+  for cell in csv.rows(text, ',').flat_map(row => row) {
+    expect not ["=", "@", "＝", "\t", "\r"].any(sign => cell.starts_with(sign))
+
+    // A sign with only a number's punctuation after it, such as a lone dash, has nothing to run.
+    if cell.starts_with("+") or cell.starts_with("-") {
+      expect cell[1..].bytes.all(c => c is ',' | '.' | '%' | ' ')
+    }
+  }
+}

@@ -1,5 +1,6 @@
 // The whole dictionary, and the page for one acronym.
 import extra/data_table { DataTable, Query }
+import ../../share/sheet
 import ../../src/dictionary
 import ../../src/listing { Listed }
 import ./entry_card { EntryCard }
@@ -36,13 +37,22 @@ view DictionaryScreen(
     on.query: (@search, @filter, @sort, @page, @page_size) = value.parts(),
   )
 
+  // It has every meaning, whatever the table is showing.
+  fn download() {
+    text = sheet.write(@glossary.meanings)
+    Files.download(Files.from_bytes("acronyms.csv", "text/csv", text.bytes))
+  }
+
   <title>"Dictionary"</title>
   <header>
     <hgroup>
       <h1>"Dictionary"</h1>
       <p>"Every approved meaning, and who uses it."</p>
     </hgroup>
-    <button class="primary" on.click={suggest_dialog.open()}>"Suggest a meaning"</button>
+    <div class="row tight">
+      <button on.click={download()}>"Download"</button>
+      <button class="primary" on.click={suggest_dialog.open()}>"Suggest a meaning"</button>
+    </div>
   </header>
   <DataTable table={@table} label="Meanings" empty="No meaning has been approved yet.">
     view cell(meaning, field) {
