@@ -54,7 +54,7 @@
 - An editor's queue names up to three meanings that a suggestion would tie with, and three that it would come before, and counts the rest. The acronym's own page has them all.
 - Turning a meaning down takes a reason. Its editor can later approve it after all, or delete it.
 - A declined or retired meaning doesn't count as a duplicate, so it can be suggested afresh. The old one then can't come back beside the new.
-- Every member can see waiting and retired meanings. A declined one is seen only by its author and its editors, and goes back to waiting if its author rewords it.
+- Every member can see waiting and retired meanings. A declined one is seen only by its author and its editors, and anyone else who acts on it is told that it has been removed. It goes back to waiting if its author rewords it.
 - An acronym has up to 16 characters, with two capitals, or a capital and a digit. It may have &, /, - or . in it.
 - Case, dots and a plural s don't tell acronyms apart, so PoC, P.O.C. and POCs are one. After a small letter, as in MScs, an s is a plural only in a memo, and only if the dictionary has just the word without it. "it" and "It" are never IT, but a shouted "DO IT NOW" has IT in it.
 - Two meanings are the same if their words are, apart from case, spacing and hyphens. Their notes don't count.

@@ -14,13 +14,15 @@ pub table Column | title: Str   | is_required: Bool {
   note           | "Note"       | false
 }
 
+pub type Cell = Text where unicode.trim(it) == it
+
 // `has_extra_text` says that it goes on beyond the last column that has a name.
 pub data Row {
   number: Int,
-  letters: Text,
-  meaning: Text,
-  department: Text = "",
-  note: Text = "",
+  letters: Cell,
+  meaning: Cell,
+  department: Cell = "",
+  note: Cell = "",
   has_extra_text: Bool = false,
 }
 

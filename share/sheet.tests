@@ -92,8 +92,9 @@ test "what's written is read back, and no cell begins a formula" (
   })
 
   text = write(meanings)
-  expect read(text).rows.map(it => (it.letters, it.meaning, it.department, it.note))
-    == meanings.map(it => (it.letters, it.expansion, it.used_by, it.note))
+  expect read(text).rows
+      .map(it => [it.letters, it.meaning, it.department, it.note].map(cell => Text(cell)))
+    == meanings.map(it => [it.letters, it.expansion, it.used_by, it.note].list())
   for cell in csv.rows(text, ',').flat_map(row => row) {
     expect not ["=", "@", "＝", "\t", "\r"].any(sign => cell.starts_with(sign))
 

@@ -4,7 +4,7 @@ import calls
 import server/backend { Tx, User }
 import server/private_rows
 import ../share/meanings { Scope, company_wide }
-import ./entry { Entry, Status }
+import ./entry { Entry, Identity, Status }
 import ./roles
 import ./state { DepartmentName, State }
 
@@ -55,7 +55,17 @@ pub fn edited_entries(db: State, caller: Caller) -> List<(Text, Entry)> {
 
 pub fn entries_with_key(db: State, caller: Caller, key: Str) -> List<(Text, Entry)> {
   rows = db.entries.all_with_key(it => it.letters, key).to_list()
-  rows.filter(((_, saved)) => saved.status is not :declined or is_involved(db, caller, saved))
+  rows.filter(((_, saved)) => may_see(db, caller, saved))
+}
+
+// Says nothing of a declined suggestion that the caller couldn't look up.
+pub fn was_turned_down(db: State, caller: Caller, identity: Identity) -> Bool {
+  rows = db.entries.all_with_key(it => it.turned_down, identity).to_list()
+  rows.any(((_, saved)) => may_see(db, caller, saved))
+}
+
+fn may_see(db: State, caller: Caller, saved: Entry) -> Bool {
+  saved.status is not :declined or is_involved(db, caller, saved)
 }
 
 // The one say that an admin has over a department's suggestions.
@@ -111,9 +121,11 @@ table entry_rules(action: Action, status: Status, is_its_editor: Bool, is_author
   :remove                | _                     | _     | _    => "Decline or retire it first."
 }
 
-// Returns the entry if the caller may do `action` to it.
+// Returns the entry if the caller may do `action` to it. One that they may not see isn't there.
 pub fn entry_for(db: State, caller: Caller, id: Str, action: Action) -> Entry {
-  saved = db.entries.get(id) else fail calls.not_found("That meaning has been removed.")
+  gone = calls.not_found("That meaning has been removed.")
+  saved = db.entries.get(id) else fail gone
+  if not may_see(db, caller, saved) { fail gone }
   if refusal(db, caller, saved, action) is some(reason) { fail calls.forbidden(reason) }
   saved
 }

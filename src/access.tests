@@ -1,8 +1,9 @@
 import calls { Seen }
 import server/access_test { Customer }
-import server/scenarios { anonymous }
+import server/scenarios { TestClient, anonymous }
 import server/two_worlds
 import ./account { joined, signed_in }
+import ./importing
 import ./main { play }
 import ./people { invited }
 import ./review
@@ -17,6 +18,7 @@ test "each route keeps users apart" with scenarios {
     :shared("/_calls/reset/*"),
     :shared_input("/_calls/account/choose_department", "department_id"),
     :shared_input("/_calls/suggestions/add", "scope_ids"),
+    :shared("/_calls/importing/*"),  // Any member may ask what a department already has.
     :shared("/_calls/departments/list"),
     :shared("/_calls/departments/summaries"),
     :shared("/_calls/dictionary/*"),
@@ -35,6 +37,7 @@ test "only an admin can tell what a member's email address is" with scenarios {
       () => admin.post_call(Server.people.invite("Ann", "ann@example.com", :member)),
       () => admin.post_call(Server.people.invite("Ann", "amy@example.com", :member)),
     )
+    for outsider in [bo, anonymous()] { try_importing(outsider, "PO,Post office", "company") }
   })
 }
 
@@ -47,6 +50,25 @@ test "only the author and her editor can tell why a suggestion was declined" wit
 test "only the author and her editor can tell why a meaning was retired" with scenarios {
   set_time_limit(5m)
   expect_secret_reason(was_approved: true)
+}
+
+test "an importer can't tell that someone else's suggestion was declined" with scenarios {
+  set_time_limit(5m)
+  two_worlds.run(play, worlds => {
+    firm = Company()
+    bo = hired(firm.admin, "Bo", firm.sales)
+    _ = worlds.secretly(owner: bo, outsiders: [firm.ann], () => {
+      seen = Seen.of(suggested(bo, "QB", "Quarterly bonus", firm.finance))
+      firm.fay.post_call(Server.review.turn_down(seen, "No."))
+    })
+
+    try_importing(firm.ann, "QB,Quarterly bonus", firm.finance)
+  })
+}
+
+// The search can't make up a sheet.
+fn try_importing(outsider: TestClient, row: Str, scope_id: Str) {
+  _ = outsider.post_call(Server.importing.preview("Letters,Meaning\n{row}", scope_id))
 }
 
 fn expect_secret_reason(was_approved: Bool) {
@@ -62,6 +84,10 @@ fn expect_secret_reason(was_approved: Bool) {
       () => firm.fay.post_call(Server.review.turn_down(seen, "That's silly.")),
       () => firm.fay.post_call(Server.review.turn_down(seen, "That's rare.")),
     )
+
+    for outsider in [firm.sam, firm.admin, anonymous()] {
+      try_importing(outsider, "PO,Post office", firm.finance)
+    }
 
     // The search can't make up these calls by itself. Only Legal can be removed.
     for department in [

@@ -39,9 +39,13 @@ pub fn Entry.reopen(edit self) {
 }
 
 // What makes one entry a duplicate of another.
-pub fn Entry.identity(self) -> (Text, Text, Text) {
-  (key_of(@letters), @scope.id(), meaning_key(@wording.expansion))
+pub type Identity = (Text, Text, Text)
+
+pub fn identity_of(letters: Str, scope: Scope, expansion: Str) -> Identity {
+  (key_of(letters), scope.id(), meaning_key(expansion))
 }
+
+pub fn Entry.identity(self) -> Identity { identity_of(@letters, @scope, @wording.expansion) }
 
 pub data EntryIndexes {
   letters: store.Index<Text>,
@@ -51,7 +55,9 @@ pub data EntryIndexes {
   waiting_in: store.Index<Text>,
   waiting_from: store.Index<Text>,
   author: store.Index<Text>,
-  identity: store.Index<(Text, Text, Text)>,
+  identity: store.Index<Identity>,
+  turned_down: store.Index<Identity>,
+  approved_as: store.Index<(Text, Text)>,  // by its letters' key and its scope's id
 }
 
 pub EntryIndexes is store.Indexes<Text, Entry> {
@@ -64,5 +70,7 @@ pub EntryIndexes is store.Indexes<Text, Entry> {
     if entry.status is :waiting { @waiting_from.add(entry.author_id) }
     @author.add(entry.author_id)
     if not entry.status.is_turned_down() { @identity.add(entry.identity()) }
+    if entry.status.is_turned_down() { @turned_down.add(entry.identity()) }
+    if entry.status is :approved { @approved_as.add((key_of(entry.letters), entry.scope.id())) }
   }
 }

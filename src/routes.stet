@@ -5,6 +5,7 @@ import ./account
 import ./account_mail
 import ./departments
 import ./dictionary
+import ./importing
 import ./people
 import ./reset
 import ./review
@@ -18,6 +19,9 @@ pub fn config() -> http.Config {
   }
 }
 
+// JSON can take six bytes for each of a sheet's, and adds the names of each row's fields.
+const max_bulk_body = 20_000_000
+
 // A file's add_routes serves its queries and mutations.
 pub fn add(edit router: backend.Router) {
   account.add_routes(edit router)
@@ -27,6 +31,7 @@ pub fn add(edit router: backend.Router) {
   reset.add_routes(edit router)
   review.add_routes(edit router)
   suggestions.add_routes(edit router)
+  router.with(http.Options { max_body: max_bulk_body }, group => importing.add_routes(edit group))
   backend.add_sign_out(edit router, database)
   router.background(() => account_mail.send_codes(database))
   router.background(() => account_mail.send_links(database))
