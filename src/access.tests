@@ -68,7 +68,11 @@ test "an importer can't tell that someone else's suggestion was declined" with s
 
 // The search can't make up a sheet.
 fn try_importing(outsider: TestClient, row: Str, scope_id: Str) {
-  _ = outsider.post_call(Server.importing.preview("Letters,Meaning\n{row}", scope_id))
+  preview = outsider.send(Server.importing.preview("Letters,Meaning\n{row}", scope_id)) catch _ {
+    return
+  }
+
+  _ = outsider.post_call(Server.importing.confirm(Seen.of(preview.lines), scope_id))
 }
 
 fn expect_secret_reason(was_approved: Bool) {

@@ -1,10 +1,15 @@
 // Downloading the dictionary as a spreadsheet.
-import calls { Seen }
+import calls { Edit, Seen }
 import csv
 import test_tabs { css }
 import server/scenarios
 import ../share/meanings { Wording }
 import ./company { Company, suggested }
+import ./departments
+import ./dictionary
+import ./account { signed_in }
+import ./people { Placement, id_of }
+import ./importing { import_sheet }
 import ./main { play }
 import ./review
 import ./suggestions
@@ -47,6 +52,33 @@ test "the download has just the approved meanings, whatever was searched for" {
       "PO|Purchase order|Finance|",
       "KK|株式会社|Company-wide|",
       "EQ|'=SUM(A1)|Finance|Say \"e, q\"\n'-ish",
+    ]
+  })
+}
+
+test "importing the download gives back the same meanings" {
+  var text = ""
+  play(() => {
+    firm = awkward_company()
+    text = downloaded_after_search(firm)
+    lines = firm.ann.send(Server.importing.preview(text, firm.sales)).lines
+    expect lines.map(line => line.outcome) == [:already_there, :already_there, :already_there]
+  })
+
+  play(() => {
+    admin = signed_in("admin")
+    finance = admin.send(Server.departments.add("Finance"))
+    seat = Edit.of(
+      Placement { department_id: none, is_editor: false },
+      Placement { department_id: finance, is_editor: true },
+    )
+    _ = admin.send(Server.people.place(id_of(admin, "admin"), seat))
+    import_sheet(admin, text, finance)
+    meanings = admin.send(Server.dictionary.glossary()).meanings
+    expect meanings.map(it => "{it.letters}|{it.expansion}|{it.used_by}|{it.note}") == [
+      "PO|Purchase order|Finance|",
+      "KK|株式会社|Company-wide|",
+      "EQ|=SUM(A1)|Finance|{awkward_note}",
     ]
   })
 }

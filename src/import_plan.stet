@@ -9,6 +9,8 @@ import ./state { State }
 
 pub type Outcome = problem | already_there | turned_down | approved | waiting
 
+pub fn Outcome.is_saved(self) -> Bool { self is :approved | :waiting }
+
 pub type Problem =
   | extra_text
   | not_an_acronym

@@ -1,9 +1,13 @@
-import calls { Seen }
+import calls { Edit, ExportCall, Seen }
+import tasks
 import server/scenarios { TestClient, anonymous }
 import ./company { Company, hired, suggested }
 import ./departments { Department }
+import ./dictionary
 import ./main { play }
+import ./people { Placement, id_of }
 import ./review
+import ./suggestions
 
 with scenarios
 
@@ -134,5 +138,136 @@ test "what was turned down counts only where the importer may see it" {
 
     _ = suggested(bo, "TM", "Team meeting", firm.finance)
     expect outcomes(firm.fay, text, firm.finance)[0] == "2 already_there"
+  })
+}
+
+// ## Confirming
+
+// Previews the sheet, and returns the call that would confirm it.
+pub fn confirmation(importer: TestClient, text: Str, scope_id: Str) -> ExportCall<()> {
+  lines = importer.send(Server.importing.preview(text, scope_id)).lines
+  Server.importing.confirm(Seen.of(lines), scope_id)
+}
+
+pub fn import_sheet(importer: TestClient, text: Str, scope_id: Str) {
+  importer.send(confirmation(importer, text, scope_id))
+}
+
+// What's in this person's name, oldest first.
+pub fn saved_by(author: TestClient) -> List<Text> {
+  author.send(Server.suggestions.mine()).reversed().map(it => {
+    "{it.entry.letters} {it.used_by} {it.entry.status.name} {it.editor else ""}".trim()
+  })
+}
+
+pub fn unseat_fay(firm: Company) {
+  was = Placement { department_id: firm.finance, is_editor: true }
+  change = Edit.of(was, Placement { ..was, is_editor: false })
+  _ = firm.admin.send(Server.people.place(id_of(firm.admin, "Fay"), change))
+}
+
+pub const two_rows = sheet_of(["GL,General ledger", "AR,Annual report"])
+
+test "confirming saves ordinary meanings in the importer's name, and only once" {
+  play(() => {
+    firm = company_with_po()
+    call = confirmation(firm.fay, mixed_sheet, firm.finance)
+    expect saved_by(firm.fay) == ["PO Finance approved Fay"]
+
+    firm.fay.send(call)
+    expect firm.fay.send(call) fails e and e.code == "changed_elsewhere"
+    import_sheet(firm.fay, mixed_sheet, firm.finance)
+    expect saved_by(firm.fay) == [
+      "PO Finance approved Fay",
+      "GL Finance approved Fay",
+      "AE Sales waiting",
+      "HR Company-wide waiting",
+      "PO Finance approved Fay",
+    ]
+  })
+}
+
+fn rename(firm: Company, id: Str, was: Str, name: Str) {
+  _ = firm.admin.send(Server.departments.rename(id, Edit.of(was, name)))
+}
+
+test "nothing is saved if a row's outcome, its tie or its department has changed" {
+  play(() => {
+    firm = Company()
+    legal = firm.admin.send(Server.departments.add("Legal"))
+    call = confirmation(firm.fay, two_rows + "\nAE,Area expert,Sales", firm.finance)
+    match each("unseated", "suggested", "declined", "tied", "renamed") {
+      "unseated" => unseat_fay(firm)
+      "suggested" => _ = suggested(firm.ann, "GL", "General ledger", firm.finance)
+      "declined" => {
+        entry = suggested(firm.ann, "AR", "Annual report", firm.finance)
+        firm.fay.send(Server.review.turn_down(Seen.of(entry), "No."))
+      }
+      "tied" => {
+        entry = suggested(firm.ann, "GL", "Good luck", firm.finance)
+        firm.fay.send(Server.review.approve(Seen.of(entry)))
+      }
+      else => {
+        rename(firm, firm.sales, "Sales", "Selling")
+        rename(firm, legal, "Legal", "Sales")
+      }
+    }
+
+    expect firm.fay.send(call) fails e and e.code == "changed_elsewhere"
+    expect saved_by(firm.fay).is_empty()
+  })
+}
+
+test "a change that alters no outcome doesn't stop an import" {
+  play(() => {
+    firm = Company()
+    waiting = suggested(firm.ann, "GL", "General ledger", firm.finance)
+    call = confirmation(firm.fay, two_rows, firm.finance)
+    firm.fay.send(Server.review.approve(Seen.of(waiting)))
+    _ = suggested(firm.ann, "AR", "Accounts receivable", firm.finance)
+    rename(firm, firm.finance, "Finance", "Accounts")
+    firm.fay.send(call)
+    expect saved_by(firm.fay) == ["AR Accounts approved Fay"]
+  })
+}
+
+test "a forged preview saves nothing" {
+  play(() => {
+    firm = Company()
+    line = copy firm.ann.send(Server.importing.preview(two_rows, firm.finance)).lines[0]
+    call = Server.importing.confirm(
+      Seen.of(
+        each(
+          [Line { ..line, outcome: :approved }].list(),
+          [Line { ..line, scope: :company }].list(),
+          [Line { ..line, row: sheet.Row { ..line.row, meaning: "-" } }].list(),
+          [line, line].list(),
+        )
+      ),
+      firm.finance,
+    )
+    expect firm.ann.send(call) fails e and e.code == "changed_elsewhere"
+
+    // With a space, the same letters would get past the check for duplicates.
+    fair = confirmation(firm.ann, two_rows, firm.finance)
+    expect firm.ann.post(fair.path, fair.body.replace(`"GL"`, `" GL"`)).status() == 400
+
+    repeats = List.filled(5_000, Line { ..line, outcome: :already_there })
+    expect firm.ann.send(Server.importing.confirm(Seen.of([line] + repeats), firm.finance)) fails e
+      and e.message.contains("at most 5,000 rows")
+    expect saved_by(firm.ann).is_empty()
+  })
+}
+
+test "when two people confirm the same sheet at once, one of them saves all of it" {
+  play(() => {
+    firm = Company()
+    importers = [firm.fay, firm.ann]
+    confirmations = importers.map(it => confirmation(it, two_rows, firm.finance))
+    simulate(only: [], () => {
+      worked = tasks.map_index(2, i => importers[i].post_call(confirmations[i]).status() == 200)
+      expect worked[0] != worked[1]
+      expect importers.map(it => saved_by(it).size) == worked.map(it => if it { 2 } else { 0 })
+    })
   })
 }
