@@ -48,13 +48,19 @@ fieldset[name=code] { display: contents }
 .headword { font-size: 3rem; overflow-wrap: anywhere }
 .with-note { display: grid }
 
+/* Importing */
+#cells { field-sizing: fixed; height: 12rem; tab-size: 16 }
+.file-name, .prompt, .import-rows td { overflow-wrap: anywhere }
+.import-rows .letters { display: block; width: max-content; max-width: 12rem; white-space: normal }
+.import-rows small { white-space: pre-line }
+
 /* Reading a memo */
 .prompt {
   display: flex; flex-wrap: wrap; align-items: center; justify-content: space-between; gap: 0.75rem;
   padding: 0.75rem 1rem; border-radius: var(--radius);
   background: color-mix(in oklab, var(--primary) 10%, transparent);
 }
-.prompt button { background: var(--primary); color: var(--primary-foreground) }
+.prompt button:not(.ghost) { background: var(--primary); color: var(--primary-foreground) }
 #memo { field-sizing: fixed; height: 6.5rem; min-height: 0 }
 #memo:placeholder-shown { height: 14rem }
 .memo-footer { display: flex; align-items: center; gap: 0.5rem; color: var(--muted-foreground) }

@@ -5,6 +5,7 @@ import ./layout { Layout }
 import ./account_screen
 import ./departments_screen
 import ./dictionary_screens
+import ./import_screen
 import ./people_screen
 import ./read_screen
 import ./reset_screens

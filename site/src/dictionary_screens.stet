@@ -50,6 +50,7 @@ view DictionaryScreen(
       <p>"Every approved meaning, and who uses it."</p>
     </hgroup>
     <div class="row tight">
+      <a class="button" href="/import">"Import"</a>
       <button on.click={download()}>"Download"</button>
       <button class="primary" on.click={suggest_dialog.open()}>"Suggest a meaning"</button>
     </div>
