@@ -3,7 +3,9 @@ import server/access_test { Customer }
 import server/scenarios { TestClient, anonymous }
 import server/two_worlds
 import ./account { joined, signed_in }
+import ./batches
 import ./importing
+import ./listing { Shown }
 import ./main { play }
 import ./people { invited }
 import ./review
@@ -37,7 +39,11 @@ test "only an admin can tell what a member's email address is" with scenarios {
       () => admin.post_call(Server.people.invite("Ann", "ann@example.com", :member)),
       () => admin.post_call(Server.people.invite("Ann", "amy@example.com", :member)),
     )
-    for outsider in [bo, anonymous()] { try_importing(outsider, "PO,Post office", "company") }
+    entry = suggested(bo, "GL", "Good luck", "company")
+    for outsider in [bo, anonymous()] {
+      try_importing(outsider, "PO,Post office", "company")
+      try_batches(outsider, [entry])
+    }
   })
 }
 
@@ -63,10 +69,16 @@ test "an importer can't tell that someone else's suggestion was declined" with s
     })
 
     try_importing(firm.ann, "QB,Quarterly bonus", firm.finance)
+    try_batches(firm.ann, [newest(firm.ann).entry])
   })
 }
 
-// The search can't make up a sheet.
+// The search can't make up a batch, or a sheet.
+fn try_batches(outsider: TestClient, ticked: List<Shown>) {
+  _ = outsider.post_call(Server.batches.approve(ticked))
+  _ = outsider.post_call(Server.batches.decline(ticked, "No."))
+}
+
 fn try_importing(outsider: TestClient, row: Str, scope_id: Str) {
   preview = outsider.send(Server.importing.preview("Letters,Meaning\n{row}", scope_id)) catch _ {
     return
@@ -79,6 +91,7 @@ fn expect_secret_reason(was_approved: Bool) {
   two_worlds.run(play, worlds => {
     firm = Company()
     legal = firm.admin.send(Server.departments.add("Legal"))
+    waiting = suggested(firm.ann, "GL", "Good luck", firm.finance)
     entry = suggested(firm.ann, "PO", "Post office", firm.finance)
     if was_approved { firm.fay.send(Server.review.approve(Seen.of(entry))) }
     seen = Seen.of(newest(firm.ann).entry)
@@ -91,6 +104,7 @@ fn expect_secret_reason(was_approved: Bool) {
 
     for outsider in [firm.sam, firm.admin, anonymous()] {
       try_importing(outsider, "PO,Post office", firm.finance)
+      try_batches(outsider, [entry, waiting])
     }
 
     // The search can't make up these calls by itself. Only Legal can be removed.
@@ -121,6 +135,10 @@ fn set_up_users(name: Str) -> Customer {
       "No, {name}.",
     )
   )
+  editor.send(Server.batches.approve([suggested(user, "FX", "Changed by {name}", department)]))
+  editor.send(
+    Server.batches.decline([suggested(user, "QB", "Bonus for {name}", department)], "No, {name}.")
+  )
   _ = suggested(leaver, "HR", "Left by {name}", department)
   Customer {
     people: [editor, copy user],
@@ -132,6 +150,7 @@ fn set_up_users(name: Str) -> Customer {
     refused: [
       (signed_out, "/_calls/account/me"),
       (user, "/_calls/review/* except /_calls/review/waiting_count"),
+      (user, "/_calls/batches/*"),
     ],
     leavers: [(leaver, admin.new_call(Server.people.set_disabled(leaver_id, true)))],
   }

@@ -2,11 +2,17 @@
 import test_tabs { css }
 import server/scenarios { TestClient, anonymous, becomes_true, checkpoint }
 import ./account { mailed_code, signed_in }
+import ./batches { faults_of }
 import ./company { Company, newest, suggested }
 import ./main { play, play_with }
 import ./reader_scenes { memo_in, reading }
 import ./reset
 import ./suggestions { fill_in }
+import ../share/meanings
+import ./review
+import ../share/sheet
+import ./dictionary
+import ./importing
 
 with scenarios
 
@@ -98,5 +104,23 @@ test "an empty suggestion can't be approved, and isn't awaited, until it's rewor
     expect becomes_true(5s, () => memo.is_visible("A suggestion is waiting for approval."))
     tab.click("Approve General ledger for Finance")
     expect becomes_true(5s, () => memo_in(memo) == "GL [General ledger]")
+  })
+}
+
+test "an empty suggestion stops a batch's approval, and an empty meaning isn't imported" {
+  play_on_old_data(() => {
+    (fay, ann) = (returning("fay"), returning("ann"))
+    finance = fay.send(Server.account.me()).department_id else panic("she edits Finance")
+    _ = ann.send(Server.suggestions.add("QB", meanings.Wording { expansion: "Quarterly bonus" }, [
+      finance,
+    ]))
+    ticked = fay.send(Server.review.desk()).waiting.map(it => it.listed.entry)
+    expect faults_of(fay, Server.batches.approve(ticked)) == ["GL, “-”: {refusal}"]
+    expect newest(ann).entry.status is :waiting
+    fay.send(Server.batches.decline(ticked, "No."))
+
+    download = sheet.write(fay.send(Server.dictionary.glossary()).meanings)
+    lines = fay.send(Server.importing.preview(download, finance)).lines
+    expect lines.map(line => line.problem?.name else "") == ["empty_meaning"]
   })
 }

@@ -3,6 +3,7 @@ import server/backend
 import server/http
 import ./account
 import ./account_mail
+import ./batches
 import ./departments
 import ./dictionary
 import ./importing
@@ -19,7 +20,7 @@ pub fn config() -> http.Config {
   }
 }
 
-// JSON can take six bytes for each of a sheet's, and adds the names of each row's fields.
+// Room for the largest sheet or batch, even if JSON takes six bytes for each of its characters.
 const max_bulk_body = 20_000_000
 
 // A file's add_routes serves its queries and mutations.
@@ -31,7 +32,11 @@ pub fn add(edit router: backend.Router) {
   reset.add_routes(edit router)
   review.add_routes(edit router)
   suggestions.add_routes(edit router)
-  router.with(http.Options { max_body: max_bulk_body }, group => importing.add_routes(edit group))
+  router.with(http.Options { max_body: max_bulk_body }, group => {
+    batches.add_routes(edit group)
+    importing.add_routes(edit group)
+  })
+
   backend.add_sign_out(edit router, database)
   router.background(() => account_mail.send_codes(database))
   router.background(() => account_mail.send_links(database))

@@ -1,0 +1,147 @@
+import calls { Edit, ExportCall, Seen }
+import tasks
+import server/scenarios { TestClient, anonymous }
+import ../share/meanings { Wording }
+import ./company { Company, hired, newest, suggested }
+import ./importing { import_sheet, saved_by, sheet_of }
+import ./main { play }
+import ./suggestions
+
+with scenarios
+
+// Ann has GL, AR and QB waiting for Finance, and AE for Sales.
+pub fn company_with_queue() -> Company {
+  firm = Company()
+  rows: List<Text> = [
+    "GL,General ledger",
+    "AR,Annual report",
+    "QB,Quarterly bonus",
+    "AE,Account executive,Sales",
+  ]
+  import_sheet(firm.ann, sheet_of(rows), firm.finance)
+  firm
+}
+
+pub const all_waiting: List<Text> = [
+  "GL Finance waiting", "AR Finance waiting", "QB Finance waiting", "AE Sales waiting",
+]
+
+pub fn anns(firm: Company, letters: [Str]) -> List<Shown> {
+  own = firm.ann.send(Server.suggestions.mine()).reversed().map(it => it.entry)
+  own.filter(it => letters.has(it.letters))
+}
+
+pub fn reword_ar(firm: Company) {
+  entry = copy anns(firm, ["AR"])[0]
+  change = Edit.of(entry.wording, Wording { expansion: "Accounts receivable" })
+  _ = firm.ann.send(Server.suggestions.reword(entry.id, change))
+}
+
+fn each_decision(ticked: List<Shown>) -> ExportCall<()> {
+  each(Server.batches.approve(ticked), Server.batches.decline(ticked, "No."))
+}
+
+pub fn faults_of(editor: TestClient, call: ExportCall<()>) -> List<Text> {
+  editor.send(call) catch refusal { return (refusal.others else []).map(it => it.message) }
+  panic("it wasn't refused")
+}
+
+test "just those that were ticked are decided, in the editor's name" {
+  play(() => {
+    firm = company_with_queue()
+    firm.fay.send(Server.batches.approve(anns(firm, ["GL"])))
+    firm.fay.send(Server.batches.decline(anns(firm, ["AR", "QB"]), "Not ours"))
+    expect saved_by(firm.ann) == [
+      "GL Finance approved Fay",
+      "AR Finance declined Fay",
+      "QB Finance declined Fay",
+      "AE Sales waiting",
+    ]
+    expect firm.ann.send(Server.suggestions.mine()).map(it => it.reason else "")
+      == ["", "Not ours", "Not ours", ""]
+  })
+}
+
+test "one suggestion of another department's stops them all" {
+  play(() => {
+    firm = company_with_queue()
+    call = each_decision(anns(firm, ["GL", "AE"]))
+    expect faults_of(firm.fay, call) == ["AE, “Account executive”: Only its own editor can decide."]
+    for caller in [firm.fay, firm.sam, firm.ann, firm.admin] {
+      expect caller.send(call) fails e and e.kind is :forbidden
+    }
+
+    expect anonymous().send(call) fails e and e.kind is :signed_out
+    expect saved_by(firm.ann) == all_waiting
+  })
+}
+
+test "each one that has changed or gone is named, and none is decided" {
+  play(() => {
+    firm = company_with_queue()
+    ticked = anns(firm, ["GL", "AR", "QB"])
+    reword_ar(firm)
+    firm.ann.send(Server.suggestions.remove(Seen.of(ticked[2])))
+    expect faults_of(firm.fay, each_decision(ticked)) == [
+      "AR, “Annual report”: It has changed since you ticked it.",
+      "QB, “Quarterly bonus”: That meaning has been removed.",
+    ]
+    expect saved_by(firm.ann) == ["GL Finance waiting", "AR Finance waiting", "AE Sales waiting"]
+  })
+}
+
+test "declining together never retires a meaning" {
+  play(() => {
+    firm = company_with_queue()
+    stale = anns(firm, ["GL", "AR"])
+    firm.fay.send(Server.review.approve(Seen.of(stale[0])))
+    (ticked, why) = each(
+      (stale, "It has changed since you ticked it."),
+      (anns(firm, ["GL", "AR"]), "It isn't waiting."),
+    )
+    expect faults_of(firm.fay, Server.batches.decline(ticked, "No."))
+      == ["GL, “General ledger”: {why}"]
+    expect saved_by(firm.ann)[..2] == ["GL Finance approved Fay", "AR Finance waiting"]
+  })
+}
+
+test "a refusal tells nothing of a suggestion that was declined out of her sight" {
+  play(() => {
+    firm = company_with_queue()
+    seen = copy anns(firm, ["AE"])[0]
+    if each(true, false) {
+      firm.sam.send(Server.review.turn_down(Seen.of(seen), "No."))
+    } else {
+      firm.ann.send(Server.suggestions.remove(Seen.of(seen)))
+    }
+
+    expect faults_of(firm.fay, each_decision([Shown { ..seen, letters: "XX" }]))
+      == ["XX, “Account executive”: That meaning has been removed."]
+  })
+}
+
+test "a batch has from 1 to 5,000 suggestions" {
+  play(() => {
+    firm = company_with_queue()
+    ticked = List.filled(each(0, 5_001), anns(firm, ["GL"])[0])
+    expect firm.fay.send(Server.batches.approve(ticked)) fails e
+      and e.message == "Tick from 1 to 5,000 suggestions."
+  })
+}
+
+test "when two editors' batches overlap, one stands whole and the other not at all" {
+  play(() => {
+    firm = company_with_queue()
+    editors = [firm.fay, hired(firm.admin, "Flo", firm.finance, is_editor: true)]
+    decisions = [
+      Server.batches.approve(anns(firm, ["GL", "AR"])),
+      Server.batches.decline(anns(firm, ["AR", "QB"]).reversed(), "No."),
+    ]
+    simulate(only: [], () => {
+      worked = tasks.map_index(2, i => editors[i].post_call(decisions[i]).status() == 200)
+      expect worked[0] != worked[1]
+      expect anns(firm, ["GL", "AR", "QB"]).map(it => it.status.name).join(" ")
+        == if worked[0] { "approved approved waiting" } else { "waiting declined declined" }
+    })
+  })
+}
