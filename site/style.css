@@ -38,6 +38,19 @@ fieldset[name=code] { display: contents }
 .effect, .reason { padding-inline-start: 0.75rem; border-inline-start: 3px solid var(--border); font-size: 0.9rem }
 .effect { border-color: var(--warning) }
 
+/* Deciding together. A ticked suggestion has no buttons, or her own decision would spoil the batch. */
+.batch-bar {
+  position: sticky; top: 3.25rem; z-index: 1; display: grid; gap: 0.5rem;
+  padding-block: 0.5rem; background: var(--background);
+}
+.batch-refusal { display: grid; gap: 0.5rem; overflow-wrap: anywhere }
+.batch-refusal ul { max-height: 20dvh; margin: 0; overflow-y: auto }
+.entry:has(.tick) { position: relative; padding-inline-start: 3rem }
+.entry:has(.tick) :is(a, input, button) { scroll-margin-top: 7rem }
+.tick { position: absolute; inset: 0 auto 0 0; width: 3rem; margin: 0; padding: 1.25rem 1rem }
+.entry:has(.tick :checked) { background: color-mix(in oklab, var(--primary) 10%, transparent) }
+.entry:has(.tick :checked) > .row { visibility: hidden }
+
 .tiles {
   display: grid; grid-template-columns: repeat(auto-fill, minmax(18rem, 1fr)); gap: 1rem;
   padding: 0; list-style: none; outline: 0;

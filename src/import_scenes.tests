@@ -168,6 +168,7 @@ test "if an outcome has changed, she's told and shown the new preview" {
     tab.click("Will be approved (2)")
     tab.click("Import 2 meanings")
     expect tab.is_visible(changed) and saved_by(firm.fay).is_empty()
+    expect tab.count(css("#notices button")) == 0
     wait(1s)
     if is_unseated {
       expect tab.texts(css("tbody .status")) == ["Will wait", "Will wait"]

@@ -5,7 +5,8 @@ import server/private_rows { Private }
 import ../share/letters { key_of }
 import ../share/meanings { Scope, meaning_key }
 import ./access { Caller }
-import ./entry { Feedback, Reason }
+import ./account
+import ./entry { Entry, Feedback, Reason }
 import ./listing { Listed, Shown }
 import ./state { State }
 import ./suggestions
@@ -18,7 +19,15 @@ pub data Rivals { named: List<Text> = [], unnamed: Int = 0 }
 
 const most_named = 3
 
-pub data Desk { scope_names: List<Text>, waiting: List<Proposal>, decided: List<Listed> }
+// Someone who has suggestions in the queue. Two of them may have the same name.
+pub data Author { name: Text, waiting_ids: List<Text> }
+
+pub data Desk {
+  scope_names: List<Text>,
+  waiting: List<Proposal>,
+  authors: List<Author>,
+  decided: List<Listed>,
+}
 
 const recent_decisions = 20
 
@@ -40,8 +49,18 @@ export query desk(user: User, db: State) -> Desk {
   Desk {
     scope_names: scopes.map(scope => access.scope_name(db, scope)),
     waiting: listing.of(db, caller, waiting).map(listed => with_rivals(listed, approved)),
+    authors: authors_of(db, waiting),
     decided: listing.of(db, caller, decided),
   }
+}
+
+fn authors_of(db: State, rows: [(Text, Entry)]) -> List<Author> {
+  var ids_by_author = Map<Text, List<Text>>()
+  for (id, saved) in rows { ids_by_author.get_or_insert(saved.author_id, []).push(id) }
+  ids_by_author.map((author_id, ids) => Author {
+    name: account.name_of(db, author_id),
+    waiting_ids: ids,
+  })
 }
 
 // Approved expansions, by their letters' key and their scope's id, and then by their own key.

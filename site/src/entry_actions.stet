@@ -47,8 +47,9 @@ pub view EntryActions(listed: Listed) {
   }
   if @is_turning_down {
     <ReasonDialog
-      verb={@turn_down_verb}
-      listed={listed}
+      verb="{@turn_down_verb} it"
+      question="{@turn_down_verb} “{listed.entry.wording.expansion}”?"
+      readers="{listed.author} and this meaning’s editors"
       on.send={await Server.review.turn_down(@decision.seen, value.reason)}
       on.close={@is_turning_down = false}
     />

@@ -4,10 +4,11 @@ import ../../src/entry { Status }
 import ../../src/listing { Listed }
 import ./entry_actions { EntryActions }
 
-pub view EntryCard(listed: Listed, children: view()) {
+pub view EntryCard(listed: Listed, lead: view(), children: view()) {
   live entry = listed.entry
 
   <li class="card entry" tabindex="-1">
+    lead()
     <div class="entry-text">
       <h3>
         <a class="letters" href="/dictionary/{@entry.letters}">{@entry.letters}</a>

@@ -33,7 +33,7 @@ pub view RewordDialog(listed: Listed, on.close) {
 
 pub data Answer { reason: Reason }
 
-pub view ReasonDialog(verb: Str, listed: Listed, on.send: Answer, on.close) {
+pub view ReasonDialog(verb: Str, question: Str, readers: Str, is_ready: Bool = true, children: view(), on.send: Answer, on.close) {
   <dialog.AlertDialog aria-label="Turning down" on.close={on.close()}>
     <form
       on.submit={
@@ -41,12 +41,13 @@ pub view ReasonDialog(verb: Str, listed: Listed, on.send: Answer, on.close) {
         on.close()
       }
     >
-      <h2>"{verb} “{listed.entry.wording.expansion}”?"</h2>
+      <h2>{question}</h2>
+      children()
       <label>"Reason" <textarea name="reason" rows="3" required></textarea></label>
-      <p class="muted">"Only {listed.author} and this meaning’s editors will see the reason."</p>
+      <p class="muted">"Only {readers} will see the reason."</p>
       <footer>
         <button type="button" on.click={on.close()}>"Cancel"</button>
-        <button class="danger">"{verb} it"</button>
+        <button class="danger" disabled={not is_ready}>{verb}</button>
       </footer>
     </form>
   </dialog.AlertDialog>

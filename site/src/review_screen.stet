@@ -1,6 +1,8 @@
 // An editor's queue. For anyone else the query is refused, and they get the error page.
 import widgets/tabs
+import ../../share/batch_size { max_batch }
 import ../../src/review { Proposal, Rivals }
+import ./batch_bar { BatchBar, Ticks }
 import ./entry_card { EntryCard }
 import ./shell { Shell }
 
@@ -8,6 +10,7 @@ type Tray = waiting | decided
 
 view ReviewScreen(edit tray: Tray = :waiting) at "/review" in Shell {
   live desk = await Server.review.desk()
+  var ticks = Ticks()
 
   <title>"Review"</title>
   <hgroup>
@@ -26,10 +29,11 @@ view ReviewScreen(edit tray: Tray = :waiting) at "/review" in Shell {
     }
   </tabs.Tabs>
   <tabs.Panel id="trays">
+    if @tray is :waiting { <BatchBar desk={@desk} ticks={edit @ticks}/> }
     <ul class="entries" tabindex="-1">
       if @tray is :waiting {
         for proposal in @desk.waiting key proposal.listed.entry.id {
-          <ProposalCard proposal={proposal}/>
+          <ProposalCard proposal={proposal} ticks={edit @ticks}/>
         }
         if @desk.waiting.is_empty() { <li class="empty">"Nothing is waiting for you."</li> }
       } else {
@@ -40,8 +44,24 @@ view ReviewScreen(edit tray: Tray = :waiting) at "/review" in Shell {
   </tabs.Panel>
 }
 
-view ProposalCard(proposal: Proposal) {
+view ProposalCard(proposal: Proposal, edit ticks: Ticks) {
+  live entry = proposal.listed.entry
+  live is_ticked = @ticks.has(@entry.id)
+
   <EntryCard listed={proposal.listed}>
+    view lead() {
+      <label class="tick">
+        <input
+          type="checkbox"
+          aria-label="Tick {@entry.wording.expansion} for {proposal.listed.used_by}"
+          checked={@is_ticked}
+          disabled={not @is_ticked and @ticks.size == max_batch}
+          on.change={
+            if checked { batch_bar.tick(edit @ticks, [@entry]) } else { _ = @ticks.swap_remove(@entry.id) }
+          }
+        />
+      </label>
+    }
     <Effects
       lead="If you approve it, memos will show it side by side with"
       rivals={proposal.ties_with}
