@@ -6,6 +6,9 @@ import ../share/meanings { Wording }
 import ./account { signed_in }
 import ./company { suggestion }
 import ./departments
+import ./batch_scenes { tick_from_menu }
+import ./import_scenes { previewing }
+import ./importing { company_with_po, sheet_of }
 import ./main { play }
 import ./people { Placement, id_of }
 import ./reader_scenes { choose, copy_of, memo_in, reading }
@@ -86,5 +89,33 @@ test "the page works with five thousand meanings" {
     tab.type(css("input[type=search]"), "T49N98X")
     test_tabs.wait(1s)
     expect tab.texts(css("tbody .letters, tbody .badge")) == ["T49N98X", "Team 49"]
+  })
+}
+
+test "five thousand rows are imported and approved, and one more waits for the next batch" {
+  set_time_limit(5m)
+  play(() => {
+    firm = company_with_po()
+    ann = previewing(firm.ann, sheet_of(List.filled_by(5_000, n => "A{n + 1}X,Meaning {n + 1}")))
+    expect ann.is_visible("Will wait (5,000)") and ann.count(css("tbody tr")) == 25
+    ann.click("Import 5,000 meanings")
+    ann.click("Suggestions")
+    expect 0 < ann.count(css(".entry")) < 200
+    _ = firm.sam.send(suggestion("TM", "Team meeting", [firm.finance]))
+
+    // Drawing them all took eight seconds.
+    fay = firm.fay.open_tab("/review")
+    expect 0 < fay.count(css(".entry")) < 200
+    tick_from_menu(fay, "All (5,001)")
+    fay.scroll_by(css("html"), 0.0, 2_000_000.0)
+    expect becomes_true(30s, () => fay.is_visible("TM Team meeting"))
+    expect fay.is_checked("Tick Meaning 5000 for Finance")
+    expect fay.is_disabled("Tick Team meeting for Finance")
+    expect fay.is_visible("That’s as many as can be decided at once.")
+    fay.click("Approve 5,000 ticked")
+    expect fay.texts(css(".entry h3")) == ["TM Team meeting"]
+
+    fay.click("Dictionary")
+    expect fay.has_text(css("main"), "of 5,001")
   })
 }

@@ -4,6 +4,17 @@ import ../../src/entry { Status }
 import ../../src/listing { Listed }
 import ./entry_actions { EntryActions }
 
+const always_drawn = 100
+
+// An import can bring thousands of cards, so the later ones are only drawn when they're near the
+// window. Those forget what they showed once they're scrolled away, which a short list is spared.
+pub view Cards<T>(items: [T], id_of: fn(T) -> Text, card: view(T)) {
+  for item in items[..min(items.size, always_drawn)] key id_of(item) { card(item) }
+  if items.size > always_drawn {
+    for item in items[always_drawn..] key id_of(item) row_height 120 { card(item) }
+  }
+}
+
 pub view EntryCard(listed: Listed, lead: view(), children: view()) {
   live entry = listed.entry
 

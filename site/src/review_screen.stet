@@ -3,7 +3,7 @@ import widgets/tabs
 import ../../share/batch_size { max_batch }
 import ../../src/review { Proposal, Rivals }
 import ./batch_bar { BatchBar, Ticks }
-import ./entry_card { EntryCard }
+import ./entry_card { Cards, EntryCard }
 import ./shell { Shell }
 
 type Tray = waiting | decided
@@ -32,9 +32,9 @@ view ReviewScreen(edit tray: Tray = :waiting) at "/review" in Shell {
     if @tray is :waiting { <BatchBar desk={@desk} ticks={edit @ticks}/> }
     <ul class="entries" tabindex="-1">
       if @tray is :waiting {
-        for proposal in @desk.waiting key proposal.listed.entry.id {
-          <ProposalCard proposal={proposal} ticks={edit @ticks}/>
-        }
+        <Cards items={@desk.waiting} id_of={proposal => proposal.listed.entry.id}>
+          view card(proposal) { <ProposalCard proposal={proposal} ticks={edit @ticks}/> }
+        </Cards>
         if @desk.waiting.is_empty() { <li class="empty">"Nothing is waiting for you."</li> }
       } else {
         for listed in @desk.decided key listed.entry.id { <EntryCard listed={listed}/> }

@@ -1,6 +1,6 @@
 // What a member has suggested, and what the editors made of it.
 import ../../src/suggestions
-import ./entry_card { EntryCard }
+import ./entry_card { Cards, EntryCard }
 import ./shell { Shell }
 import ./suggest_dialog
 
@@ -21,6 +21,8 @@ view SuggestionsScreen() at "/suggestions" in Shell {
     </p>
   }
   <ul class="entries" tabindex="-1">
-    for listed in @mine key listed.entry.id { <EntryCard listed={listed}/> }
+    <Cards items={@mine} id_of={listed => listed.entry.id}>
+      view card(listed) { <EntryCard listed={listed}/> }
+    </Cards>
   </ul>
 }
