@@ -3,8 +3,10 @@
 import calls { Edit, Seen }
 import server/scenarios { Reply, TestClient, kill, start }
 import ../share/meanings { Wording }
+import ./batches
 import ./company { Company, newest, suggestion }
 import ./dictionary
+import ./importing { sheet_of }
 import ./listing { Shown }
 import ./main { play }
 import ./review
@@ -33,7 +35,16 @@ data Row { id: Text = "", author: Person, place: Place, words: Words, stage: Sta
 // Most steps would be refused if their people were drawn at random.
 type Who = its_editor | its_author | anyone(Person)
 type Change = approve | turn_down | reword(Words) | remove
-type Step = suggest(Person, Place, Words) | change(row: u8, who: Who, what: Change) | crash
+type Sheet = List<(Place, Words)> where it.size <= 5
+type Picks = List<u8> where 1 <= it.size <= 3
+
+type Step =
+  | suggest(Person, Place, Words)
+  | change(row: u8, who: Who, what: Change)
+  | import_sheet(Person, Sheet)
+  | decide_together(rows: Picks, who: Who, approves: Bool)
+  | crash
+
 type Steps = List<Step> where it.size <= 24
 
 // The row after a change, or none if it's refused. A row that may be removed is returned as it is.
@@ -96,19 +107,79 @@ fn World.suggest(edit self, author: Person, place: Place, words: Words) {
   }
 }
 
-fn World.change(edit self, at: Int, who: Who, change: Change) {
-  row = copy @rows[at]
-  person = match who {
+fn person_for(row: Row, who: Who) -> Person {
+  match who {
     :its_editor => row.place.editor
     :its_author => row.author
     :anyone(other) => other
   }
+}
 
+fn World.change(edit self, at: Int, who: Who, change: Change) {
+  row = copy @rows[at]
+  person = person_for(row, who)
   after = changed(row, person, change)
   is_fair = after is some(next) and not is_duplicate(next, @rows)
   expect_accepted(send(@client(person), @shown(row), change), is_fair)
   if is_fair and after is some(next) {
     if change is :remove { _ = @rows.remove(at) } else { @rows[at] = next }
+  }
+}
+
+fn World.import_sheet(edit self, author: Person, sheet: Sheet) {
+  first_new = @rows.size
+  var outcomes = List<Text>()
+  for (place, words) in sheet {
+    same = @rows.filter(it => it.place == place and it.words.sense == words.sense)
+    sees_declined = author == place.editor
+    if same.any(it => it.stage is :waiting | :approved) {
+      outcomes.push("already_there")
+    } else if same.any(it => it.stage is :retired or sees_declined or it.author == author) {
+      outcomes.push("turned_down")
+    } else {
+      stage: Stage = if author == place.editor { :approved } else { :waiting }
+      outcomes.push(stage.name)
+      @rows.push(Row { author, place, words, stage })
+    }
+  }
+
+  client = @client(author)
+  text = sheet_of(sheet.map(((place, words)) => "P.O.,{words.text},{place.title}"))
+  lines = client.send(Server.importing.preview(text, "company")).lines
+  expect lines.map(line => Text(line.outcome.name)) == outcomes
+  for i, (place, _) in sheet {
+    approved = @rows.count(it => it.place == place and it.stage is :approved)
+    expect lines[i].is_tie == (outcomes[i] == "approved" and approved > 1)
+  }
+
+  client.send(Server.importing.confirm(Seen.of(lines), "company"))
+  newest_first = client.send(Server.suggestions.mine())
+  for at in first_new..@rows.size { @rows[at].id = newest_first[@rows.size - 1 - at].entry.id }
+
+  again = client.send(Server.importing.preview(text, "company")).lines
+  expect not again.any(line => line.outcome is :approved | :waiting)
+}
+
+fn World.decide_together(edit self, picks: Picks, who: Who, approves: Bool) {
+  var places = List<Int>()
+  for pick in picks {
+    if not places.has(pick % @rows.size) { places.push(pick % @rows.size) }
+  }
+
+  person = person_for(@rows[places[0]], who)
+  ticked = places.map(at => @shown(@rows[at]))
+  call = if approves {
+    Server.batches.approve(ticked)
+  } else {
+    Server.batches.decline(ticked, "No.")
+  }
+
+  is_fair = places.all(at => @rows[at].stage is :waiting and @rows[at].place.editor == person)
+  expect_accepted(@client(person).post_call(call), is_fair)
+  if is_fair {
+    for at in places {
+      @rows[at].stage = if approves { :approved } else { :declined }
+    }
   }
 }
 
@@ -162,6 +233,10 @@ fn play_steps(steps: [Step]) {
         :change(row, who, what) => if not world.rows.is_empty() {
           world.change(row % world.rows.size, who, what)
         }
+        :import_sheet(author, sheet) => world.import_sheet(author, sheet)
+        :decide_together(picks, who, approves) => if not world.rows.is_empty() {
+          world.decide_together(picks, who, approves)
+        }
         :crash => {
           kill()
           start([])
@@ -182,5 +257,17 @@ test "a meaning can't be reworded into one that its department has" {
   play_steps([
     :change(0, :its_author, :reword(:office)),
     :change(1, :its_editor, :reword(:shouted)),
+  ])
+}
+
+test "a sheet that was declined together comes back only from someone who can't know that" {
+  sheet: Sheet = [(:sales, :order), (:sales, :office), (:sales, :shouted)]
+  play_steps([
+    :import_sheet(:ann, sheet),
+    :decide_together([2, 3], :its_editor, false),
+    :import_sheet(:ann, sheet),
+    :import_sheet(:sam, sheet),
+    :import_sheet(:fay, sheet),
+    :decide_together([4, 5], :its_editor, true),
   ])
 }
