@@ -9,7 +9,7 @@ import ./roles
 import ./state { DepartmentName, State }
 
 // Whoever is signed in. Only this module can make one, so no export can ask as someone else.
-pub type Caller { id: Text, role: Int }
+pub type Caller { pub readonly id: Text, role: Int }
 
 pub fn Caller.reading(user: User) -> Caller { Caller { id: user.id, role: user.role } }
 pub fn Caller.writing(tx: Tx) -> Caller { Caller { id: tx.user_id, role: tx.role } }

@@ -31,20 +31,53 @@ pub data Line {
 
 // `fallback` is for the rows that name no department.
 pub fn of(db: State, caller: Caller, rows: [Row], fallback: Scope) -> List<Line> {
-  scopes = scopes_by_name(db, fallback)
+  claim result.size == rows.size
+  claim every i, line in result {
+    line.row == rows[i]
+      and line.scope == scopes_by_name(db, fallback).get(unicode.name_key(line.row.department))
+      and line.outcome == outcome_due(db, caller, result, i)
+  }
+
+  claim every line in result {
+    if line.outcome.is_saved() { may_be_saved(db, caller, line) }
+  }
+
+  with_ties_marked(db, judged(db, caller, rows, scopes_by_name(db, fallback)))
+}
+
+fn judged(db: State, caller: Caller, rows: [Row], scopes: Map<Text, Scope>) -> List<Line> {
+  claim result.size == rows.size
+  claim every i, line in result {
+    line.row == rows[i]
+      and line.scope == scopes.get(unicode.name_key(line.row.department))
+      and line.outcome == outcome_due(db, caller, result, i)
+  }
+
   var lines = List<Line>(), added = Set<Identity>()
 
   // A meaning may have been turned down thousands of times, so it's only looked up once.
   var turned_down = Set<Identity>()
 
-  for row in rows {
+  for done, row in rows {
+    invariant lines.size == done
+    invariant every identity: Identity {
+      added.has(identity) == any j in 0..done { adds(lines[j], identity) }
+    }
+
+    invariant every identity in turned_down { is_turned_down(db, caller, identity) }
+    invariant every i, line in lines {
+      line.row == rows[i]
+        and line.scope == scopes.get(unicode.name_key(line.row.department))
+        and line.outcome == outcome_due(db, caller, lines, i)
+    }
+
     scope = scopes.get(unicode.name_key(row.department))
     problem = problem_in(row)
     if problem is none and scope is some(place) {
       identity = identity_of(row.letters, place, row.meaning)
-      outcome: Outcome = if added.has(identity) or db.entries.count_by(it => it.identity, identity) > 0 {
+      outcome: Outcome = if added.has(identity) or has_meaning(db, identity) {
         :already_there
-      } else if turned_down.has(identity) or access.was_turned_down(db, caller, identity) {
+      } else if turned_down.has(identity) or has_turned_down(db, caller, identity) {
         turned_down.add(identity)
         :turned_down
       } else {
@@ -58,13 +91,32 @@ pub fn of(db: State, caller: Caller, rows: [Row], fallback: Scope) -> List<Line>
     }
   }
 
-  with_ties_marked(db, lines)
+  lines
+}
+
+fn has_meaning(db: State, identity: Identity) -> Bool {
+  claim result == is_there(db, identity)
+
+  db.entries.count_by(it => it.identity, identity) > 0
+}
+
+fn has_turned_down(db: State, caller: Caller, identity: Identity) -> Bool {
+  claim result == is_turned_down(db, caller, identity)
+
+  access.was_turned_down(db, caller, identity)
 }
 
 // The keys are from `unicode.name_key`.
 fn scopes_by_name(db: State, fallback: Scope) -> Map<Text, Scope> {
+  claim every _, scope in result {
+    scope is :company or db.departments.row(scope.id()) is not none
+  }
+
   var scopes = Map<Text, Scope>()
-  for row in db.departments.all() { scopes[unicode.name_key(row.value())] = :department(row.key()) }
+  for row in db.departments.all() {
+    scopes[unicode.name_key(row.value())] = :department(row.key())
+  }
+
   scopes[unicode.name_key(company_wide)] = :company
   if fallback is :company or db.departments.has(fallback.id()) { scopes[""] = fallback }
   scopes
@@ -72,6 +124,8 @@ fn scopes_by_name(db: State, fallback: Scope) -> Map<Text, Scope> {
 
 // Extra text comes first, since the other cells may then be in the wrong columns.
 fn problem_in(row: Row) -> Problem? {
+  claim if result is none { says_something(row.meaning) }
+
   if row.has_extra_text { return :extra_text }
   if Letters.of(row.letters) is none { return :not_an_acronym }
   if row.meaning.is_empty() { return :no_meaning }
@@ -90,6 +144,9 @@ fn Line.slot(self) -> Slot? {
 }
 
 fn with_ties_marked(db: State, lines: [Line]) -> List<Line> {
+  claim result.size == lines.size
+  claim every i, line in result { line == Line { ..lines[i], is_tie: line.is_tie } }
+
   var in_sheet = Map<Slot, Int>()
   for line in lines {
     if line.slot() is some(slot) { in_sheet.get_or_insert(slot, 0) += 1 }
@@ -100,4 +157,52 @@ fn with_ties_marked(db: State, lines: [Line]) -> List<Line> {
     is_tie: line.slot() is some(slot)
       and (in_sheet.get(slot) != 1 or db.entries.count_by(it => it.approved_as, slot) > 0),
   })
+}
+
+// ## What the claims mean
+
+// The first outcome that fits the line at `at`.
+pub spec fn outcome_due(db: State, caller: Caller, lines: [Line], at: Int) -> Outcome {
+  require 0 <= at < lines.size
+
+  row = lines[at].row
+  scope = lines[at].scope else return :problem
+  if problem_in(row) is not none { return :problem }
+
+  identity = identity_of(row.letters, scope, row.meaning)
+  if is_there(db, identity) or any j in 0..at { adds(lines[j], identity) } { return :already_there }
+  if is_turned_down(db, caller, identity) { return :turned_down }
+  if access.is_editor(db, caller, scope) { :approved } else { :waiting }
+}
+
+pub spec fn is_there(db: State, identity: Identity) -> Bool {
+  any id: Text {
+    db.entries.row(id) is some(saved)
+      and saved.identity() == identity
+      and saved.status is :approved | :waiting
+  }
+}
+
+pub spec fn is_turned_down(db: State, caller: Caller, identity: Identity) -> Bool {
+  any id: Text {
+    db.entries.row(id) is some(saved)
+      and saved.identity() == identity
+      and (saved.status is :retired
+        or (saved.status is :declined
+          and (saved.author_id == caller.id or access.is_editor(db, caller, saved.scope))))
+  }
+}
+
+pub spec fn adds(line: Line, identity: Identity) -> Bool {
+  line.outcome is :approved | :waiting
+    and line.scope is some(scope)
+    and identity_of(line.row.letters, scope, line.row.meaning) == identity
+}
+
+// What `State.rules` asks of a new meaning.
+pub spec fn may_be_saved(db: State, caller: Caller, line: Line) -> Bool {
+  scope = line.scope else return false
+  says_something(line.row.meaning)
+    and (scope is :company or db.departments.row(scope.id()) is not none)
+    and (line.outcome is :waiting or access.is_editor(db, caller, scope))
 }

@@ -23,6 +23,35 @@ export query preview(user: User, db: State, text: Text, scope_id: Text) -> Previ
 // Takes a preview's lines, and saves those that it said would be approved or would wait. The lines
 // come from the browser, so they're worked out again from their cells.
 export mutation confirm(edit db: State, edit tx: Tx, seen: Seen<List<Line>>, scope_id: Text) {
+  // What was saved already stays as it was.
+  claim every id: Text {
+    (old db).entries.row(id) is none or identical(db.entries.row(id), (old db).entries.row(id))
+  }
+
+  claim identical(db, State { ..old db, entries: db.entries })
+
+  claim if succeeds {
+    has_added(
+      old db,
+      db,
+      tx.user_id,
+      seen.value.filter(line => line.outcome is :approved | :waiting),
+    )
+  }
+
+  // Each obeys `State.rules`.
+  claim if succeeds {
+    every id: Text {
+      if (old db).entries.row(id) is none and db.entries.row(id) is some(entry) {
+        is_allowed(old db, tx, entry)
+      }
+    }
+  }
+
+  claim if succeeds and not identical(db.entries, (old db).entries) {
+    db.entries.count_by(it => it.author, tx.user_id) <= max_entries_per_author
+  }
+
   if seen.value.size > max_rows { fail calls.invalid(sheet.Unreadable.too_many_rows.message()) }
 
   rows = seen.value.map(line => line.row)
@@ -31,7 +60,7 @@ export mutation confirm(edit db: State, edit tx: Tx, seen: Seen<List<Line>>, sco
 
   additions = lines.filter(line => line.outcome.is_saved())
   if additions.is_empty() { return }
-  for line in additions { db.entries.insert(tx.new_id(), entry_for(line, tx)) }
+  save(edit db, edit tx, additions)
 
   total = db.entries.count_by(it => it.author, tx.user_id)
   if total > max_entries_per_author {
@@ -40,6 +69,62 @@ export mutation confirm(edit db: State, edit tx: Tx, seen: Seen<List<Line>>, sco
         + "One person can have at most {max_entries_per_author.with_commas()}."
     )
   }
+}
+
+fn save(edit db: State, edit tx: Tx, additions: [Line]) {
+  require every line in additions { line.outcome.is_saved() }
+  claim identical(db, State { ..old db, entries: db.entries })
+  claim tx.user_id == old tx.user_id and tx.role == old tx.role
+  claim has_added(old db, db, tx.user_id, additions)
+
+  for done, line in additions {
+    invariant identical(db, State { ..old db, entries: db.entries })
+    invariant has_added(old db, db, tx.user_id, additions[..done])
+
+    id = tx.new_id()
+    spec earlier = db
+    db.entries.insert(id, entry_for(line, tx))
+    prove (old db).entries.row(id) is none and is_as_shown(db, id, line, tx.user_id)
+    prove every other: Text, shown: Line {
+      if is_as_shown(earlier, other, shown, tx.user_id) {
+        is_as_shown(db, other, shown, tx.user_id)
+      }
+    }
+  }
+}
+
+// There's one new meaning for each line, just as that was shown, and the rest are as they were.
+spec fn has_added(before: State, after: State, importer_id: Str, lines: [Line]) -> Bool {
+  each_is_there = every line in lines {
+    any id: Text {
+      before.entries.row(id) is none and is_as_shown(after, id, line, importer_id)
+    }
+  }
+
+  nothing_else = every id: Text {
+    identical(after.entries.row(id), before.entries.row(id))
+      or (before.entries.row(id) is none
+        and any line in lines { is_as_shown(after, id, line, importer_id) })
+  }
+
+  after.entries.size() == before.entries.size() + lines.size and each_is_there and nothing_else
+}
+
+spec fn is_allowed(db: State, tx: Tx, entry: Entry) -> Bool {
+  meanings.says_something(entry.wording.expansion)
+    and (entry.scope is :company or db.departments.row(entry.scope.id()) is not none)
+    and (entry.status is :waiting or db.is_editor_of(entry.scope, tx.user_id, tx.role))
+}
+
+spec fn is_as_shown(db: State, id: Str, line: Line, importer_id: Str) -> Bool {
+  saved = db.entries.row(id) else return false
+  saved.letters == line.row.letters
+    and saved.wording.expansion == line.row.meaning
+    and saved.wording.note == line.row.note
+    and line.scope == saved.scope
+    and saved.author_id == importer_id
+    and (saved.status is :waiting or saved.decision?.editor_id == importer_id)
+    and (line.outcome, saved.status) is (:approved, :approved) | (:waiting, :waiting)
 }
 
 fn entry_for(line: Line, tx: Tx) -> Entry {

@@ -3,7 +3,6 @@ import tasks
 import server/scenarios { TestClient, anonymous }
 import ./company { Company, hired, suggested }
 import ./departments { Department }
-import ./dictionary
 import ./main { play }
 import ./people { Placement, id_of }
 import ./review

@@ -67,12 +67,22 @@ pub view BatchBar(desk: Desk, edit ticks: Ticks) {
       <button class="primary end" disabled={@ticks.is_empty()} on.click={await decide(none)}>
         "Approve {@ticks.size.with_commas()} ticked"
       </button>
-      <button disabled={@ticks.is_empty()} on.click={@is_declining = true; @refusal = none}>"Decline ticked"</button>
+      <button
+        disabled={@ticks.is_empty()}
+        on.click={
+          @is_declining = true
+          @refusal = none
+        }
+      >
+        "Decline ticked"
+      </button>
     </div>
     if @ticks.size == max_batch {
       <small class="muted">"That’s as many as can be decided at once."</small>
     }
-    if not @is_declining { <RefusalNotice refusal={edit @refusal} ticks={edit @ticks}/> }
+    if not @is_declining {
+      <RefusalNotice refusal={edit @refusal} ticks={edit @ticks}/>
+    }
   </div>
 
   // This stays open after a refusal, so that her reason can still go to the others.
@@ -95,7 +105,9 @@ view TickMenu(desk: Desk, on.pick: List<Shown>, on.clear) {
 
   <menus.Menu>
     view label() { "Tick" <Icon name={icons.chevron_down}/> }
-    <menus.MenuItem on.click={on.pick(@waiting)}>"All ({@waiting.size.with_commas()})"</menus.MenuItem>
+    <menus.MenuItem on.click={on.pick(@waiting)}>
+      "All ({@waiting.size.with_commas()})"
+    </menus.MenuItem>
     for author in desk.authors key author.waiting_ids[0] {
       <menus.MenuItem
         on.click={
@@ -115,7 +127,9 @@ view RefusalNotice(edit refusal: Refusal?, edit ticks: Ticks) {
 
   <div class="alert warning batch-refusal" role="alert">
     <strong>{shown.message}</strong>
-    <ul tabindex="0">for i, fault in shown.faults key i { <li>{fault}</li> }</ul>
+    <ul tabindex="0">
+      for i, fault in shown.faults key i { <li>{fault}</li> }
+    </ul>
     <div class="row tight">
       if not shown.blameless.is_empty() {
         <button

@@ -33,7 +33,15 @@ pub view RewordDialog(listed: Listed, on.close) {
 
 pub data Answer { reason: Reason }
 
-pub view ReasonDialog(verb: Str, question: Str, readers: Str, is_ready: Bool = true, children: view(), on.send: Answer, on.close) {
+pub view ReasonDialog(
+  verb: Str,
+  question: Str,
+  readers: Str,
+  is_ready: Bool = true,
+  children: view(),
+  on.send: Answer,
+  on.close,
+) {
   <dialog.AlertDialog aria-label="Turning down" on.close={on.close()}>
     <form
       on.submit={

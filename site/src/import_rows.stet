@@ -49,7 +49,11 @@ fn shown(line: Line, choices: [Department]) -> ShownRow {
     letters: line.row.letters,
     meaning: line.row.meaning,
     note: line.row.note,
-    department: if line.scope is some(:company) { company_wide } else { named else line.row.department },
+    department: if line.scope is some(:company) {
+      company_wide
+    } else {
+      named else line.row.department
+    },
     outcome: line.outcome,
     remark: if line.problem is some(problem) {
       reason_for(problem)
@@ -63,7 +67,8 @@ fn shown(line: Line, choices: [Department]) -> ShownRow {
 
 pub view ImportRows(lines: List<Line>, choices: [Department], has_counts: Bool) {
   var only: Outcome? = none
-  live rows = lines.filter(line => @only is none or @only == line.outcome).map(line => shown(line, choices))
+  live rows =
+    lines.filter(line => @only is none or @only == line.outcome).map(line => shown(line, choices))
 
   if has_counts {
     <div class="sources outcomes" role="group" aria-label="Outcomes">

@@ -33,6 +33,7 @@ view ImportScreen() at "/import" in Shell {
   }
 
   fn confirm(lines: List<Line>) {
+    // allow(unchecked-edit): No refresh changes these lines.
     await Server.importing.confirm(Seen.of(lines), @source.scope_id) catch error {
       if error.code != "changed_elsewhere" { fail error }
       await preview()
@@ -81,7 +82,8 @@ view SourceForm(edit source: Source, choices: [Department], on.send) {
     } else if await Files.read_text(file) is some(text) {
       @source.file = ChosenFile { name: Files.name(file), text }
     } else {
-      @refusal = "{Files.name(file)} can’t be read as UTF-8 text. Save it as CSV UTF-8, and try again."
+      @refusal =
+        "{Files.name(file)} can’t be read as UTF-8 text. Save it as CSV UTF-8, and try again."
     }
   }
 
@@ -107,7 +109,9 @@ view SourceForm(edit source: Source, choices: [Department], on.send) {
     if @source.file is some(file) {
       <div class="row">
         <strong class="file-name">{file.name}</strong>
-        <button type="button" class="small" on.click={@source.file = none}>"Remove the file"</button>
+        <button type="button" class="small" on.click={@source.file = none}>
+          "Remove the file"
+        </button>
       </div>
     } else {
       <label>
@@ -136,7 +140,13 @@ view SourceForm(edit source: Source, choices: [Department], on.send) {
   </form>
 }
 
-view PreviewPanel(preview: Preview, choices: [Department], has_changed: Bool, on.confirm, on.cancel) {
+view PreviewPanel(
+  preview: Preview,
+  choices: [Department],
+  has_changed: Bool,
+  on.confirm,
+  on.cancel,
+) {
   live to_save = preview.lines.count(line => line.outcome is :approved | :waiting)
 
   if has_changed {

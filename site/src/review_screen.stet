@@ -57,7 +57,11 @@ view ProposalCard(proposal: Proposal, edit ticks: Ticks) {
           checked={@is_ticked}
           disabled={not @is_ticked and @ticks.size == max_batch}
           on.change={
-            if checked { batch_bar.tick(edit @ticks, [@entry]) } else { _ = @ticks.swap_remove(@entry.id) }
+            if checked {
+              batch_bar.tick(edit @ticks, [@entry])
+            } else {
+              _ = @ticks.swap_remove(@entry.id)
+            }
           }
         />
       </label>
