@@ -38,6 +38,7 @@ pub fn of(db: State, caller: Caller, rows: [Row], fallback: Scope) -> List<Line>
       and line.outcome == outcome_due(db, caller, result, i)
   }
 
+  claim every i, line in result { line.is_tie == will_tie(db, result, i) }
   claim every line in result {
     if line.outcome.is_saved() { may_be_saved(db, caller, line) }
   }
@@ -146,17 +147,46 @@ fn Line.slot(self) -> Slot? {
 fn with_ties_marked(db: State, lines: [Line]) -> List<Line> {
   claim result.size == lines.size
   claim every i, line in result { line == Line { ..lines[i], is_tie: line.is_tie } }
+  claim every i, line in result { line.is_tie == will_tie(db, lines, i) }
 
-  var in_sheet = Map<Slot, Int>()
-  for line in lines {
-    if line.slot() is some(slot) { in_sheet.get_or_insert(slot, 0) += 1 }
+  slots = lines.map(line => line.slot())
+  shared = repeats_in(slots)
+  List.filled_by(lines.size, i => Line {
+    ..lines[i],
+    is_tie: slots[i] is some(slot) and (shared.has(slot) or is_taken(db, slot)),
+  })
+}
+
+fn repeats_in(slots: [Slot?]) -> Set<Slot> {
+  claim every i in 0..slots.size {
+    if slots[i] is some(slot) {
+      result.has(slot) == any j in 0..slots.size { j != i and slots[j] == slot }
+    }
   }
 
-  lines.map(line => Line {
-    ..line,
-    is_tie: line.slot() is some(slot)
-      and (in_sheet.get(slot) != 1 or db.entries.count_by(it => it.approved_as, slot) > 0),
-  })
+  var met = Set<Slot>(), repeats = Set<Slot>()
+  for done, found in slots {
+    invariant every slot: Slot {
+      met.has(slot) == any i in 0..done { slots[i] == slot }
+    }
+
+    invariant every slot: Slot {
+      repeats.has(slot) == any i in 0..done {
+        any j in 0..i { slots[i] == slot and slots[j] == slot }
+      }
+    }
+
+    slot = found else continue
+    if met.has(slot) { repeats.add(slot) } else { met.add(slot) }
+  }
+
+  repeats
+}
+
+fn is_taken(db: State, slot: Slot) -> Bool {
+  claim result == has_approved(db, slot)
+
+  db.entries.count_by(it => it.approved_as, slot) > 0
 }
 
 // ## What the claims mean
@@ -173,6 +203,22 @@ pub spec fn outcome_due(db: State, caller: Caller, lines: [Line], at: Int) -> Ou
   if is_there(db, identity) or any j in 0..at { adds(lines[j], identity) } { return :already_there }
   if is_turned_down(db, caller, identity) { return :turned_down }
   if access.is_editor(db, caller, scope) { :approved } else { :waiting }
+}
+
+// Whether another meaning is approved, or will be, for the same letters and department.
+spec fn will_tie(db: State, lines: [Line], at: Int) -> Bool {
+  require 0 <= at < lines.size
+
+  slot = lines[at].slot() else return false
+  has_approved(db, slot) or any j in 0..lines.size { j != at and lines[j].slot() == slot }
+}
+
+spec fn has_approved(db: State, slot: Slot) -> Bool {
+  any id: Text {
+    db.entries.row(id) is some(saved)
+      and saved.status is :approved
+      and (key_of(saved.letters), saved.scope.id()) == slot
+  }
 }
 
 pub spec fn is_there(db: State, identity: Identity) -> Bool {
@@ -193,7 +239,16 @@ pub spec fn is_turned_down(db: State, caller: Caller, identity: Identity) -> Boo
   }
 }
 
-pub spec fn adds(line: Line, identity: Identity) -> Bool {
+// Whether the meaning of each line that was to be saved is now approved or waiting.
+pub spec fn are_there(db: State, lines: [Line]) -> Bool {
+  every line in lines {
+    if line.outcome.is_saved() and line.scope is some(scope) {
+      is_there(db, identity_of(line.row.letters, scope, line.row.meaning))
+    }
+  }
+}
+
+spec fn adds(line: Line, identity: Identity) -> Bool {
   line.outcome is :approved | :waiting
     and line.scope is some(scope)
     and identity_of(line.row.letters, scope, line.row.meaning) == identity

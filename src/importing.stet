@@ -39,6 +39,16 @@ export mutation confirm(edit db: State, edit tx: Tx, seen: Seen<List<Line>>, sco
     )
   }
 
+  // It only goes ahead if each line's outcome is still the right one, and none could be added
+  // again.
+  claim if succeeds {
+    every i, line in seen.value {
+      line.outcome == import_plan.outcome_due(old db, Caller.writing(old tx), seen.value, i)
+    }
+  }
+
+  claim if succeeds { import_plan.are_there(db, seen.value) }
+
   // Each obeys `State.rules`.
   claim if succeeds {
     every id: Text {

@@ -13,6 +13,7 @@ import server/http
 import server/private_rows
 import server/saved_state
 import ./access
+import ./import_twice  // so that its claim is proved
 import ./people
 import ./privacy  // so that its claim is proved
 import ./routes

@@ -6,6 +6,7 @@ import ../share/letters { key_of }
 import ./access { Caller }
 import ./dictionary
 import ./entry { Entry, Feedback }
+import ./importing
 import ./listing { Listed }
 import ./review
 import ./roles { Role }
@@ -93,6 +94,21 @@ pub fn desk_keeps_secret(edit db: State, user: User, secret: Secret) -> ProofOnl
   }
 
   after = outcome(() => review.desk(user, db))
+  proof_only(identical(before, after))
+}
+
+pub fn preview_keeps_secret(
+  edit db: State,
+  user: User,
+  secret: Secret,
+  text: Text,
+  scope_id: Text,
+) -> ProofOnly<Bool> fails nothing {
+  claim result
+
+  before = outcome(() => importing.preview(user, db, text, scope_id))
+  if not save_in_secret(edit db, user, secret) { return proof_only(true) }
+  after = outcome(() => importing.preview(user, db, text, scope_id))
   proof_only(identical(before, after))
 }
 
