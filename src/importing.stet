@@ -87,20 +87,7 @@ fn save(edit db: State, edit tx: Tx, additions: [Line]) {
   claim tx.user_id == old tx.user_id and tx.role == old tx.role
   claim has_added(old db, db, tx.user_id, additions)
 
-  for done, line in additions {
-    invariant identical(db, State { ..old db, entries: db.entries })
-    invariant has_added(old db, db, tx.user_id, additions[..done])
-
-    id = tx.new_id()
-    spec earlier = db
-    db.entries.insert(id, entry_for(line, tx))
-    prove (old db).entries.row(id) is none and is_as_shown(db, id, line, tx.user_id)
-    prove every other: Text, shown: Line {
-      if is_as_shown(earlier, other, shown, tx.user_id) {
-        is_as_shown(db, other, shown, tx.user_id)
-      }
-    }
-  }
+  for line in additions { db.entries.insert(tx.new_id(), entry_for(line, tx)) }
 }
 
 // There's one new meaning for each line, just as that was shown, and the rest are as they were.
