@@ -47,9 +47,13 @@ pub fn edited_scopes(db: State, caller: Caller) -> List<Scope> {
   scopes.filter(scope => is_editor(db, caller, scope))
 }
 
+pub fn check_may_review(db: State, caller: Caller) {
+  if edited_scopes(db, caller).is_empty() { fail calls.forbidden("Only editors review suggestions.") }
+}
+
 pub fn edited_entries(db: State, caller: Caller) -> List<(Text, Entry)> {
+  check_may_review(db, caller)
   scopes = edited_scopes(db, caller)
-  if scopes.is_empty() { fail calls.forbidden("Only editors review suggestions.") }
   scopes.flat_map(scope => db.entries.all_with_key(it => it.scope, scope.id()).to_list())
 }
 

@@ -3,6 +3,7 @@
 import calls { CallError, Problem, Seen }
 import server/backend { Tx }
 import ../share/batch_size { max_batch }
+import ./access { Caller }
 import ./entry { Decision, Entry, Reason, Status }
 import ./listing { Shown }
 import ./review
@@ -50,6 +51,9 @@ spec fn Verdict.status(self) -> Status {
 // for each one that's at fault, whose `field` is its id.
 fn decide(edit db: State, edit tx: Tx, ticked: [Shown], verdict: Verdict) {
   claim if succeeds { are_decided(old db, db, tx, ticked, verdict.status()) }
+
+  // The store keeps a refusal for a while, so not every member may ask for a long one.
+  access.check_may_review(db, Caller.writing(tx))
 
   if not (1 <= ticked.size <= max_batch) {
     fail calls.invalid("Tick from 1 to {max_batch.with_commas()} suggestions.")

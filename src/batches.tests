@@ -71,6 +71,7 @@ test "one suggestion of another department's stops them all" {
       expect caller.send(call) fails e and e.kind is :forbidden
     }
 
+    expect faults_of(firm.ann, call).is_empty()
     expect anonymous().send(call) fails e and e.kind is :signed_out
     expect saved_by(firm.ann) == all_waiting
   })
