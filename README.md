@@ -10,7 +10,29 @@ The page downloads the whole approved dictionary and explains the memo in the br
 
 Open http://127.0.0.1:8081 and sign in. Add the departments, and then choose "Appoint editors". Mail, such as an invitation or a code to join, is printed in the terminal. This and `stet test` need Node 22.15 or later, and the tests of layout need Chromium.
 
-To read the code, start with src/state.stet, which has the data and its rules, src/access.stet, which says who may do what, and site/src/memo/, which explains a memo. NOTES.md has the rules and the open questions.
+To read the code, start with src/state.stet, which has the data and its rules, src/access.stet, which says who may do what, site/src/memo/, which explains a memo, and src/import_plan.stet, which judges a sheet's rows. NOTES.md has the rules and the open questions.
+
+## Importing a spreadsheet
+
+On the Dictionary screen, choose "Import", and paste a spreadsheet's cells or choose a CSV file that was saved as UTF-8.
+
+    Letters,Meaning,Department,Note
+    GL,General ledger,Finance,
+    HR,Human resources,Company-wide,
+    T&E,"Travel, and entertainment",,Claimed monthly
+
+- The first row names the columns, in any order and case. Department and Note are optional, and others are ignored. You choose a department for the rows that have none.
+- Cells are parted by whichever of a tab, a comma or a semicolon comes first in that row. They're trimmed, and blank rows are skipped, even above the names.
+- A cell that begins with a quote is quoted as in CSV, so `"Star" bonus` can't be read, and has to be written `"""Star"" bonus"`. Anywhere else, even after a space, a quote is plain text.
+- The last column is the last that has a name. A row with text beyond it is a problem.
+- **Limits.** A sheet can have 5,000 rows of meanings and 2 MB (2,000,000 bytes). As in the form, letters have up to 16 characters, a meaning 120 and a note 400, and one person can have 10,000 meanings in their name.
+
+The preview says what will become of each row, and nothing is saved until you confirm it. An editor's rows for her own department are approved at once, and the rest wait. On the Review screen, an editor can tick up to 5,000 suggestions, and approve or decline them together.
+
+"Download" gives every approved meaning in the same four columns, parted by commas.
+- Where a spreadsheet would run text as a formula or change it into a number, a ' is put before it. Excel shows that mark, and importing takes it off again, from any sheet.
+- Excel still shows letters such as MAR1 as a date, and may not split at commas where its lists use semicolons. The file hasn't been tried in Excel itself.
+- A download of over 5,000 meanings or 2 MB has to be split before it's imported.
 
 ## Times and addresses
 
@@ -43,6 +65,7 @@ The notes beside a memo take longer to say what's waiting in a flood. With the l
 ## Other limits
 
 - A meaning needs a letter or a decimal digit, as Unicode counts them. So ½ or Ⅳ alone is refused, and the few invisible characters that it counts as letters, such as the Hangul filler U+3164, are accepted.
+- In the review queue and in your own suggestions, the cards after the first hundred are drawn only near the window, so a phone's Find doesn't see them all.
 - A memo with 20,000 acronyms may be slow to draw. Only its reader's tab waits.
 - With about two million waiting suggestions, the notes beside a memo can't say which are waiting (see above).
 - If two waiting suggestions overlap in a memo, as CI/CD and CD/CT do in `CI/CD/CT`, the notes go by how it would be read with both approved. So CT isn't said to be waiting.
@@ -68,8 +91,16 @@ Each is also checked before a change is saved. Rows that another release saved a
 - The server says that a suggestion is waiting for just those letters and departments that have one with a letter or a digit in its meaning.
 - Clearing up succeeds only for an admin and a disabled account. It then removes all of that person's waiting suggestions, and leaves every other meaning and every reason as it was. That it does succeed for an admin is only tested.
 - Looking up an acronym shows a declined suggestion only to its author and its editors. That the other lists don't show it to anyone else is only tested.
-- An editor's reason makes no difference to a look-up, a list of one's own suggestions or the review queue, or to a refusal of one, except for that meaning's author and editors. The other requests are only tested for such a leak, and timing isn't covered.
+- An editor's reason makes no difference to a look-up, a list of one's own suggestions, the review queue or an import's preview, or to a refusal of one, except for that meaning's author and editors. The other requests are only tested for such a leak, and timing isn't covered.
 - The check of permissions lets an editor decide on her own department's meanings, and an author reword or withdraw a suggestion until it's approved. That the request then does what was asked is only tested.
+
+**Proved about importing and deciding together:**
+- Each row gets the first outcome that fits, and is marked as a tie just when another meaning is or will be approved for its letters and department. A declined suggestion counts only for its author and its editors. Reading the sheet, finding a row's department, telling whether its cells are valid and telling when two wordings are the same are only tested.
+- A confirmation succeeds only if each outcome that it was sent is still right. It then adds one meaning for each row that was to be approved or to wait, with the letters, words, note, department and status that were shown, in the importer's name. It changes no saved meaning, and nothing else. That it does succeed, and that a changed mark of a tie stops it, are only tested.
+- After a sheet is confirmed, the same person's preview of it has nothing to save.
+- A batch succeeds only if each of its suggestions was waiting, as she saw it, in a department that she edits. Each is then approved or declined in her name, and every other meaning and reason is as it was. That it does succeed, that her reason is saved, and what a refusal tells her are only tested.
+
+That a refused import or batch saves nothing rests on the store, which undoes a change that fails.
 
 **Proved about explaining a memo,** from the downloaded dictionary to the text that's copied. site/src/memo/promises.stet joins up the steps.
 - Each acronym that's found gets all of the writer's department's meanings, or if it has none, all of the company-wide ones, and no others. If the reader isn't sure of the writer, it gets every meaning that those letters have.
@@ -89,14 +120,16 @@ These proofs take three things on trust, which are only tested: finding a memo's
 - That times and addresses are left alone, that the acronyms beside them are found, and that a no-break space changes nothing. These are tried on generated emails.
 - Everything that a screen shows. The letters in the notes are measured in Chromium.
 - That the page doesn't keep a memo through a reload, a closed tab or a sign-out, that an explained memo has no links, and that "Explain" passes just the letters to a form that stores nothing.
-- That suggesting, approving, turning down, rewording and removing do what was asked. Generated steps are compared with a plain list, in src/model.tests.
+- That a download has no formula and reads back the same, which is tried on generated text.
+- That nothing an importer is sent shows that someone else's suggestion was declined.
+- That suggesting, approving, turning down, rewording, removing, importing and deciding together do what was asked. Generated steps are compared with a plain list, in src/model.tests.
 - Who may join, and who sees email addresses.
 - Stale screens, people acting at once, lost replies and restarts.
 - That no flood changes what the Read and Dictionary screens wait for. The built server is tried with 120,000 of the largest suggestions, and slow/floods.mjs spreads them in other ways.
 - That the server starts on an earlier release's data, which is in test/old_data, and keeps its empty meanings.
-- Size. The page and the built server are each tried with 5,000 meanings, and the server's queries are timed and their replies measured with 10,000 of the largest meanings, up to half of them approved. The page is also tried with a memo of a hundred pages, and with 3,000 appearances of a tie of fifty meanings.
+- Size. The page and the built server are each tried with 5,000 meanings, and the server's queries are timed and their replies measured with 10,000 of the largest meanings, up to half of them approved. The page is also tried with a memo of a hundred pages, and with 3,000 appearances of a tie of fifty meanings. Both are tried with an import and a batch of 5,000, and the server's steps are timed, with 2 MB of the most awkward text too. In Chromium, by hand, each step of that import and approval took under a second.
 
-The page uses Stet's look, data table, dialogs, toasts, tabs, menus, tooltips and MultiSelect. A person's department is chosen with a plain select and not the combobox, since the list is short.
+The page uses Stet's look, data table, dialogs, toasts, tabs, menus, tooltips, MultiSelect and file button. A department is chosen with a plain select and not the combobox, since the list is short. The queue keeps its cards, and doesn't use the data table's selection, which drops a ticked row that has gone where the editor has to be told. A sheet isn't put in the queue of uploads, since it's only read for a preview.
 
 ## Putting it online
 Stet's pages are experimental.
