@@ -129,7 +129,7 @@ These proofs take three things on trust, which are only tested: finding a memo's
 - That the server starts on an earlier release's data, which is in test/old_data, and keeps its empty meanings.
 - Size. The page and the built server are each tried with 5,000 meanings, and the server's queries are timed and their replies measured with 10,000 of the largest meanings, up to half of them approved. The page is also tried with a memo of a hundred pages, and with 3,000 appearances of a tie of fifty meanings. Both are tried with an import and a batch of 5,000, and the server's steps are timed, with 2 MB of the most awkward text too. In Chromium, by hand, each step of that import and approval took under a second.
 
-The page uses Stet's look, data table, dialogs, toasts, tabs, menus, tooltips, MultiSelect and file button. A department is chosen with a plain select and not the combobox, since the list is short. The queue keeps its cards, and doesn't use the data table's selection, which drops a ticked row that has gone where the editor has to be told. A sheet isn't put in the queue of uploads, since it's only read for a preview.
+The page uses Stet's look, data table, dialogs, toasts, tabs, menus, tooltips, MultiSelect and file button. A department is chosen with a plain select and not the combobox, since the list is short. The queue has ticks of its own and isn't a data table, so that it keeps its cards, with their history and their rivals. A sheet isn't put in the queue of uploads, since it's only read for a preview.
 
 ## Putting it online
 Stet's pages are experimental.

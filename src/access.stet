@@ -48,7 +48,9 @@ pub fn edited_scopes(db: State, caller: Caller) -> List<Scope> {
 }
 
 pub fn check_may_review(db: State, caller: Caller) {
-  if edited_scopes(db, caller).is_empty() { fail calls.forbidden("Only editors review suggestions.") }
+  if edited_scopes(db, caller).is_empty() {
+    fail calls.forbidden("Only editors review suggestions.")
+  }
 }
 
 pub fn edited_entries(db: State, caller: Caller) -> List<(Text, Entry)> {
