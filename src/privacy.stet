@@ -94,6 +94,11 @@ pub fn desk_keeps_secret(edit db: State, user: User, secret: Secret) -> ProofOnl
   }
 
   after = outcome(() => review.desk(user, db))
+
+  // Replies and refusals are quicker to compare apart.
+  prove (before is :replied(_)) == (after is :replied(_))
+  prove if before is :replied(a) and after is :replied(b) { identical(a, b) }
+  prove if before is :refused(a) and after is :refused(b) { identical(a, b) }
   proof_only(identical(before, after))
 }
 
