@@ -125,6 +125,7 @@ test "a sheet that can't be read is refused, saying why" {
         "Letters,Note\nPO,x",
         "The first row has to name the columns, and it has no Meaning column.",
       ),
+      ("x".repeat(2_000_001), "A sheet can have at most 2 MB. Import it in parts."),
       ("Letters,Meaning,Letters", "The first row has more than one Letters column."),
       ("Letters,Meaning\nPO,\"Order", "A cell in row 2 begins with a quote that's never closed."),
     )
