@@ -1,7 +1,7 @@
 # Notes
 
 ## Open questions
-- **Should a download of over 5,000 meanings or 2 MB be importable whole?** The download has every approved meaning and should import again, but a sheet that large is refused. The limit is kept, so such a file has to be split first.
+- **Should an undo also remove meanings that someone else has approved?** The ticket has it take back all that the import added, but nobody except its editor may remove an approved meaning, and its author can withdraw one only until it's approved. Those rules are kept. So an approved or retired meaning stays unless the importer is its editor when she undoes, and she's told how many stay.
 
 ## Rules that must always hold
 ### Who may see and do what
@@ -42,7 +42,12 @@
 - An import doesn't add a meaning that its department has retired, or has declined where the importer may see that. The form still can.
 - Suggestions that are decided together are all decided, or none is. They're just those that were ticked, as they were when they were ticked.
 - Neither importing nor deciding together lets anyone approve, decline or learn of anything that she couldn't one at a time.
-- The download has every approved meaning and no other, and no cell of it runs as a formula. Importing it gives back the same letters, meanings, departments and notes, apart from an old meaning with no letter or digit, which is a problem like any other.
+- The download has every approved meaning and no other, and no cell of it runs as a formula. Importing it gives back the same letters, meanings, departments and notes, apart from an old meaning with no letter or digit, which is a problem like any other. The owner has accepted that a download of over 5,000 meanings or 2 MB has to be split first.
+
+### Undoing an import
+- Undoing an import never touches a meaning that the import didn't add.
+- Nobody can undo someone else's import.
+- Only a person's latest import that saved something can be undone, in one step, and only once. If she has imported another sheet since she was asked to confirm, nothing is removed.
 
 ## Other rules
 - A person belongs to one department. A department may have several editors.
@@ -77,3 +82,6 @@
 - For rows that have no department, the choice starts at the importer's own, or at Company-wide if she has none.
 - Only waiting suggestions can be decided together, up to 5,000 at once. With more than that, ticking them all takes the oldest.
 - A ticked suggestion has no buttons of its own until it's unticked. If deciding together is refused, the ticks are cleared, and one button brings back those that weren't at fault.
+- An undo removes the import's meanings that are waiting or declined, and those of any status that she edits, whoever has reworded them. Their reasons go with them, so a row that was turned down can then be imported again.
+- If fewer meanings can go than she was told, those go. If more would, as when she has since been made their editor, nothing is removed, and she's told.
+- An undo is offered even if none of the import's meanings can go. Confirming it ends the offer, whatever stays.
