@@ -6,7 +6,7 @@ import ../share/sheet { max_rows }
 import ./access { Caller }
 import ./entry { Entry }
 import ./import_plan { Line }
-import ./state { State, max_entries_per_author }
+import ./state { Import, State, max_entries_per_author }
 
 // `ignored` names the columns that aren't used.
 pub data Preview { lines: List<Line>, ignored: List<Text> }
@@ -28,7 +28,19 @@ export mutation confirm(edit db: State, edit tx: Tx, seen: Seen<List<Line>>, sco
     (old db).entries.row(id) is none or identical(db.entries.row(id), (old db).entries.row(id))
   }
 
-  claim identical(db, State { ..old db, entries: db.entries })
+  claim identical(db, State { ..old db, entries: db.entries, imports: db.imports })
+
+  // If it saves something, it becomes her latest import. Nobody else's is affected.
+  claim db.imports.differs_only_at((old db).imports, tx.user_id)
+  claim if succeeds {
+    if seen.value.any(line => line.outcome is :approved | :waiting) {
+      db.imports.row(tx.user_id) is some(latest)
+        and latest.at == tx.now
+        and are_the_new_ids(old db, db, latest.entry_ids)
+    } else {
+      identical(db.imports, (old db).imports)
+    }
+  }
 
   claim if succeeds {
     has_added(
@@ -70,7 +82,9 @@ export mutation confirm(edit db: State, edit tx: Tx, seen: Seen<List<Line>>, sco
 
   additions = lines.filter(line => line.outcome.is_saved())
   if additions.is_empty() { return }
-  save(edit db, edit tx, additions)
+  entry_ids = save(edit db, edit tx, additions)
+  made = Import { id: tx.new_id(), at: tx.now, entry_ids }
+  db.imports.put(tx.user_id, made)
 
   total = db.entries.count_by(it => it.author, tx.user_id)
   if total > max_entries_per_author {
@@ -81,13 +95,27 @@ export mutation confirm(edit db: State, edit tx: Tx, seen: Seen<List<Line>>, sco
   }
 }
 
-fn save(edit db: State, edit tx: Tx, additions: [Line]) {
+fn save(edit db: State, edit tx: Tx, additions: [Line]) -> List<Text> {
   require every line in additions { line.outcome.is_saved() }
   claim identical(db, State { ..old db, entries: db.entries })
-  claim tx.user_id == old tx.user_id and tx.role == old tx.role
+  claim tx.user_id == old tx.user_id and tx.role == old tx.role and tx.now == old tx.now
   claim has_added(old db, db, tx.user_id, additions)
+  claim are_the_new_ids(old db, db, result)
 
-  for line in additions { db.entries.insert(tx.new_id(), entry_for(line, tx)) }
+  var ids = List<Text>()
+  for line in additions {
+    id = tx.new_id()
+    db.entries.insert(id, entry_for(line, tx))
+    ids.push(id)
+  }
+
+  ids
+}
+
+spec fn are_the_new_ids(before: State, after: State, ids: [Text]) -> Bool {
+  every id: Text {
+    ids.has(id) == (before.entries.row(id) is none and after.entries.row(id) is not none)
+  }
 }
 
 // There's one new meaning for each line, just as that was shown, and the rest are as they were.

@@ -25,6 +25,9 @@ pub SeatIndexes is store.Indexes<Text, Seat> {
   fn add_keys(edit self, _user_id: Text, seat: Seat) { @department.add(seat.department_id) }
 }
 
+// The meanings that an import added. Some may have been removed since, but no id is used twice.
+pub data Import { id: Text, at: Moment, entry_ids: List<Text> }
+
 // Without a limit, one member could make an editor's queue too large to open. This is twice the
 // size of a large company's whole dictionary.
 pub const max_entries_per_author = 10_000
@@ -37,6 +40,8 @@ pub type State {
   pub entries: store.Table<Text, Entry, store.InMemory, EntryIndexes> = store.Table(),  // by id
   // By entry id. Each row's owner is the entry's author.
   pub feedback: store.Table<Text, Private<Feedback>> = store.Table(),
+  // By user id. Each person's latest that saved something is kept, until she undoes it.
+  pub imports: store.Table<Text, Import> = store.Table(),
 }
 
 pub State is store.Tables
@@ -79,7 +84,7 @@ pub State is saved_state.Stored {
 
   // This runs after every change, and if a rule is broken, nothing is saved.
   fn rules(before: State, after: State, edit tx: saved_state.Tx) {
-    State { names, departments, seats, entries, feedback } = after
+    State { names, departments, seats, entries, feedback, imports } = after
     is_admin = roles.is_admin(tx.role)
 
     only_own_name = names.all_changes(before.names, (id, _, _) => id == tx.user_id)
@@ -196,6 +201,18 @@ pub State is saved_state.Stored {
     kept_reasons =
       tx.keeps_rule("only a meaning's author or editor can erase a reason", only_involved)
     proved require kept_reasons
+
+    only_own_import = imports.all_changes(before.imports, (id, _, _) => id == tx.user_id)
+    kept_imports = tx.keeps_rule("only its importer records or ends an import", only_own_import)
+    proved require kept_imports
+
+    only_added = imports.all_changes(before.imports, (_, _, saved) => {
+      latest = saved else return true
+      latest.entry_ids.all(id => entries.has(id) and not before.entries.has(id))
+    })
+
+    kept_additions = tx.keeps_rule("an import lists only meanings that it added", only_added)
+    proved require kept_additions
   }
 
   fn invariants(before: State, after: State, edit checks: saved_state.Checks) {

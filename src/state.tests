@@ -17,7 +17,12 @@ fn sample_state() -> State {
   db.entries.insert("declined", decided("FX", :declined, "fay"))
   db.feedback.insert("declined", Private("ann", Feedback { reason: "No." }))
   db.entries.insert("stray", suggested("PO", scope: :department("unstaffed")))
+  db.imports.insert("ann", import_of(["stray"]))
   db
+}
+
+fn import_of(entry_ids: List<Text>) -> Import {
+  Import { id: "an import", at: Moment.epoch(), entry_ids }
 }
 
 fn suggested(letters: Str, scope: Scope = :department("finance")) -> Entry {
@@ -200,6 +205,20 @@ test "a reason goes from a meaning's editor to its author" {
 test "only a meaning's author or editor can erase a reason" {
   expect is_allowed(each("ann", "fay"), db => db.feedback.remove("declined"))
   expect not is_allowed(each("sam", "admin"), db => db.feedback.remove("declined"))
+}
+
+test "only its importer records or ends an import" {
+  who = each("ann", "fay", "admin")
+  expect is_allowed(who, db => db.imports.remove("ann")) == (who == "ann")
+  expect is_allowed(who, db => db.imports.put("ann", import_of([]))) == (who == "ann")
+}
+
+test "an import lists only meanings that it added" {
+  listed = each("new", "waiting", "stray", "missing")
+  expect is_allowed("ann", db => {
+    db.entries.put("new", suggested("GL"))
+    db.imports.put("ann", import_of(["new", listed]))
+  }) == (listed == "new")
 }
 
 test "no meaning is left in a department that doesn't exist" {
