@@ -6,7 +6,7 @@ import server/private_rows
 import ../share/meanings { Scope, company_wide }
 import ./entry { Entry, Identity, Status }
 import ./roles
-import ./state { DepartmentName, State }
+import ./state { DepartmentName, Import, State }
 
 // Whoever is signed in. Only this module can make one, so no export can ask as someone else.
 pub type Caller { pub readonly id: Text, role: Int }
@@ -151,4 +151,15 @@ pub fn reason_for(db: State, caller: Caller, id: Str) -> Text? {
 
 fn is_involved(db: State, caller: Caller, saved: Entry) -> Bool {
   saved.author_id == caller.id or is_editor(db, caller, saved.scope)
+}
+
+// ## Imports
+
+pub fn latest_import(db: State, caller: Caller) -> Import? { db.imports.get(caller.id) }
+
+// Whether undoing her import may remove one of its meanings. It spares an editor from retiring each
+// one first, and gives nobody else a say over one that has been approved.
+pub fn may_take_back(db: State, caller: Caller, saved: Entry) -> Bool {
+  saved.author_id == caller.id
+    and (saved.status is :waiting | :declined or is_editor(db, caller, saved.scope))
 }

@@ -4,11 +4,12 @@ import server/scenarios { TestClient, anonymous }
 import server/two_worlds
 import ./account { joined, signed_in }
 import ./batches
-import ./importing
+import ./importing { import_sheet }
 import ./listing { Shown }
 import ./main { play }
 import ./people { invited }
 import ./review
+import ./undoing { Offer, Tally }
 import ./company { Company, hired, newest, suggested, suggestion }
 import ./departments { Department }
 
@@ -43,6 +44,7 @@ test "only an admin can tell what a member's email address is" with scenarios {
     for outsider in [bo, anonymous()] {
       try_importing(outsider, "PO,Post office", "company")
       try_batches(outsider, [entry])
+      try_undoing(outsider)
     }
   })
 }
@@ -70,10 +72,11 @@ test "an importer can't tell that someone else's suggestion was declined" with s
 
     try_importing(firm.ann, "QB,Quarterly bonus", firm.finance)
     try_batches(firm.ann, [newest(firm.ann).entry])
+    try_undoing(firm.ann)
   })
 }
 
-// The search can't make up a batch, or a sheet.
+// The search can't make up a batch, a sheet or an offer to undo one.
 fn try_batches(outsider: TestClient, ticked: List<Shown>) {
   _ = outsider.post_call(Server.batches.approve(ticked))
   _ = outsider.post_call(Server.batches.decline(ticked, "No."))
@@ -85,6 +88,17 @@ fn try_importing(outsider: TestClient, row: Str, scope_id: Str) {
   }
 
   _ = outsider.post_call(Server.importing.confirm(Seen.of(preview.lines), scope_id))
+}
+
+fn try_undoing(outsider: TestClient) {
+  made_up = Offer {
+    import_id: "",
+    imported_at: Moment.epoch(),
+    tally: Tally { going: 1, staying: 0 },
+  }
+
+  offer = outsider.send(Server.undoing.offer()) catch _ { none }
+  _ = outsider.post_call(Server.undoing.undo(offer else made_up))
 }
 
 fn expect_secret_reason(was_approved: Bool) {
@@ -103,8 +117,9 @@ fn expect_secret_reason(was_approved: Bool) {
     )
 
     for outsider in [firm.sam, firm.admin, anonymous()] {
-      try_importing(outsider, "PO,Post office", firm.finance)
+      try_importing(outsider, "PO,Post office\nTM,Team meeting", firm.finance)
       try_batches(outsider, [entry, waiting])
+      try_undoing(outsider)
     }
 
     // The search can't make up these calls by itself. Only Legal can be removed.
@@ -139,6 +154,10 @@ fn set_up_users(name: Str) -> Customer {
   editor.send(
     Server.batches.decline([suggested(user, "QB", "Bonus for {name}", department)], "No, {name}.")
   )
+  sheet = "Letters,Meaning\nTM,Team of {name}"
+  import_sheet(user, sheet, department)
+  try_undoing(user)
+  import_sheet(user, sheet, department)
   _ = suggested(leaver, "HR", "Left by {name}", department)
   Customer {
     people: [editor, copy user],

@@ -12,6 +12,7 @@ import ./reset
 import ./review
 import ./state { database }
 import ./suggestions
+import ./undoing
 
 // To keep one user from filling the server, add `calls_per_tenant` (`stet doc OVERLOAD`).
 pub fn config() -> http.Config {
@@ -32,6 +33,7 @@ pub fn add(edit router: backend.Router) {
   reset.add_routes(edit router)
   review.add_routes(edit router)
   suggestions.add_routes(edit router)
+  undoing.add_routes(edit router)
   router.with(http.Options { max_body: max_bulk_body }, group => {
     batches.add_routes(edit group)
     importing.add_routes(edit group)
