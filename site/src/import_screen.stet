@@ -7,8 +7,10 @@ import ../../src/account
 import ../../src/departments { Department }
 import ../../src/import_plan { Line }
 import ../../src/importing { Preview }
+import ../../src/undoing { Tally }
 import ./import_rows { ImportRows }
 import ./shell { Shell }
+import ./undo_import { UndoImport }
 
 data ChosenFile { name: Text, text: Text }
 
@@ -20,6 +22,7 @@ type Stage = choosing | previewing(Preview) | saved(List<Line>)
 view ImportScreen() at "/import" in Shell {
   live me = await Server.account.me()
   live choices = await Server.departments.list()
+  live offer = await Server.undoing.offer()
   var source = Source { scope_id: @me.department_id else Scope.company.id() }
   var stage = Stage.choosing
   var times_changed = 0
@@ -65,7 +68,12 @@ view ImportScreen() at "/import" in Shell {
       on.confirm={await confirm(found.lines)}
       on.cancel={start_over()}
     />
-    :saved(lines) => <SavedPanel lines={lines} choices={@choices} on.again={start_over()}/>
+    :saved(lines) => <SavedPanel
+      lines={lines}
+      choices={@choices}
+      can_undo={@offer is not none}
+      on.again={start_over()}
+    />
   }
 }
 
@@ -171,17 +179,25 @@ view PreviewPanel(
   <ImportRows lines={preview.lines} choices={choices} has_counts={true}/>
 }
 
-view SavedPanel(lines: List<Line>, choices: [Department], on.again) {
+view SavedPanel(lines: List<Line>, choices: [Department], can_undo: Bool, on.again) {
   live approved = lines.count(line => line.outcome is :approved)
   live waiting = lines.count(line => line.outcome is :waiting)
   live problems = lines.filter(line => line.outcome is :problem)
+  var undone: Tally? = none
 
   <div class="prompt">
     <p role="status">
-      "Imported {(@approved + @waiting).with_noun("meaning")}: "
-      "{@approved.with_commas()} approved, and {@waiting.with_commas()} waiting for an editor."
+      if @undone is some(tally) {
+        {undo_import.report(tally)}
+      } else {
+        "Imported {(@approved + @waiting).with_noun("meaning")}: "
+        "{@approved.with_commas()} approved, and {@waiting.with_commas()} waiting for an editor."
+      }
     </p>
-    <button on.click={on.again()}>"Import another sheet"</button>
+    <div class="row tight">
+      <UndoImport class="ghost" is_offered={can_undo} on.undone={@undone = value}/>
+      <button autofocus={@undone is not none} on.click={on.again()}>"Import another sheet"</button>
+    </div>
   </div>
   if not @problems.is_empty() {
     <h2>"{@problems.size.with_noun("row")} to correct in your spreadsheet"</h2>
