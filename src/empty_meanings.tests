@@ -12,7 +12,8 @@ import ../share/meanings
 import ./review
 import ../share/sheet
 import ./dictionary
-import ./importing
+import ./importing { import_sheet, saved_by, two_rows }
+import ./undoing { undo_call }
 
 with scenarios
 
@@ -104,6 +105,17 @@ test "an empty suggestion can't be approved, and isn't awaited, until it's rewor
     expect becomes_true(5s, () => memo.is_visible("A suggestion is waiting for approval."))
     tab.click("Approve General ledger for Finance")
     expect becomes_true(5s, () => memo_in(memo) == "GL [General ledger]")
+  })
+}
+
+test "an earlier release's data has no import to undo, and an undo leaves its meanings" {
+  play_on_old_data(() => {
+    ann = returning("ann")
+    expect ann.send(Server.undoing.offer()) is none
+
+    import_sheet(ann, two_rows, "company")
+    _ = ann.send(undo_call(ann))
+    expect saved_by(ann) == ["GL Finance waiting"]
   })
 }
 

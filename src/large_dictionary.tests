@@ -8,7 +8,7 @@ import ./company { suggestion }
 import ./departments
 import ./batch_scenes { tick_from_menu }
 import ./import_scenes { previewing }
-import ./importing { company_with_po, sheet_of }
+import ./importing { company_with_po, import_sheet, sheet_of }
 import ./main { play }
 import ./people { Placement, id_of }
 import ./reader_scenes { choose, copy_of, memo_in, reading }
@@ -117,5 +117,25 @@ test "five thousand rows are imported and approved, and one more waits for the n
 
     fay.click("Dictionary")
     expect fay.has_text(css("main"), "of 5,001")
+  })
+}
+
+// A scene counts CPU time in steps, and runs out if a tab lists all 10,000, which takes the built
+// server a tenth of a second. So she only opens her suggestions afterwards.
+test "five thousand of her ten thousand meanings are undone" {
+  set_time_limit(5m)
+  play(() => {
+    firm = company_with_po()
+    sheets =
+      ["A", "B"].map(start => sheet_of(List.filled_by(5_000, n => "{start}{n + 1}X,Meaning")))
+    import_sheet(firm.ann, sheets[0], firm.finance)
+    tab = previewing(firm.ann, sheets[1])
+    tab.click("Import 5,000 meanings")
+    tab.click("Undo import")
+    expect tab.has_text(css("dialog"), "5,000 meanings will be removed.")
+    tab.click("Undo it")
+    expect tab.is_visible("Import undone: 5,000 meanings were removed.")
+    tab.click("Suggestions")
+    expect tab.texts(css(".entry h3"))[0] == "A5000X Meaning"
   })
 }

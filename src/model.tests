@@ -11,6 +11,7 @@ import ./listing { Shown }
 import ./main { play }
 import ./review
 import ./suggestions
+import ./undoing { Tally }
 
 with scenarios
 
@@ -30,7 +31,16 @@ table Words | text: Str        | sense: Int {
 }
 
 type Stage = waiting | approved | declined | retired
-data Row { id: Text = "", author: Person, place: Place, words: Words, stage: Stage }
+
+// `is_undoable` marks what its author's latest import added.
+data Row {
+  id: Text = "",
+  author: Person,
+  place: Place,
+  words: Words,
+  stage: Stage,
+  is_undoable: Bool = false,
+}
 
 // Most steps would be refused if their people were drawn at random.
 type Who = its_editor | its_author | anyone(Person)
@@ -42,6 +52,7 @@ type Step =
   | suggest(Person, Place, Words)
   | change(row: u8, who: Who, what: Change)
   | import_sheet(Person, Sheet)
+  | undo_import(Person)
   | decide_together(rows: Picks, who: Who, approves: Bool)
   | crash
 
@@ -72,7 +83,7 @@ fn is_duplicate(row: Row, rows: [Row]) -> Bool {
   })
 }
 
-data World { firm: Company, rows: List<Row> = [] }
+data World { firm: Company, rows: List<Row> = [], may_undo: Set<Person> = Set() }
 
 fn World.client(self, person: Person) -> TestClient {
   match person {
@@ -143,6 +154,13 @@ fn World.import_sheet(edit self, author: Person, sheet: Sheet) {
     }
   }
 
+  if @rows.size > first_new {
+    @may_undo.add(author)
+    for at in 0..@rows.size {
+      if @rows[at].author == author { @rows[at].is_undoable = at >= first_new }
+    }
+  }
+
   client = @client(author)
   text = sheet_of(sheet.map(((place, words)) => "P.O.,{words.text},{place.title}"))
   lines = client.send(Server.importing.preview(text, "company")).lines
@@ -158,6 +176,20 @@ fn World.import_sheet(edit self, author: Person, sheet: Sheet) {
 
   again = client.send(Server.importing.preview(text, "company")).lines
   expect not again.any(line => line.outcome is :approved | :waiting)
+}
+
+fn World.undo_import(edit self, person: Person) {
+  offer = @client(person).send(Server.undoing.offer())
+  expect (offer is not none) == @may_undo.has(person)
+  agreed = offer else return
+
+  added = @rows.filter(it => it.author == person and it.is_undoable)
+  going = added.filter(it => it.place.editor == person or it.stage is not :approved | :retired)
+  tally = Tally { going: going.size, staying: added.size - going.size }
+  expect agreed.tally == tally
+  expect @client(person).send(Server.undoing.undo(agreed)) == tally
+  @rows.retain(it => not going.has(it))
+  _ = @may_undo.swap_remove(person)
 }
 
 fn World.decide_together(edit self, picks: Picks, who: Who, approves: Bool) {
@@ -234,6 +266,7 @@ fn play_steps(steps: [Step]) {
           world.change(row % world.rows.size, who, what)
         }
         :import_sheet(author, sheet) => world.import_sheet(author, sheet)
+        :undo_import(person) => world.undo_import(person)
         :decide_together(picks, who, approves) => if not world.rows.is_empty() {
           world.decide_together(picks, who, approves)
         }
@@ -244,6 +277,12 @@ fn play_steps(steps: [Step]) {
       }
 
       for person in Person.all { world.expect_same_for(person) }
+    }
+
+    // Few generated imports would be undone otherwise.
+    for person in Person.all {
+      world.undo_import(person)
+      world.expect_same_for(person)
     }
   })
 }
@@ -269,5 +308,20 @@ test "a sheet that was declined together comes back only from someone who can't 
     :import_sheet(:sam, sheet),
     :import_sheet(:fay, sheet),
     :decide_together([4, 5], :its_editor, true),
+  ])
+}
+
+test "an undo after each kind of decision takes just what it may" {
+  who = each(Person.ann, Person.sam, Person.admin)
+  play_steps([
+    :import_sheet(who, [
+      (:sales, :order), (:sales, :office), (:company, :order), (:company, :office),
+    ]),
+    :change(2, :its_editor, :approve),
+    :change(3, :its_editor, :turn_down),
+    :change(4, :its_editor, :approve),
+    :change(4, :its_editor, :turn_down),
+    :undo_import(who),
+    :import_sheet(who, [(:sales, :order), (:sales, :office), (:company, :order)]),
   ])
 }

@@ -1,5 +1,5 @@
 #!/usr/bin/env node
-// The largest sheets and batches go through the built server, each step in under ten seconds.
+// The largest sheets, batches and undos go through the built server, each step in under ten seconds.
 import assert from "node:assert"
 import { withServer } from "./support/server.mjs"
 
@@ -14,6 +14,8 @@ const timed = call => async (name, args) => {
   return reply
 }
 
+const undo = async call => call("undoing/undo", { agreed: await call("undoing/offer") })
+
 // Fay edits Finance, which has PO approved.
 function withCompany(steps) {
   return withServer(async (admin, { invited, restart }) => {
@@ -24,15 +26,15 @@ function withCompany(steps) {
     await fay("suggestions/add", { letters: "PO", wording: { expansion: "Purchase order" }, scope_ids: [scope_id] })
 
     // Returns the outcomes that the rows had.
-    async function importSheet(call, text) {
-      const { lines } = await call("importing/preview", { text, scope_id })
-      await call("importing/confirm", { seen: lines, scope_id })
+    async function importSheet(call, text, scope = scope_id) {
+      const { lines } = await call("importing/preview", { text, scope_id: scope })
+      await call("importing/confirm", { seen: lines, scope_id: scope })
       return [...new Set(lines.map(line => line.outcome))]
     }
 
     const queue = async () => (await fay("review/desk")).waiting.map(it => it.listed.entry)
     const approved = async () => (await ann("dictionary/glossary")).meanings.length
-    await steps({ fay, ann, scope_id, importSheet, queue, approved, restart })
+    await steps({ admin, fay, ann, scope_id, importSheet, queue, approved, restart })
   })
 }
 
@@ -53,6 +55,19 @@ await withCompany(async ({ fay, ann, importSheet, queue, approved, restart }) =>
   assert.equal((await queue()).length, count)
 })
 
+// With 10,000 in her name, an undo makes room to import the second sheet for another department.
+await withCompany(async ({ admin, ann, importSheet, queue, restart }) => {
+  const sales = await admin("departments/add", { name: "Sales" })
+  const [first, second] = ["A", "B"].map(start => sheetOf(count, n => `${start}${n}X,Meaning ${n}`))
+  for (const text of [first, second]) await importSheet(ann, text)
+  assert.equal((await ann("suggestions/mine")).length, 2 * count)
+  await restart()
+  assert.deepEqual(await undo(ann), { going: count, staying: 0 })
+  assert.deepEqual((await queue()).map(it => it.letters[0]), Array(count).fill("A"))
+  assert.deepEqual(await importSheet(ann, second, sales), ["waiting"])
+  assert.equal((await ann("suggestions/mine")).filter(it => it.used_by == "Sales").length, count)
+})
+
 // JSON takes six bytes for a control character. All the rows have the same letters, and so they tie.
 await withCompany(async ({ fay, ann, importSheet, queue, approved }) => {
   const wide = "\x01", full = n => `PO,${`${n}`.padEnd(120, wide)},${wide.repeat(400)}`
@@ -68,6 +83,10 @@ await withCompany(async ({ fay, ann, importSheet, queue, approved }) => {
   await fay("batches/decline", { ticked, reason: "𐐀".repeat(400) })
   await assert.rejects(fay("batches/approve", { ticked }), error => error.message.match(/has changed/g).length == count)
   for (const half of halves) assert.deepEqual(await importSheet(ann, half), ["turned_down"])
+
+  assert.deepEqual(await undo(ann), { going: count / 2, staying: 0 })
+  assert.deepEqual(await undo(fay), { going: count, staying: 0 })
+  assert.equal(await approved(), 1)
 })
 
 // 2 MB can be cut up into very many columns or blank rows.
