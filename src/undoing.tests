@@ -21,7 +21,9 @@ fn offered(importer: TestClient) -> Offer {
 fn is_offered(importer: TestClient) -> Bool { importer.send(Server.undoing.offer()) is not none }
 
 // Asks for the offer, and returns the call that would confirm it.
-pub fn undo_call(importer: TestClient) -> ExportCall<Tally> { Server.undoing.undo(offered(importer)) }
+pub fn undo_call(importer: TestClient) -> ExportCall<Tally> {
+  Server.undoing.undo(offered(importer))
+}
 
 fn own(author: TestClient, letters: Str) -> Shown {
   found = author.send(Server.suggestions.mine()).filter(it => it.entry.letters == letters)
