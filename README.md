@@ -34,6 +34,15 @@ The preview says what will become of each row, and nothing is saved until you co
 - Excel still shows letters such as MAR1 as a date, and may not split at commas where its lists use semicolons. The file hasn't been tried in Excel itself.
 - A download of over 5,000 meanings or 2 MB has to be split before it's imported.
 
+## Undoing an import
+
+"Undo import" is on the screen that follows an import, and on "Your suggestions". It's for your latest import that saved something, however long ago that was. It says when you made that import and how many meanings will go, and asks you to confirm.
+
+- The meanings that the import added are removed in one step, even if they've been reworded. No reason is needed, and the sheet can be imported again.
+- **A meaning that has been approved stays, unless you're its editor,** even if it has since been retired. You're told how many stay, and their editor can retire and delete them.
+- Nothing is removed if you've imported another sheet since you were asked, or if more would go than you were told.
+- Afterwards the undo is no longer offered, and it doesn't go on to the import before. An import that was made before the app had this feature can't be undone.
+
 ## Times and addresses
 
 Times, links and email addresses are left alone. Text can't always settle what is one, so the rules are simple and have limits.
@@ -83,6 +92,7 @@ A proof is about the calls that return, so none rules out a panic or says how lo
 - No change leaves a meaning that it touches waiting or approved with no letter or digit. Telling what is a letter or a digit is only tested.
 - Nobody can add a meaning that leaves over 10,000 in their name. That they can reach 10,000 is only tested.
 - Only a meaning's editor can save a reason for it, and only its editor or its author can erase one.
+- Only the importer can save, replace or end the record of her latest import, and it lists only meanings that were added along with it.
 
 Each is also checked before a change is saved. Rows that another release saved are only checked for departments that have gone, when the server starts.
 
@@ -96,11 +106,18 @@ Each is also checked before a change is saved. Rows that another release saved a
 
 **Proved about importing and deciding together:**
 - Each row gets the first outcome that fits, and is marked as a tie just when another meaning is or will be approved for its letters and department. A declined suggestion counts only for its author and its editors. Reading the sheet, finding a row's department, telling whether its cells are valid and telling when two wordings are the same are only tested.
-- A confirmation succeeds only if each outcome that it was sent is still right. It then adds one meaning for each row that was to be approved or to wait, with the letters, words, note, department and status that were shown, in the importer's name. It changes no saved meaning, and nothing else. That it does succeed, and that a changed mark of a tie stops it, are only tested.
+- A confirmation succeeds only if each outcome that it was sent is still right. It then adds one meaning for each row that was to be approved or to wait, with the letters, words, note, department and status that were shown, in the importer's name. It changes no saved meaning. If it adds any, it's recorded as her latest import, with just those, and nothing else changes. That it does succeed, and that a changed mark of a tie stops it, are only tested.
 - After a sheet is confirmed, the same person's preview of it has nothing to save.
 - A batch succeeds only if each of its suggestions was waiting, as she saw it, in a department that she edits. Each is then approved or declined in her name, and every other meaning and reason is as it was. That it does succeed, that her reason is saved, and what a refusal tells her are only tested.
 
 That a refused import or batch saves nothing rests on the store, which undoes a change that fails.
+
+**Proved about undoing an import:**
+- Whatever someone sends, an undo touches only meanings in her own name that her own latest import added, and leaves everyone else's undo on offer. This trusts the store never to give out an id twice.
+- It succeeds just when it names that import, and no more would go than she agreed to. Otherwise it changes nothing.
+- It then removes each of those meanings that's waiting or declined, or that she edits, with its reason. It leaves the rest as they were, and she has no import left to undo.
+
+The date and the numbers that she's told, before and after, are only tested.
 
 **Proved about explaining a memo,** from the downloaded dictionary to the text that's copied. site/src/memo/promises.stet joins up the steps.
 - Each acronym that's found gets all of the writer's department's meanings, or if it has none, all of the company-wide ones, and no others. If the reader isn't sure of the writer, it gets every meaning that those letters have.
@@ -122,12 +139,12 @@ These proofs take three things on trust, which are only tested: finding a memo's
 - That the page doesn't keep a memo through a reload, a closed tab or a sign-out, that an explained memo has no links, and that "Explain" passes just the letters to a form that stores nothing.
 - That a download has no formula and reads back the same, which is tried on generated text.
 - That nothing an importer is sent shows that someone else's suggestion was declined.
-- That suggesting, approving, turning down, rewording, removing, importing and deciding together do what was asked. Generated steps are compared with a plain list, in src/model.tests.
+- That suggesting, approving, turning down, rewording, removing, importing, undoing and deciding together do what was asked. Generated steps are compared with a plain list, in src/model.tests.
 - Who may join, and who sees email addresses.
 - Stale screens, people acting at once, lost replies and restarts.
 - That no flood changes what the Read and Dictionary screens wait for. The built server is tried with 120,000 of the largest suggestions, and slow/floods.mjs spreads them in other ways.
 - That the server starts on an earlier release's data, which is in test/old_data, and keeps its empty meanings.
-- Size. The page and the built server are each tried with 5,000 meanings, and the server's queries are timed and their replies measured with 10,000 of the largest meanings, up to half of them approved. The page is also tried with a memo of a hundred pages, and with 3,000 appearances of a tie of fifty meanings. Both are tried with an import and a batch of 5,000, and the server's steps are timed, with 2 MB of the most awkward text too. In Chromium, by hand, each step of that import and approval took under a second.
+- Size. The page and the built server are each tried with 5,000 meanings, and the server's queries are timed and their replies measured with 10,000 of the largest meanings, up to half of them approved. The page is also tried with a memo of a hundred pages, and with 3,000 appearances of a tie of fifty meanings. Both are tried with an import and a batch of 5,000, and the server's steps are timed, with 2 MB of the most awkward text too. Both are also tried with an undo of 5,000 by someone who has 10,000. In Chromium, by hand, each step of that import, approval and undo took under a second.
 
 The page uses Stet's look, data table, dialogs, toasts, tabs, menus, tooltips, MultiSelect and file button. A department is chosen with a plain select and not the combobox, since the list is short. The queue has ticks of its own and isn't a data table, so that it keeps its cards, with their history and their rivals. A sheet isn't put in the queue of uploads, since it's only read for a preview.
 
