@@ -81,7 +81,7 @@ The notes beside a memo take longer to say what's waiting in a flood. With the l
 
 ## What's proved and what's tested
 
-A proof is about the calls that return, so none rules out a panic or says how long something takes. Those about the server trust Stet's store and its sign-in.
+A proof is about the calls that return, so none rules out a panic or says how long something takes. Those about the server trust Stet's store and its sign-in. That only an admin can make someone an admin, or disable an account, is only tested.
 
 **Proved for every change that the server can make,** in src/state.stet:
 - Only a department's own editor can approve its meanings, or change or remove an approved one. For company-wide meanings that's an admin.
@@ -94,39 +94,40 @@ A proof is about the calls that return, so none rules out a panic or says how lo
 - Only a meaning's editor can save a reason for it, and only its editor or its author can erase one.
 - Only the importer can save, replace or end the record of her latest import, and it lists only meanings that were added along with it.
 
-Each is also checked before a change is saved. Rows that another release saved are only checked for departments that have gone, when the server starts.
+Each is also checked before a change is saved. Data that another release saved is checked when the server starts, but only for departments that have gone.
 
 **Proved about what the server answers:**
-- The dictionary that the page downloads has each approved meaning once, just as it was saved, and no other. They're in the order of their ids, which the store gives out as they're suggested.
+- The dictionary that the page is sent has each approved meaning once, just as it was saved, and no other. They're in the order of their ids, which the store gives out as they're suggested.
 - The server says that a suggestion is waiting for just those letters and departments that have one with a letter or a digit in its meaning.
 - Clearing up succeeds only for an admin and a disabled account. It then removes all of that person's waiting suggestions, and leaves every other meaning and every reason as it was. That it does succeed for an admin is only tested.
 - Looking up an acronym shows a declined suggestion only to its author and its editors. That the other lists don't show it to anyone else is only tested.
-- An editor's reason makes no difference to a look-up, a list of one's own suggestions, the review queue or an import's preview, or to a refusal of one, except for that meaning's author and editors. The other requests are only tested for such a leak, and timing isn't covered.
+- Nobody but a meaning's author and editors can learn why it was turned down from a look-up, "Your suggestions", the review queue or an import's preview, even one that's refused. The other requests are only tested for such a leak, and how long a reply takes isn't covered.
 - The check of permissions lets an editor decide on her own department's meanings, and an author reword or withdraw a suggestion until it's approved. That the request then does what was asked is only tested.
 
 **Proved about importing and deciding together:**
-- Each row gets the first outcome that fits, and is marked as a tie just when another meaning is or will be approved for its letters and department. A declined suggestion counts only for its author and its editors. Reading the sheet, finding a row's department, telling whether its cells are valid and telling when two wordings are the same are only tested.
-- A confirmation succeeds only if each outcome that it was sent is still right. It then adds one meaning for each row that was to be approved or to wait, with the letters, words, note, department and status that were shown, in the importer's name. It changes no saved meaning. If it adds any, it's recorded as her latest import, with just those, and nothing else changes. That it does succeed, and that a changed mark of a tie stops it, are only tested.
-- After a sheet is confirmed, the same person's preview of it has nothing to save.
-- A batch succeeds only if each of its suggestions was waiting, as she saw it, in a department that she edits. Each is then approved or declined in her name, and every other meaning and reason is as it was. That it does succeed, that her reason is saved, and what a refusal tells her are only tested.
+- Each row gets the first outcome that fits: a problem, already there, turned down before, will be approved, or will wait. A declined suggestion counts as turned down only for its author and its editors.
+- A row that will be approved is marked as a tie just when another meaning is or will be approved for its letters and department. That these rows can be marked, and those that will wait can't, is only tested.
+- Confirming succeeds only if each row's outcome is still the one that was shown. It then adds one meaning for each row that was to be approved or to wait, with the letters, words, note, department and status that were shown, in the importer's name. It changes no saved meaning. If it adds any, it's recorded as her latest import, with just those, and nothing else changes. That it does succeed, and that it's refused if a row has gained or lost its mark as a tie, are only tested.
+- Straight after a sheet is confirmed, the same person's preview of it has nothing to save, if she chooses the same department for the rows that have none.
+- Deciding suggestions together succeeds only if each was waiting, as she saw it, in a department that she edits. Each is then approved or declined in her name, and every other meaning and reason is as it was. That it does succeed, that her reason is saved, and what a refusal tells her are only tested.
 
-That a refused import or batch saves nothing rests on the store, which undoes a change that fails.
+Reading the sheet, finding a row's department, telling whether its cells are valid, and telling when two meanings have the same letters, department or words are only tested. That nothing is saved after a refusal rests on the store, which undoes a change that fails.
 
 **Proved about undoing an import:**
 - Whatever someone sends, an undo touches only meanings in her own name that her own latest import added, and leaves everyone else's undo on offer. This trusts the store never to give out an id twice.
-- It succeeds just when it names that import, and no more would go than she agreed to. Otherwise it changes nothing.
+- It succeeds just when the import that she was asked about has the same id as her latest, and no more would go than she agreed to. Otherwise it changes nothing. That each import gets a new id, so that importing another sheet meanwhile stops the undo, is only tested.
 - It then removes each of those meanings that's waiting or declined, or that she edits, with its reason. It leaves the rest as they were, and she has no import left to undo.
 
 The date and the numbers that she's told, before and after, are only tested.
 
-**Proved about explaining a memo,** from the downloaded dictionary to the text that's copied. site/src/memo/promises.stet joins up the steps.
+**Proved about explaining a memo,** from the dictionary that the page is sent to the text that's copied. site/src/memo/promises.stet joins up the steps. This code runs in the page, and Stet's pages are experimental.
 - Each acronym that's found gets all of the writer's department's meanings, or if it has none, all of the company-wide ones, and no others. If the reader isn't sure of the writer, it gets every meaning that those letters have.
 - Each of those meanings is in the text. Two that differ are given as "either … or …", and one that's shared is given once. An acronym with none counts as unexplained.
-- The clashes are exactly those meanings that the reader's department would use and the memo doesn't.
+- The reader is warned of exactly those meanings that their own department would use and the memo doesn't.
 - The text is the whole memo, with nothing added but those words, in brackets after each acronym's first appearance.
-- The waiting suggestions that count for a memo are just those whose department's meanings it would use. Matching them to its acronyms is only tested, by approving each and seeing what it explains.
+- A waiting suggestion counts for a memo just when it's company-wide or for the writer's department, or the reader isn't sure of the writer. Matching it to the memo's acronyms is only tested, by approving each and seeing what it explains.
 
-These proofs take three things on trust, which are only tested: finding a memo's acronyms, telling when two spellings or wordings are the same, and the views, which pass in the writer and the reader, and draw or copy the answer.
+These proofs take three things on trust, which are only tested: finding a memo's acronyms, telling when two spellings or wordings are the same, and the screen, which passes in the writer and the reader, and draws or copies the answer. An acronym that isn't found, or is taken for another, can miss both its meaning and its warning.
 
 **Checked by the compiler:** the memo's view, with all that it draws, can't use the network, the browser's storage or its console, or change the page's address. That leaves out links, what Stet or the browser keeps of a field by itself, and what's handed to the suggestion form. Only one function can read an editor's reason.
 
@@ -144,7 +145,7 @@ These proofs take three things on trust, which are only tested: finding a memo's
 - Stale screens, people acting at once, lost replies and restarts.
 - That no flood changes what the Read and Dictionary screens wait for. The built server is tried with 120,000 of the largest suggestions, and slow/floods.mjs spreads them in other ways.
 - That the server starts on an earlier release's data, which is in test/old_data, and keeps its empty meanings.
-- Size. The page and the built server are each tried with 5,000 meanings, and the server's queries are timed and their replies measured with 10,000 of the largest meanings, up to half of them approved. The page is also tried with a memo of a hundred pages, and with 3,000 appearances of a tie of fifty meanings. Both are tried with an import and a batch of 5,000, and the server's steps are timed, with 2 MB of the most awkward text too. Both are also tried with an undo of 5,000 by someone who has 10,000. In Chromium, by hand, each step of that import, approval and undo took under a second.
+- Size. The page and the built server are each tried with 5,000 meanings, and the server's queries are timed and their replies measured with 10,000 of the largest meanings, up to half of them approved. The page is also tried with a memo of a hundred pages, and with 3,000 appearances of a tie of fifty meanings. Both are tried with importing 5,000 and deciding them together, and the server's steps are timed, with 2 MB of the most awkward text too. Both are also tried with an undo of 5,000 by someone who has 10,000. In Chromium, by hand, each step of that import, approval and undo took under a second.
 
 The page uses Stet's look, data table, dialogs, toasts, tabs, menus, tooltips, MultiSelect and file button. A department is chosen with a plain select and not the combobox, since the list is short. The queue has ticks of its own and isn't a data table, so that it keeps its cards, with their history and their rivals. A sheet isn't put in the queue of uploads, since it's only read for a preview.
 
