@@ -64,7 +64,7 @@ fn play_on_old_data(scene: fn()) {
 }
 
 // A scene can't check a password that was saved outside it, so they choose a new one.
-fn returning(name: Str) -> TestClient {
+pub fn returning(name: Str) -> TestClient {
   since = checkpoint()
   anonymous().send(Server.reset.send_link("{name}@example.com"))
   anonymous().send(Server.reset.set_password(mailed_code(name, since), "a-password"))

@@ -1,0 +1,116 @@
+// Text that looks like an acronym, or like part of one, and isn't.
+import test_tabs { BrowserTab, css }
+import server/scenarios
+import ./company { Company, suggested }
+import ./dictionary
+import ./empty_meanings { returning }
+import ./importing { sheet_of }
+import ./main { play, play_with }
+import ./reader_scenes { copy_of, reading }
+import ./suggestions { fill_in }
+
+with scenarios, test_tabs
+
+fn stocked_company() -> Company {
+  firm = Company()
+  for (letters, expansion) in [
+    ("PO", "Purchase order"),
+    ("CO", "Change order"),
+    ("CO2", "Carbon dioxide"),
+    ("SO", "Sales order"),
+    ("DON", "Director of nursing"),
+  ] {
+    _ = suggested(firm.fay, letters, expansion, firm.finance)
+  }
+
+  _ = suggested(firm.sam, "PO", "Product owner", firm.sales)
+  _ = suggested(firm.sam, "CO", "Commercial officer", firm.sales)
+  _ = suggested(firm.admin, "HR", "Human resources", "company")
+  _ = suggested(firm.admin, "PM", "Project manager", "company")
+  firm
+}
+
+// Ann, who is in Sales, reads a memo from Finance.
+fn ann_reads(memo: Str) -> BrowserTab { reading(stocked_company().ann, memo, "Finance") }
+
+fn headings(tab: BrowserTab) -> List<Text> { tab.texts(css(".margin h2")) }
+
+// ## Emoji and marks
+
+test "an acronym straight after an emoji gets its meaning and its warning" {
+  play(() => {
+    tab = ann_reads("✔\u{fe0f}PO approved. The PO is filed.")
+    expect copy_of(tab) == "✔\u{fe0f}PO [Purchase order] approved. The PO is filed."
+
+    for emoji in ["⚠\u{fe0f}", "✔\u{fe0f}", "ℹ\u{fe0f}", "🅿\u{fe0f}", "1\u{fe0f}\u{20e3}"] {
+      tab.type("Memo", "{emoji}PO overdue")
+      expect copy_of(tab) == "{emoji}PO [Purchase order] overdue"
+      expect headings(tab) == ["Different in Sales 1", "Spelled out 1"]
+      expect tab.texts(css(".margin .clashing li"))
+        == ["PO Sales uses it for Product owner, but here it’s Purchase order."]
+    }
+  })
+}
+
+test "a time or a link after an emoji is left alone, and an @ calls on someone" {
+  play(() => {
+    arrow = "➡\u{fe0f}"
+    tab = ann_reads("{arrow}5 PM: call. Ask the PM.")
+    expect copy_of(tab) == "{arrow}5 PM: call. Ask the PM [Project manager]."
+
+    tab.type("Memo", "{arrow}www.HR.example.com")
+    expect copy_of(tab) == "{arrow}www.HR.example.com" and headings(tab).is_empty()
+
+    tab.type("Memo", "{arrow}@HR please check")
+    expect copy_of(tab) == "{arrow}@HR [Human resources] please check"
+  })
+}
+
+test "a Thai mark is no part of the acronym after it, but a letter's own accent is" {
+  play(() => {
+    firm = stocked_company()
+    _ = suggested(firm.fay, "ÉTS", "Engineering school", firm.finance)
+    tab = reading(firm.ann, "ติดต่อที่HRวันนี้ E\u{301}TS", "Finance")
+    expect copy_of(tab) == "ติดต่อที่HR [Human resources]วันนี้ E\u{301}TS [Engineering school]"
+  })
+}
+
+test "letters that begin with an emoji's invisible mark are refused, in the form and in a sheet" {
+  play(() => {
+    firm = Company()
+    tab = firm.fay.open_tab("/suggestions")
+    fill_in(tab, "\u{fe0f}GL", "General ledger", ["Finance"])
+    tab.click("Suggest")
+    expect tab.is_visible("Enter one acronym with its capitals, such as PO, P&L, SaaS or Q3.")
+    expect firm.fay.send(Server.suggestions.mine()).is_empty()
+
+    text = sheet_of(["\u{fe0f}GL,General ledger"])
+    lines = firm.fay.send(Server.importing.preview(text, firm.finance)).lines
+    expect lines.map(line => line.problem?.name else "") == ["not_an_acronym"]
+  })
+}
+
+// An earlier release saved these. Fay edits Finance, which has PO approved as "Purchase order". It
+// also has "Postal order" with U+FE0F before the PO, and one each with 🅿️, 1️⃣ and two Thai marks.
+const old_state_0: [u8] = embed "../test/old_data/marked_letters/state.0"
+const old_state_1: [u8] = embed "../test/old_data/marked_letters/state.1"
+
+test "such letters that were already saved stay out of memos, and can be retired" {
+  play_with([], files: [("data/state.0", old_state_0), ("data/state.1", old_state_1)], () => {
+    (fay, ann) = (returning("fay"), returning("ann"))
+    expect ann.send(Server.dictionary.glossary()).meanings.size == 5
+    memo = reading(ann, "", "Finance")
+    for before in ["⚠\u{fe0f}", "🅿\u{fe0f}", "1\u{fe0f}\u{20e3}", "ที่"] {
+      memo.type("Memo", "{before}PO overdue")
+      expect copy_of(memo) == "{before}PO [Purchase order] overdue"
+    }
+
+    tab = fay.open_tab("/dictionary?search=postal")
+    tab.click(css("tbody a"))
+    tab.click("Retire Postal order for Finance")
+    tab.type("Reason", "It only looks like PO.")
+    tab.click("Retire it")
+    expect tab.texts(css(".entry .status")) == ["Retired"]
+    expect ann.send(Server.dictionary.glossary()).meanings.size == 4
+  })
+}
