@@ -1,6 +1,8 @@
 // Puts emails together from parts whose acronyms are known, and checks that just those are found.
 // Each acronym that ought to be found is written «so».
 import sim
+import unicode
+import /share/letters { all_emoji, all_with }
 import ./scanning { mentions_in }
 
 fn unmarked(text: Str) -> Text { text.replace("«", "").replace("»", "") }
@@ -117,6 +119,55 @@ fn some_email(parts: [Part]) -> Text {
 test "just the acronyms in an email are found" (parts: List<Part>) {
   email = some_email(parts)
   expect marked_afresh(email) == email
+}
+
+const emoji = all_emoji()
+const thai = all_with("Thai")
+
+// Sets `neighbor` hard against the start of each part, and of each acronym.
+fn crowded(parts: [Text], neighbor: Str) -> Text {
+  parts.map(part => "{neighbor}{part.replace("«", "{neighbor}«")}{some_white_space()}").join("")
+}
+
+test "an emoji never changes how what follows it is read" (parts: List<Part>) {
+  email = crowded(parts.map(some_text), sim.one_of(emoji))
+  expect marked_afresh(email) == email
+}
+
+test "nor does any Thai" (parts: List<Part>) {
+  // With Thai before it, ".net/HR" is a link to a site with a Thai name.
+  texts = parts.map(some_text).filter(text => not text.starts_with("."))
+  email = crowded(texts, List.filled_by(1 + Sim.below(3), _ => sim.one_of(thai)).join(""))
+  expect marked_afresh(email) == email
+}
+
+const one_of_each: List<Text> = [
+  "«HR»", "«PM»«HR»", " «PM»", "5 PM", "11:30AM", "www.HR.com", "HR.com/PM", "HR@example.com",
+  "@«HR»",
+]
+
+test "that holds for every emoji, and every Thai letter and mark" {
+  set_time_limit(2m)
+  for neighbor in emoji + thai + thai.map(it => "ก{it}") {
+    email = one_of_each.map(it => "{neighbor}{it.replace("«", "{neighbor}«")}").join(" ")
+    expect marked_afresh(email) == email
+  }
+}
+
+test "a mark in any script is read as the character that it's on" {
+  set_time_limit(2m)
+  for mark in all_with("Mark") {
+    for base in ["", "(", "ก", "ب"] {
+      email = "{base}{mark}«HR» {base}{mark}5 PM {base}{mark}www.HR.com"
+      expect marked_afresh(email) == email
+    }
+  }
+
+  for link in [
+    "ที่.com/HR", "www.ที่/HR", "हिंदी.com/HR", "हिंदी@HR", "مَ.com/HR", unicode.nfd("が.jp/HR"),
+  ] {
+    expect marked_afresh(link) == link
+  }
 }
 
 // The memo is read again for each of its spaces, so it's kept short.
