@@ -19,6 +19,7 @@
 - A meaning never moves to another department, to other letters or into another person's name.
 - Only an admin can appoint an editor, so nobody becomes one by changing departments.
 - A meaning with no letter or digit, in any script, can't be suggested, reworded to or approved. Its note doesn't count. One that's already saved stays as it is, and can be reworded, turned down or removed.
+- New letters can't begin with a mark, or hold an emoji or its invisible mark. Any that are already saved stay, and can be retired, but match nothing in a memo.
 - A department is never given the same meaning twice for the same letters.
 - A department that has people or meanings can't be removed.
 - Only the author and the department's editors can read why a meaning was declined or retired.
@@ -29,6 +30,7 @@
 - Each acronym is spelled out at its first appearance, and only there. None of the memo's own text is lost or changed, its spaces included.
 - Nothing inside a time, a link or an email address is spelled out, warned about, listed or counted as a first appearance. README.md says what counts as one.
 - Changing an ordinary space to a no-break one never changes which acronyms are found.
+- An emoji just before an acronym never changes what it's taken to mean. An acronym, a time or an address reads the same after any emoji as after 👉, and after any Thai.
 - Only approved meanings are used.
 - The meaning of the department that wrote the memo comes before the company-wide one, and another department's is never put in its mouth.
 - When two meanings are equally entitled to apply, both are shown and neither is chosen.
@@ -42,7 +44,7 @@
 - An import doesn't add a meaning that its department has retired, or has declined where the importer may see that. The form still can.
 - Suggestions that are decided together are all decided, or none is. They're just those that were ticked, as they were when they were ticked.
 - Neither importing nor deciding together lets anyone approve, decline or learn of anything that she couldn't one at a time.
-- The download has every approved meaning and no other, and no cell of it runs as a formula. Importing it gives back the same letters, meanings, departments and notes, apart from an old meaning with no letter or digit, which is a problem like any other. The owner has accepted that a download of over 5,000 meanings or 2 MB has to be split first.
+- The download has every approved meaning and no other, and no cell of it runs as a formula. Importing it gives back the same letters, meanings, departments and notes, apart from an old meaning with no letter or digit, or with letters that are now refused, which is a problem like any other. The owner has accepted that a download of over 5,000 meanings or 2 MB has to be split first.
 
 ### Undoing an import
 - Undoing an import never touches a meaning that the import didn't add.
@@ -60,14 +62,15 @@
 - Turning a meaning down takes a reason. Its editor can later approve it after all, or delete it.
 - A declined or retired meaning doesn't count as a duplicate, so it can be suggested afresh. The old one then can't come back beside the new.
 - Every member can see waiting and retired meanings. A declined one is seen only by its author and its editors, and anyone else who acts on it is told that it has been removed. It goes back to waiting if its author rewords it.
-- An acronym has up to 16 characters, with two capitals, or a capital and a digit. It may have &, /, - or . in it.
+- An acronym has up to 16 characters, with two capitals, or a capital and a digit. It may have &, /, - or . in it, but no mark straight after one of those, and no Thai mark.
 - Case, dots and a plural s don't tell acronyms apart, so PoC, P.O.C. and POCs are one. After a small letter, as in MScs, an s is a plural only in a memo, and only if the dictionary has just the word without it. "it" and "It" are never IT, but a shouted "DO IT NOW" has IT in it.
 - Two meanings are the same if their words are, apart from case, spacing and hyphens. Their notes don't count.
 - In a memo or a meaning, a no-break hyphen is a hyphen, a curly apostrophe is an apostrophe, and it doesn't matter whether an accent was typed apart from its letter. A dash isn't a hyphen.
 - FY27 is looked up as FY, and HR/IT as HR and IT, unless the dictionary has the whole thing. An & never parts two acronyms, so HR&IT is one, and a row of lone letters such as A/B/C is one too.
 - A word that isn't in the dictionary is listed as unexplained only if it has at most 8 characters, at least two capitals, no more small letters than capitals, and isn't a commonly shouted word such as URGENT.
 - Longer letters after a number, as in "3 PMs", "3 PM&R" or "3 P.M.O.", are an acronym and not a time. In "SOC-2 PM" the PM is taken for a time, but SOC-2 is still read whole.
-- An @ makes an email address if a letter or a digit comes just before it, or if it's between other text and a dotted name. So @HR and cc:@HR hold an acronym, and PM@5 doesn't.
+- An @ makes an email address if a letter or a digit that isn't Thai comes just before it, or if it's between other text and a dotted name. So @HR and cc:@HR hold an acronym, and PM@5 doesn't.
+- ℹ, Ⓜ, 🅰, 🅱, 🅾, 🅿 and a keycap such as 1️⃣ are emoji, and not letters or digits. Thai can still be a link's name, as in ที่.com/HR.
 - A dot after dotted letters stays with them, ahead of their meaning. That suits U.S., but also happens to an ASP.NET that ends a sentence.
 - An acronym is spelled out even if the memo's author has already done so.
 - A suggestion for FY27, CI/CD or MSc counts as waiting beside the FY, CI or MScs that it would explain, if it covers every appearance.

@@ -131,11 +131,12 @@ These proofs take three things on trust, which are only tested: finding a memo's
 
 **Checked by the compiler:** the memo's view, with all that it draws, can't use the network, the browser's storage or its console, or change the page's address. That leaves out links, what Stet or the browser keeps of a field by itself, and what's handed to the suggestion form. Only one function can read an editor's reason.
 
-**Checked on every change, but not proved:** a department isn't given a meaning that it already has among those that are approved or waiting. Twins that an earlier release saved stay until an editor retires one, and a memo shows them once.
+**Checked on every change, but not proved:** a new meaning's letters are an acronym, and a department isn't given a meaning that it already has among those that are approved or waiting. Twins that an earlier release saved stay until an editor retires one, and a memo shows them once.
 
 **Only tested:**
 - That a saved acronym is found beside others, in the plural, and however its hyphens and accents were typed.
 - That times and addresses are left alone, that the acronyms beside them are found, and that a no-break space changes nothing. These are tried on generated emails.
+- That an emoji, Thai or a stray mark changes nothing after it. Each one in Unicode's tables is tried.
 - Everything that a screen shows. The letters in the notes are measured in Chromium.
 - That the page doesn't keep a memo through a reload, a closed tab or a sign-out, that an explained memo has no links, and that "Explain" passes just the letters to a form that stores nothing.
 - That a download has no formula and reads back the same, which is tried on generated text.
@@ -144,7 +145,7 @@ These proofs take three things on trust, which are only tested: finding a memo's
 - Who may join, and who sees email addresses.
 - Stale screens, people acting at once, lost replies and restarts.
 - That no flood changes what the Read and Dictionary screens wait for. The built server is tried with 120,000 of the largest suggestions, and slow/floods.mjs spreads them in other ways.
-- That the server starts on an earlier release's data, which is in test/old_data, and keeps its empty meanings.
+- That the server starts on an earlier release's data, which is in test/old_data, and keeps its empty meanings, and its letters that would now be refused.
 - Size. The page and the built server are each tried with 5,000 meanings, and the server's queries are timed and their replies measured with 10,000 of the largest meanings, up to half of them approved. The page is also tried with a memo of a hundred pages, and with 3,000 appearances of a tie of fifty meanings. Both are tried with importing 5,000 and deciding them together, and the server's steps are timed, with 2 MB of the most awkward text too. Both are also tried with an undo of 5,000 by someone who has 10,000. In Chromium, by hand, each step of that import, approval and undo took under a second.
 
 The page uses Stet's look, data table, dialogs, toasts, tabs, menus, tooltips, MultiSelect and file button. A department is chosen with a plain select and not the combobox, since the list is short. The queue has ticks of its own and isn't a data table, so that it keeps its cards, with their history and their rivals. A sheet isn't put in the queue of uploads, since it's only read for a preview.

@@ -1,6 +1,6 @@
 // What counts as an acronym, and when two spellings are the same one.
 import unicode
-import ./typography { plain }
+import ./typography { is_emoji_part, is_mark, plain }
 
 pub const max_letters = 16
 
@@ -9,7 +9,9 @@ pub type Letters = Text
 
 // A script with no capitals can't spell an acronym, and may put no spaces around one.
 pub fn is_word_char(c: Char) -> Bool {
-  unicode.is_upper(c) or unicode.is_lower(c) or c.is_digit() or unicode.mark_category(c) is not none
+  if is_emoji_part(c) { return false }
+  if is_mark(c) { return unicode.script(c) is not :thai }
+  unicode.is_upper(c) or unicode.is_lower(c) or c.is_digit()
 }
 
 pub fn is_joiner(c: Char) -> Bool { c is '&' | '/' | '-' | '.' }
@@ -32,11 +34,12 @@ pub fn is_acronym(word: Str) -> Bool {
     and is_joined_up(word.strip_suffix(".") else word)
 }
 
-// Whether the text is just letters and digits, with single joiners between them.
+// Whether the text is just letters and digits with their marks, and single joiners between them.
 fn is_joined_up(text: Str) -> Bool {
   var is_in_word = false
   for c in text.chars {
-    if not is_word_char(c) and not (is_in_word and is_joiner(c)) { return false }
+    if not is_word_char(c) and not is_joiner(c) { return false }
+    if not is_in_word and (is_joiner(c) or is_mark(c)) { return false }
     is_in_word = is_word_char(c)
   }
 

@@ -8,3 +8,12 @@ pub fn plain(text: Str) -> Text {
 }
 
 pub fn is_hyphen(c: Char) -> Bool { c is '-' | '\u{2010}' | '\u{2011}' }
+
+// A mark, such as an accent or a Thai tone, belongs to the character before it.
+pub fn is_mark(c: Char) -> Bool { unicode.mark_category(c) is not none }
+
+// Unicode counts these as letters or marks. They're the emoji that look like letters, the two
+// invisible marks that choose an emoji's style, and the frame that makes a keycap of a digit.
+pub fn is_emoji_part(c: Char) -> Bool {
+  c is 'ℹ' | 'Ⓜ' | '🅰' | '🅱' | '🅾' | '🅿' | '\u{fe0e}' | '\u{fe0f}' | '\u{20e3}'
+}

@@ -2,7 +2,7 @@
 // whatever one department's editor does to hers can't touch another's.
 import server/saved_state { Tx }
 import server/store
-import ../share/letters { Letters, key_of }
+import ../share/letters { key_of }
 import ../share/meanings { Scope, Wording, meaning_key }
 
 pub type Status = waiting | approved | declined | retired
@@ -19,7 +19,8 @@ pub type Reason = Text
 pub data Feedback { reason: Reason }
 
 pub data Entry {
-  letters: Letters,
+  // Earlier releases saved some that aren't `Letters`, so `State.rules` checks new ones.
+  letters: Text,
   wording: Wording,
   scope: Scope,
   author_id: Text,

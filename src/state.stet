@@ -4,6 +4,7 @@ import server/members
 import server/private_rows { Private }
 import server/saved_state
 import server/store
+import ../share/letters { is_acronym }
 import ../share/meanings { Scope, says_something }
 import ./entry { Entry, EntryIndexes, Feedback }
 import ./roles { Role }
@@ -155,6 +156,14 @@ pub State is saved_state.Stored {
     kept_places =
       tx.keeps_rule("a meaning keeps its department, its letters and its author", never_moved)
     proved require kept_places
+
+    // Letters that an earlier release saved stay, even if they'd now be refused.
+    only_acronyms = entries.all_changes(before.entries, (_, old_entry, new_entry) => {
+      entry = new_entry else return true
+      old_entry is not none or is_acronym(entry.letters)
+    })
+
+    tx.guard_rule("a new meaning's letters are an acronym", only_acronyms)
 
     // This isn't a unique index, which would stop the server from starting if a release came to
     // take two saved wordings for the same one.

@@ -161,6 +161,11 @@ test "a meaning keeps its department, its letters and its author" {
   expect not is_allowed("sam", db => db.entries.put("new", suggested("GL")))
 }
 
+test "a new meaning's letters are an acronym" {
+  letters = each("GL", "\u{fe0f}GL", "gl", "")
+  expect is_allowed("ann", db => db.entries.put("new", suggested(letters))) == (letters == "GL")
+}
+
 test "a department isn't given a meaning that it has" {
   letters = each("PO", "A.R.")
   expect not is_allowed("ann", db => db.entries.put("new", suggested(letters)))

@@ -1,7 +1,7 @@
 // Spelling out part of a link or an email address would break it.
 import unicode
 import /share/letters { is_word_char }
-import /share/typography { is_hyphen, plain }
+import /share/typography { is_hyphen, is_mark, plain }
 import ./spans { Span, blank_out, first_char_is, last_char_is, runs_in }
 
 // Blanks out each address, from its start to the next white space, < or >.
@@ -46,10 +46,7 @@ fn ends_with_www(text: Str) -> Bool {
 
 // Its last part has to be two or more small letters, so "H.R./PO" is no link.
 fn ends_with_dotted_name(text: Str) -> Bool {
-  (earlier, last_part) = unicode.split_suffix_where(
-    text,
-    c => unicode.is_lower(c) or unicode.mark_category(c) is not none,
-  )
+  (earlier, last_part) = unicode.split_suffix_where(text, c => unicode.is_lower(c) or is_mark(c))
   stem = earlier.strip_suffix(".") else return false
   plain(last_part).char_count() >= 2 and last_char_is(stem, unicode.is_word_char)
 }
@@ -74,10 +71,12 @@ fn email_start(text: Str) -> Int? {
   none
 }
 
-// Whether the @ between these only calls on someone, as in "cc:@HR".
+// Whether the @ between these only calls on someone, as in "cc:@HR". Thai puts no space before one.
 fn is_handle(before: Str, after: Str) -> Bool {
   (name, _) = unicode.split_prefix_where(after, is_name_char)
-  not last_char_is(before, unicode.is_word_char) and not name.trim_suffix(".").has('.')
+  has_mailbox =
+    last_char_is(before, c => unicode.is_word_char(c) and unicode.script(c) is not :thai)
+  not has_mailbox and not name.trim_suffix(".").has('.')
 }
 
 // The position after the last ( or [ that's still open at the end of the text.

@@ -5,6 +5,7 @@ import /share/letters {
 }
 import /share/typography { plain }
 import ./addresses { without_addresses }
+import ./marks { without_stray_marks }
 import ./spans { Span, merged, runs_in }
 import ./times { without_times }
 
@@ -14,7 +15,7 @@ pub data Mention { start: Int, end: Int, letters: Text }
 
 // `known` has the keys that are in the dictionary.
 pub fn mentions_in(memo: Str, known: Set<Text>) -> List<Mention> {
-  prose = without_times(without_addresses(memo))
+  prose = without_times(without_addresses(without_stray_marks(memo)))
   var mentions = List<Mention>()
   for chunk in runs_in(prose, c => not c.is_space()) {
     at = chunk.start
