@@ -114,3 +114,39 @@ test "such letters that were already saved stay out of memos, and can be retired
     expect ann.send(Server.dictionary.glossary()).meanings.size == 4
   })
 }
+
+// ## Subscripts
+
+test "a formula gets its own meaning, and a footnote's mark is no part of an acronym" {
+  play(() => {
+    tab = ann_reads("Cut CO₂ by half. The CO is signed.")
+    expect copy_of(tab) == "Cut CO₂ [Carbon dioxide] by half. The CO [Change order] is signed."
+    expect tab.texts(css(".margin .clashing strong")) == ["CO"]
+
+    tab.type("Memo", "CO₂, or CO2")
+    expect copy_of(tab) == "CO₂ [Carbon dioxide], or CO2" and headings(tab) == ["Spelled out 1"]
+
+    tab.type("Memo", "SO₂ and PM₁₀")
+    expect copy_of(tab) == "SO₂ and PM₁₀" and headings(tab) == ["Not explained yet 2"]
+    expect tab.texts(css(".margin .unexplained strong")) == ["SO₂", "PM₁₀"]
+
+    tab.type("Memo", "Raise a PO² now")
+    expect copy_of(tab) == "Raise a PO [Purchase order]² now"
+  })
+}
+
+test "letters can be saved with a subscript, and are the same as with the digit" {
+  play(() => {
+    firm = stocked_company()
+    tab = firm.fay.open_tab("/suggestions")
+    fill_in(tab, "CO₂", "Carbon dioxide", ["Finance"])
+    tab.click("Suggest")
+    expect tab.is_visible("That meaning of CO2 has already been approved (Finance).")
+
+    tab.type("Letters", "SO₂")
+    tab.type("Stands for", "Sulphur dioxide")
+    tab.click("Suggest")
+    expect copy_of(reading(firm.ann, "SO2", "Finance")) == "SO2 [Sulphur dioxide]"
+    expect firm.ann.open_tab("/dictionary/SO2").texts(css(".entry h3")) == ["SO₂ Sulphur dioxide"]
+  })
+}
