@@ -1,3 +1,5 @@
+import sim
+
 test "acronyms come in many shapes" {
   expect is_acronym(
     each("PO", "P&L", "SaaS", "Q3", "5G", "CI/CD", "U.S.", "TÜV", "COVID-19", "ООО")
@@ -72,4 +74,25 @@ test "an acronym's marks are on its letters" {
   }
 
   for letter in all_with("Uppercase_Letter") { expect is_acronym(unicode.nfd("{letter}{letter}")) }
+}
+
+// Writes some of the text's digits as subscripts.
+pub fn with_some_lowered(text: Str) -> Text {
+  lowered = ["₀", "₁", "₂", "₃", "₄", "₅", "₆", "₇", "₈", "₉"]
+  var written = ""
+  for c in text.chars {
+    if c.to_digit(10) is some(digit) and Sim.below(2) == 0 {
+      written.add(lowered[digit])
+    } else {
+      written.push_char(c)
+    }
+  }
+
+  written
+}
+
+test "a subscript is its digit in saved letters" (picks: [(u8, u8); 4]) {
+  word = picks.map(((at, n)) => ["C", "O", "s", ".", "-", "{n % 10}", "{n % 10}"][at % 7]).join("")
+  written = with_some_lowered(word)
+  expect is_acronym(written) == is_acronym(word) and key_of(written) == key_of(word)
 }

@@ -1,3 +1,6 @@
+import sim
+import /share/letters { with_some_lowered }
+
 fn known() -> Set<Text> {
   keys: List<Text> = ["PO", "IT", "CI", "CI/CD", "FP", "Q3", "FY", "DEVOPS", "NOTE", "SOC-2"]
   Set.of(keys)
@@ -136,6 +139,32 @@ test "what's found doesn't depend on how a hyphen or an accent was typed" (picks
 
 fn keys_found(memo: Str, saved: [Text]) -> List<Text> {
   mentions_in(memo, Set.of(saved.map(it => key_of(it)))).map(it => key_of(it.letters))
+}
+
+// No number here has two digits, since only an ordinary one of those is taken off.
+test "a subscript is its digit in a memo" (picks: [(u8, u8); 5]) {
+  scraps = [
+    "CO2", "CO2s", "CO", "H2O", "Q3", "SOC-2", "W-4", "A/7", "x9", "at 5 PM", "PM6", "SO8@HR",
+    "CO1.com/HR", "www.0x.HR",
+  ]
+  gaps = [" ", " ", "/", "-", ".", "&", "’s "]
+  memo = picks.map(((scrap, gap)) => "{scraps[scrap % scraps.size]}{gaps[gap % 7]}").join("")
+  saved: List<Text> = ["CO", "CO2", "Q3", "SOC", "SOC-2", "PM", "HR"]
+  expect keys_found(with_some_lowered(memo), saved.map(it => with_some_lowered(it)))
+    == keys_found(memo, saved)
+}
+
+test "a subscript number is never taken off, and a superscript is never read" (number: u16) {
+  (low, high) = (in_digits(number, "₀₁₂₃₄₅₆₇₈₉"), in_digits(number, "⁰¹²³⁴⁵⁶⁷⁸⁹"))
+  for letters in ["PO", "FY", "XY"] {
+    expect keys_found("{letters}{low} {letters}{low}s {letters}{high}", ["PO", "FY"])
+      == ["{letters}{number}", "{letters}{number}", Text(letters)]
+  }
+}
+
+fn in_digits(number: Int, digits: Str) -> Text {
+  forms = unicode.graphemes(digits).list()
+  "{number}".bytes.map(digit => forms[digit - '0']).join("")
 }
 
 test "a link is left alone even if the dictionary has its letters" {
