@@ -64,9 +64,10 @@
 - Every member can see waiting and retired meanings. A declined one is seen only by its author and its editors, and anyone else who acts on it is told that it has been removed. It goes back to waiting if its author rewords it.
 - An acronym has up to 16 characters, with two capitals, or a capital and a digit. It may have &, /, - or . in it, but no mark straight after one of those, and no Thai mark.
 - Case, dots and a plural s don't tell acronyms apart, so PoC, P.O.C. and POCs are one. After a small letter, as in MScs, an s is a plural only in a memo, and only if the dictionary has just the word without it. "it" and "It" are never IT, but a shouted "DO IT NOW" has IT in it.
+- A subscript digit counts as that digit, in a memo, a search and saved letters, so CO₂ and CO2 are one acronym. A superscript is a footnote's mark, so PO² is PO.
 - Two meanings are the same if their words are, apart from case, spacing and hyphens. Their notes don't count.
 - In a memo or a meaning, a no-break hyphen is a hyphen, a curly apostrophe is an apostrophe, and it doesn't matter whether an accent was typed apart from its letter. A dash isn't a hyphen.
-- FY27 is looked up as FY, and HR/IT as HR and IT, unless the dictionary has the whole thing. An & never parts two acronyms, so HR&IT is one, and a row of lone letters such as A/B/C is one too.
+- FY27 is looked up as FY, and HR/IT as HR and IT, unless the dictionary has the whole thing. A subscript number is never taken off, so PM₁₀ isn't PM. An & never parts two acronyms, so HR&IT is one, and a row of lone letters such as A/B/C is one too.
 - A word that isn't in the dictionary is listed as unexplained only if it has at most 8 characters, at least two capitals, no more small letters than capitals, and isn't a commonly shouted word such as URGENT.
 - Longer letters after a number, as in "3 PMs", "3 PM&R" or "3 P.M.O.", are an acronym and not a time. In "SOC-2 PM" the PM is taken for a time, but SOC-2 is still read whole.
 - An @ makes an email address if a letter or a digit that isn't Thai comes just before it, or if it's between other text and a dotted name. So @HR and cc:@HR hold an acronym, and PM@5 doesn't.

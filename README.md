@@ -134,7 +134,7 @@ These proofs take three things on trust, which are only tested: finding a memo's
 **Checked on every change, but not proved:** a new meaning's letters are an acronym, and a department isn't given a meaning that it already has among those that are approved or waiting. Twins that an earlier release saved stay until an editor retires one, and a memo shows them once.
 
 **Only tested:**
-- That a saved acronym is found beside others, in the plural, and however its hyphens and accents were typed.
+- That a saved acronym is found beside others, in the plural, and however its hyphens, accents and subscripts were typed.
 - That times and addresses are left alone, that the acronyms beside them are found, and that a no-break space changes nothing. These are tried on generated emails.
 - That an emoji, Thai or a stray mark changes nothing after it. Each one in Unicode's tables is tried.
 - Everything that a screen shows. The letters in the notes are measured in Chromium.

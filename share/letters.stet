@@ -1,17 +1,19 @@
 // What counts as an acronym, and when two spellings are the same one.
 import unicode
-import ./typography { is_emoji_part, is_mark, plain }
+import ./typography { is_emoji_part, is_mark, is_subscript, plain, with_plain_digits }
 
 pub const max_letters = 16
 
 pub type Letters = Text
   where is_acronym(it.trim()), "Enter one acronym with its capitals, such as PO, P&L, SaaS or Q3."
 
+pub fn is_digit(c: Char) -> Bool { c.is_digit() or is_subscript(c) }
+
 // A script with no capitals can't spell an acronym, and may put no spaces around one.
 pub fn is_word_char(c: Char) -> Bool {
   if is_emoji_part(c) { return false }
   if is_mark(c) { return unicode.script(c) is not :thai }
-  unicode.is_upper(c) or unicode.is_lower(c) or c.is_digit()
+  unicode.is_upper(c) or unicode.is_lower(c) or is_digit(c)
 }
 
 pub fn is_joiner(c: Char) -> Bool { c is '&' | '/' | '-' | '.' }
@@ -28,7 +30,7 @@ pub fn count_chars(word: Str, matches: fn(Char) -> Bool) -> Int {
 // One capital isn't enough, or the first word of every sentence would do.
 pub fn is_acronym(word: Str) -> Bool {
   capitals = count_chars(word, unicode.is_upper)
-  has_digit = count_chars(word, c => c.is_digit()) > 0
+  has_digit = count_chars(word, is_digit) > 0
   word.char_count() <= max_letters
     and (capitals >= 2 or (capitals == 1 and has_digit))
     and is_joined_up(word.strip_suffix(".") else word)
@@ -49,9 +51,9 @@ fn is_joined_up(text: Str) -> Bool {
 // Takes the plural's s off "KPIs", but leaves "DevOps" and "POS" alone.
 pub fn singular(word: Str) -> Str {
   stem = word.strip_suffix("s") else return word
-  (_, capitals) = unicode.split_suffix_where(stem, c => unicode.is_upper(c) or c.is_digit())
+  (_, capitals) = unicode.split_suffix_where(stem, c => unicode.is_upper(c) or is_digit(c))
   if capitals.is_empty() { word } else { stem }
 }
 
 // Spellings that have the same key are the same acronym.
-pub fn key_of(word: Str) -> Text { unicode.upper(singular(plain(word).replace(".", ""))) }
+pub fn key_of(word: Str) -> Text { unicode.upper(singular(with_plain_digits(plain(word)).replace(".", ""))) }

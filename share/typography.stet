@@ -17,3 +17,17 @@ pub fn is_mark(c: Char) -> Bool { unicode.mark_category(c) is not none }
 pub fn is_emoji_part(c: Char) -> Bool {
   c is 'ℹ' | 'Ⓜ' | '🅰' | '🅱' | '🅾' | '🅿' | '\u{fe0e}' | '\u{fe0f}' | '\u{20e3}'
 }
+
+pub fn is_subscript(c: Char) -> Bool { c is '₀'..='₉' }
+
+// Writes CO₂ as CO2. A superscript stays, since it's likelier to be a footnote's mark.
+pub fn with_plain_digits(text: Str) -> Text {
+  if text.is_ascii() { return text }
+
+  var written = ""
+  for c in text.chars {
+    if is_subscript(c) { written.add("{Int(c) - Int(Char('₀'))}") } else { written.push_char(c) }
+  }
+
+  written
+}

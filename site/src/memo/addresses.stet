@@ -1,7 +1,7 @@
 // Spelling out part of a link or an email address would break it.
 import unicode
 import /share/letters { is_word_char }
-import /share/typography { is_hyphen, is_mark, plain }
+import /share/typography { is_hyphen, is_mark, is_subscript, plain }
 import ./spans { Span, blank_out, first_char_is, last_char_is, runs_in }
 
 // Blanks out each address, from its start to the next white space, < or >.
@@ -29,7 +29,7 @@ fn link_start(text: Str) -> Int? {
   for (at, c) in unicode.char_indices(text) {
     is_link = match c {
       ':' => text[at..].starts_with("://")
-      '.' => ends_with_www(text[..at]) and first_char_is(text[at + 1..], unicode.is_word_char)
+      '.' => ends_with_www(text[..at]) and first_char_is(text[at + 1..], is_alphanumeric)
       '/' => ends_with_dotted_name(text[..at])
       else => false
     }
@@ -48,8 +48,11 @@ fn ends_with_www(text: Str) -> Bool {
 fn ends_with_dotted_name(text: Str) -> Bool {
   (earlier, last_part) = unicode.split_suffix_where(text, c => unicode.is_lower(c) or is_mark(c))
   stem = earlier.strip_suffix(".") else return false
-  plain(last_part).char_count() >= 2 and last_char_is(stem, unicode.is_word_char)
+  plain(last_part).char_count() >= 2 and last_char_is(stem, is_alphanumeric)
 }
+
+// An address may be in any script, unlike an acronym.
+fn is_alphanumeric(c: Char) -> Bool { unicode.is_word_char(c) or is_subscript(c) }
 
 fn is_name_char(c: Char) -> Bool {
   is_word_char(c) or is_hyphen(c) or c is '.' | '_' | '+' | '&'
@@ -75,7 +78,7 @@ fn email_start(text: Str) -> Int? {
 fn is_handle(before: Str, after: Str) -> Bool {
   (name, _) = unicode.split_prefix_where(after, is_name_char)
   has_mailbox =
-    last_char_is(before, c => unicode.is_word_char(c) and unicode.script(c) is not :thai)
+    last_char_is(before, c => is_alphanumeric(c) and unicode.script(c) is not :thai)
   not has_mailbox and not name.trim_suffix(".").has('.')
 }
 

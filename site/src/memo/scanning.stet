@@ -104,7 +104,8 @@ fn guess(chunk: Str, word: Span, known: Set<Text>) -> Mention? {
   Mention { start: word.start, end: word.end, letters: stem }
 }
 
-// Takes the year off "FY27" and the serial number off "PO10442". One digit, as in "EC2", stays.
+// Takes the year off "FY27" and the serial number off "PO10442". One digit, as in "EC2", stays,
+// and so does a subscript, as in "PM₁₀".
 fn without_number(word: Str) -> Str {
   (stem, number) = unicode.split_suffix_where(word, c => c.is_digit())
   if number.size >= 2 { stem } else { word }

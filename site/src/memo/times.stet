@@ -1,12 +1,13 @@
 // "By 5 PM" has nothing to do with a project manager.
 import unicode
-import /share/letters { is_word_char }
+import /share/letters { is_digit, is_word_char }
+import /share/typography { with_plain_digits }
 import ./spans { Span, blank_out, first_char_is, last_char_is, runs_in }
 
 // Blanks out the AM or PM of each time. Its digits stay, since they may end an acronym like SOC-2.
 pub fn without_times(text: Str) -> Text {
   var endings = List<Span>()
-  for number in runs_in(text, c => c.is_digit()) {
+  for number in runs_in(text, is_digit) {
     (gap, rest) = unicode.split_prefix_where(text[number.end..], is_space_within_line)
     size = am_or_pm_size(rest) else continue
     if ends_with_clock_reading(text[..number.end]) {
@@ -37,9 +38,10 @@ fn am_or_pm_size(text: Str) -> Int? {
 
 // The whole number has to be one, so "17:05" doesn't pass for five o'clock, nor "Q1" for one.
 fn ends_with_clock_reading(text: Str, fields_after_hour: Int = 2) -> Bool {
-  (before, digits) = unicode.split_suffix_where(text, c => c.is_digit())
+  (before, number) = unicode.split_suffix_where(text, is_digit)
+  digits = with_plain_digits(number)
   earlier = before.strip_suffix(":") else before.strip_suffix(".") else before
-  if last_char_is(earlier, c => c.is_digit()) {
+  if last_char_is(earlier, is_digit) {
     return digits.size == 2
       and fields_after_hour > 0
       and ends_with_clock_reading(earlier, fields_after_hour - 1)
