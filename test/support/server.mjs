@@ -5,8 +5,9 @@ import { once } from "node:events"
 import { mkdtempSync, rmSync } from "node:fs"
 import { setTimeout as sleep } from "node:timers/promises"
 
-const site = `http://127.0.0.1:${process.env.PORT}`
-const email = "admin@example.com", password = "a-long-password"
+export const site = `http://127.0.0.1:${process.env.PORT}`
+export const password = "a-long-password"
+const email = "admin@example.com"
 
 // Returns a function that calls an export, and keeps its own session.
 function newClient() {
