@@ -1,6 +1,6 @@
 #!/usr/bin/env node
-// With thousands of meanings for the same letters, Chromium opens the Read screen within five
-// seconds, and explains a memo within ten.
+// However ten thousand meanings are spread among letters and departments, Chromium opens the Read
+// screen within five seconds, and explains a memo within ten.
 import assert from "node:assert"
 import { skipWithoutChromium, withTab } from "./support/browser.mjs"
 import { password, site, withServer } from "./support/server.mjs"
@@ -46,9 +46,12 @@ async function annReads(sheets, memo, source) {
       })
 
       console.log(`opened in ${openingMs} ms, and explained in ${explainingMs} ms`)
+
+      // The page may write to the clipboard, but not read it.
+      await run(() => { navigator.clipboard.writeText = async text => { window.copied = text } })
       await drawnWithin(10_000, ".toast", () => click("Copy"))
-      shown = await run(async () => ({
-        copied: await navigator.clipboard.readText(),
+      shown = await run(() => ({
+        copied: window.copied,
         warnings: [...document.querySelectorAll(".margin .clashing em")].map(it => it.textContent),
       }))
     })
@@ -65,3 +68,24 @@ assert.deepEqual(await annReads({ Finance: asFin(ledger), Sales: asFin(targets) 
   copied: `Ask FIN [either ${ledger.join(" or ")}].`,
   warnings: [targets.join(" or ")],
 })
+
+// Each spread has 10,000 meanings. The departments agree on them all, or on none.
+for (const [letterCount, departmentCount] of [[1, 2], [1, 100], [50, 2], [5000, 2]]) {
+  const letters = numbered(letterCount, n => `F${n}X`), each = 10_000 / letterCount / departmentCount
+  const names = ["Sales", ...numbered(departmentCount - 1, n => `Team ${n}`)]
+  for (const [doAgree, source] of [[true, "Team 0"], [false, "Team 0"], [false, "I’m not sure"]]) {
+    const meanings = (name, short) => numbered(each, n => `Item ${n} of ${short} in ${doAgree ? "common" : name}`)
+    const rows = name => letters.flatMap(short => meanings(name, short).map(it => `${short},${it}`))
+    const writers = source == "Team 0" ? [source] : names, used = letters.slice(0, 50)
+    const spelledOut = short => {
+      const all = writers.flatMap(name => meanings(name, short))
+      return `${short} [${all.length > 1 ? "either " : ""}${all.join(" or ")}]`
+    }
+
+    console.log(`${letterCount} letters, ${departmentCount} departments, agreeing: ${doAgree}, from ${source}`)
+    assert.deepEqual(await annReads(Object.fromEntries(names.map(it => [it, rows(it)])), used.join(" "), source), {
+      copied: used.map(spelledOut).join(" "),
+      warnings: doAgree || source != "Team 0" ? [] : used.map(short => meanings("Sales", short).join(" or ")),
+    })
+  }
+}

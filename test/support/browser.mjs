@@ -58,7 +58,6 @@ export async function withTab(steps) {
   }
 
   try {
-    await send("Browser.grantPermissions", { permissions: ["clipboardReadWrite", "clipboardSanitizedWrite"] })
     const { targetId } = await send("Target.createTarget", { url: "about:blank" })
     sessionId = (await send("Target.attachToTarget", { targetId, flatten: true })).sessionId
     await send("Emulation.setFocusEmulationEnabled", { enabled: true })
