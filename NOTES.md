@@ -27,13 +27,14 @@
 ### A memo
 - A pasted memo is never saved or shown to anyone else.
 - No number of waiting suggestions keeps anyone from reading a memo, or from opening the Dictionary screen.
+- The Read screen opens, and explains a memo, in a few seconds at most, however the meanings are spread among letters and departments.
 - Each acronym is spelled out at its first appearance, and only there. None of the memo's own text is lost or changed, its spaces included.
 - Nothing inside a time, a link or an email address is spelled out, warned about, listed or counted as a first appearance. README.md says what counts as one.
 - Changing an ordinary space to a no-break one never changes which acronyms are found.
 - An emoji just before an acronym never changes what it's taken to mean. An acronym, a time or an address reads the same after any emoji as after 👉, and after any Thai.
 - Only approved meanings are used.
 - The meaning of the department that wrote the memo comes before the company-wide one, and another department's is never put in its mouth.
-- When two meanings are equally entitled to apply, both are shown and neither is chosen.
+- When two meanings are equally entitled to apply, both are shown and neither is chosen, however many there are.
 - A reader who has chosen a department is warned whenever it would take the letters to mean something that isn't shown. A department with no meaning of its own uses the company-wide one. A tie that includes the reader's own meaning needs no warning.
 - An acronym that has no meaning to apply is listed as unexplained. Other departments' meanings are only hints beside it.
 - Beside an unexplained acronym, a suggestion is said to be waiting exactly when approving one would explain it in that memo. For a department's memo that's one for that department or a company-wide one, for a company-wide memo only a company-wide one, and with "I'm not sure" any. The owner has accepted two limits to this, which README.md gives: in a flood of about two million suggestions, and where two overlap in a memo.
@@ -78,6 +79,7 @@
 - An old suggestion with no letter or digit can't be approved, so beside a memo it isn't said to be waiting until it's reworded.
 - The Read screen doesn't wait to hear which suggestions are waiting. Until it has, the note on an unexplained acronym says that they haven't loaded.
 - If the reader isn't sure where a memo came from, every approved meaning is equally entitled. A company-wide memo gets only company-wide meanings.
+- Before a memo is pasted, the Read screen names up to five of an acronym's meanings, and counts the rest.
 - In the notes beside a memo, letters of up to eight characters stay on one line, on a phone too. If they leave too little room, their note goes below them.
 - A memo lasts while its tab moves between screens, and is gone after a reload or a sign-out.
 - A row of a sheet gets the first outcome that fits: a problem, already there, turned down before, will be approved, or will wait. Only the last two are saved, as ordinary meanings in the importer's name.

@@ -147,6 +147,7 @@ These proofs take three things on trust, which are only tested: finding a memo's
 - That no flood changes what the Read and Dictionary screens wait for. The built server is tried with 120,000 of the largest suggestions, and slow/floods.mjs spreads them in other ways.
 - That the server starts on an earlier release's data, which is in test/old_data, and keeps its empty meanings, and its letters that would now be refused.
 - Size. The page and the built server are each tried with 5,000 meanings, and the server's queries are timed and their replies measured with 10,000 of the largest meanings, up to half of them approved. The page is also tried with a memo of a hundred pages, and with 3,000 appearances of a tie of fifty meanings. Both are tried with importing 5,000 and deciding them together, and the server's steps are timed, with 2 MB of the most awkward text too. Both are also tried with an undo of 5,000 by someone who has 10,000. In Chromium, by hand, each step of that import, approval and undo took under a second.
+- That large ties don't freeze the Read screen. It's timed in Chromium with 10,000 meanings, spread in several ways among letters and departments, and every meaning and warning is read back.
 
 The page uses Stet's look, data table, dialogs, toasts, tabs, menus, tooltips, MultiSelect and file button. A department is chosen with a plain select and not the combobox, since the list is short. The queue has ticks of its own and isn't a data table, so that it keeps its cards, with their history and their rivals. A sheet isn't put in the queue of uploads, since it's only read for a preview.
 

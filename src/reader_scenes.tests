@@ -304,6 +304,17 @@ test "before anything is pasted, the letters with the most meanings are shown" {
   })
 }
 
+test "before anything is pasted, five of an acronym's meanings are named, and the rest counted" {
+  play(() => {
+    (firm, (count, rest)) = (Company(), each((5, ""), (6, " and 1 more"), (8, " and 3 more")))
+    for n in 1..=count { _ = suggested(firm.fay, "FIN", "Item {n}", firm.finance) }
+    _ = suggested(firm.sam, "FIN", "ITEM-1", firm.sales)
+    named = "Item 1 Finance Sales Item 2 Finance Item 3 Finance Item 4 Finance Item 5 Finance"
+    expect firm.ann.open_tab("/").texts(css(".false-friend")) == ["FIN {named}{rest}"]
+    expect reading(firm.ann, "FIN", "Finance").count(css(".margin .tied p")) == count
+  })
+}
+
 test "a meaning that two departments share is shown once, with its note" {
   play(() => {
     firm = Company()

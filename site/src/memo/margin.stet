@@ -3,7 +3,7 @@ import icons { Icon }
 import /share/letters { key_of }
 import /share/meanings { Meaning, Scope }
 import ../suggest_dialog
-import ./resolving { Finding, are_alike, without_repeats }
+import ./resolving { Finding, Sense, senses_of }
 
 // `awaited` has the keys of the acronyms that a waiting suggestion would explain, and `writer` is
 // where the memo came from. Each is none if it isn't known.
@@ -61,11 +61,12 @@ view Warning(finding: Finding, own_name: Str) {
   </p>
 }
 
-pub view Meanings(all: [Meaning]) {
-  for meaning in without_repeats(all) {
-    sharers = all.filter(other => are_alike(other, meaning))
+view Meanings(all: [Meaning]) { <Senses senses={senses_of(all)}/> }
+
+pub view Senses(senses: [Sense]) {
+  for sharers in senses key sharers[0].id {
     <p>
-      "{meaning.expansion} "
+      "{sharers[0].expansion} "
       <span class="badges">
         for sharer in sharers { <span class="badge">{sharer.used_by}</span> }
       </span>

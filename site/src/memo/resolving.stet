@@ -45,8 +45,8 @@ pub fn clashes(all: [Meaning], origin: Origin, own: Scope) -> List<Meaning> {
   // Nobody is warned about their own department's memo.
   claim if origin == :from(own) { result.is_empty() }
 
-  meant = entitled(all, origin)
-  entitled(all, :from(own)).filter(meaning => not meant.any(other => are_alike(other, meaning)))
+  meant = Set.of(entitled(all, origin).map(meaning => meaning_key(meaning.expansion)))
+  entitled(all, :from(own)).filter(meaning => not meant.has(meaning_key(meaning.expansion)))
 }
 
 // Keeps one of each meaning that several departments share.
@@ -78,8 +78,14 @@ pub fn without_repeats(all: [Meaning]) -> List<Meaning> {
   different
 }
 
-pub fn are_alike(a: Meaning, b: Meaning) -> Bool {
-  meaning_key(a.expansion) == meaning_key(b.expansion)
+// One meaning, as each department that shares it has it.
+pub type Sense = List<Meaning>
+
+// They're in the order in which they first appear.
+pub fn senses_of(all: [Meaning]) -> List<Sense> {
+  var senses = Map<Text, Sense>()
+  for meaning in all { senses.get_or_insert(meaning_key(meaning.expansion), []).push(meaning) }
+  senses.values()
 }
 
 // All that a reader is told about one acronym. `hints` has other departments' meanings, if none
