@@ -2,8 +2,9 @@
 import csv
 import test_tabs { BrowserTab, css }
 import server/scenarios
+import ../share/meanings { Wording }
 import ../share/sheet
-import ./company { Company }
+import ./company { Company, newest }
 import ./dictionary
 import ./importing { import_sheet, sheet_of }
 import ./main { play }
@@ -36,5 +37,43 @@ test "the form shows a line break as a space, and keeps it if only the note is c
     tab.click("Save")
     expect copy_of(reading(firm.ann, "The T&E claim", "Finance"))
       == "The T&E [Travel and entertainment costs] claim"
+  })
+}
+
+// Each kind of line break, and other text that a field might not give back.
+const gaps: [(Str, Str)] = [
+  ("\n", " "), ("\r", " "), ("\r\n", " "), ("\u{b}", " "), ("\u{c}", " "), ("\u{85}", " "),
+  ("\u{2028}", " "), ("\u{2029}", " "), ("\n\n", "  "), ("\t", "\t"), ("\u{a0}", "\u{a0}"),
+  ("  ", "  "), ("\u{200b}", "\u{200b}"), ("\u{301}", "\u{301}"),
+]
+
+test "the form saves what it showed and what was typed, and leaves a field that wasn't touched" (
+  picks: [u8; 3],
+  changes_words: Bool,
+  changes_note: Bool,
+) {
+  play(() => {
+    chosen = picks.map(pick => gaps[pick % gaps.size])
+    saved = "word" + chosen.map(gap => "{gap.0}word").join("")
+    shown = "word" + chosen.map(gap => "{gap.1}word").join("")
+    firm = Company()
+    import_sheet(firm.fay, sheet_of(["T&E,\"{saved}\",,\"{saved}\""]), firm.finance)
+    tab = firm.fay.open_tab("/dictionary/T&E")
+    reword(tab)
+    expect tab.value("Stands for") == shown
+
+    if changes_words {
+      tab.focus("Stands for")
+      tab.press("end")
+      tab.press("s")
+    }
+
+    if changes_note { tab.type("Note (optional)", "A note") }
+    tab.click("Save")
+    expect tab.count(css("dialog")) == 0
+    expect newest(firm.fay).entry.wording == Wording {
+      expansion: if changes_words { "{shown}s" } else { saved },
+      note: if changes_note { "A note" } else { saved },
+    }
   })
 }
