@@ -61,6 +61,7 @@
 - An editor can't change her own department, unless she's an admin and uses the People screen. She stops being an editor if her account is disabled, and can't be made one until it's enabled.
 - An editor's queue names up to three meanings that a suggestion would tie with, and three that it would come before, and counts the rest. The acronym's own page has them all.
 - Turning a meaning down takes a reason. Its editor can later approve it after all, or delete it.
+- The form for rewording shows a line break in a meaning as a space. The break is kept unless the meaning's words are changed, so changing only the note leaves it exactly as it was.
 - A declined or retired meaning doesn't count as a duplicate, so it can be suggested afresh. The old one then can't come back beside the new.
 - Every member can see waiting and retired meanings. A declined one is seen only by its author and its editors, and anyone else who acts on it is told that it has been removed. It goes back to waiting if its author rewords it.
 - An acronym has up to 16 characters, with two capitals, or a capital and a digit. It may have &, /, - or . in it, but no mark straight after one of those, and no Thai mark.

@@ -1,7 +1,8 @@
 // Rewording a meaning that has a line break, which only a sheet can give it.
+import calls { Edit }
 import csv
 import test_tabs { BrowserTab, css }
-import server/scenarios
+import server/scenarios { becomes_true }
 import ../share/meanings { Wording }
 import ../share/sheet
 import ./company { Company, newest }
@@ -9,6 +10,7 @@ import ./dictionary
 import ./importing { import_sheet, sheet_of }
 import ./main { play }
 import ./reader_scenes { copy_of, reading }
+import ./suggestions
 
 with scenarios, test_tabs
 
@@ -75,5 +77,42 @@ test "the form saves what it showed and what was typed, and leaves a field that 
       expansion: if changes_words { "{shown}s" } else { saved },
       note: if changes_note { "A note" } else { saved },
     }
+  })
+}
+
+test "a slip that's put right leaves the line break, and a refusal is shown at the field" {
+  play(() => {
+    firm = Company()
+    tab = after_import(firm, "Travel and\nentertainment")
+    reword(tab)
+    tab.type("Stands for", "x".repeat(121))
+    tab.click("Save")
+    expect tab.is_visible("Say what it stands for, in up to 120 characters.")
+    expect tab.is_focused("Stands for")
+
+    tab.type("Stands for", "Travel and entertainment")
+    tab.click("Save")
+    expect tab.count(css("dialog")) == 0
+    expect newest(firm.fay).entry.wording.expansion == "Travel and\nentertainment"
+  })
+}
+
+test "someone else's new words come into an open form, and outlast a change to its note" {
+  play(() => {
+    firm = Company()
+    tab = after_import(firm, "Travel and\nentertainment")
+    reword(tab)
+    tab.type("Note (optional)", "Claimed monthly")
+
+    entry = newest(firm.fay).entry
+    change = Edit.of(entry.wording, Wording { expansion: "Travel and\nexpenses" })
+    _ = firm.fay.send(Server.suggestions.reword(entry.id, change))
+    expect becomes_true(5s, () => tab.value("Stands for") == "Travel and expenses")
+
+    // The first press is stopped, to point out the change.
+    tab.click("Save")
+    tab.click("Save")
+    expect newest(firm.fay).entry.wording
+      == Wording { expansion: "Travel and\nexpenses", note: "Claimed monthly" }
   })
 }
