@@ -67,6 +67,7 @@
 - An acronym has up to 16 characters, with two capitals, or a capital and a digit. It may have &, /, - or . in it, but no mark straight after one of those, and no Thai mark.
 - Case, dots and a plural s don't tell acronyms apart, so PoC, P.O.C. and POCs are one. After a small letter, as in MScs, an s is a plural only in a memo, and only if the dictionary has just the word without it. "it" and "It" are never IT, but a shouted "DO IT NOW" has IT in it.
 - A subscript digit counts as that digit, in a memo, a search and saved letters, so CO₂ and CO2 are one acronym. A superscript is a footnote's mark, so PO² is PO.
+- The dictionary's search finds any part of a row, and also a whole acronym with other dots or a plural s, in any case. So "pos" finds both POS and PO, but "POS" doesn't find PO.
 - Two meanings are the same if their words are, apart from case, spacing and hyphens. Their notes don't count.
 - In a memo or a meaning, a no-break hyphen is a hyphen, a curly apostrophe is an apostrophe, and it doesn't matter whether an accent was typed apart from its letter. A dash isn't a hyphen.
 - FY27 is looked up as FY, and HR/IT as HR and IT, unless the dictionary has the whole thing. A subscript number is never taken off, so PM₁₀ isn't PM. An & never parts two acronyms, so HR&IT is one, and a row of lone letters such as A/B/C is one too.

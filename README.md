@@ -139,6 +139,7 @@ These proofs take three things on trust, which are only tested: finding a memo's
 - That an emoji, Thai or a stray mark changes nothing after it. Each one in Unicode's tables is tried.
 - Everything that a screen shows. The letters in the notes are measured in Chromium.
 - That the page doesn't keep a memo through a reload, a closed tab or a sign-out, that an explained memo has no links, and that "Explain" passes just the letters to a form that stores nothing.
+- That a search finds an acronym however it's spelled, and that rewording saves just what the form showed. Both are tried on generated text.
 - That a download has no formula and reads back the same, which is tried on generated text.
 - That nothing an importer is sent shows that someone else's suggestion was declined.
 - That suggesting, approving, turning down, rewording, removing, importing, undoing and deciding together do what was asked. Generated steps are compared with a plain list, in src/model.tests.

@@ -1,5 +1,4 @@
 // What some letters stand for, and who uses them that way.
-import fields
 import unicode
 import ./typography { plain }
 
@@ -49,8 +48,6 @@ pub data Meaning {
   scope: Scope,
   used_by: Text,
 }
-
-pub Meaning is fields.Fields
 
 // Expansions that have the same key are the same meaning. It ignores case, spacing and hyphens.
 pub fn meaning_key(expansion: Str) -> Text {

@@ -3,6 +3,7 @@ import extra/data_table { DataTable, Query }
 import ../../share/sheet
 import ../../src/dictionary
 import ../../src/listing { Listed }
+import ./dictionary_rows
 import ./entry_card { EntryCard }
 import ./shell { Shell }
 import ./suggest_dialog
@@ -24,12 +25,14 @@ view DictionaryScreen(
   }
 
   live columns = [
-    data_table.column("letters", "Letters", cell_class: "card-top"),
+    data_table.column("letters", "Letters", cell_class: "card-top", also_shows: ["also_found_by"]),
     data_table.column("expansion", "Meaning", cell_class: "wrap", also_shows: ["note"]),
     data_table.column("used_by", "Department", filter: true),
   ]
+  live other_spellings = dictionary_rows.other_spellings(@glossary.meanings, @search)
+  live rows = dictionary_rows.rows_of(@glossary.meanings, @other_spellings)
   live table = data_table.table(
-    @glossary.meanings,
+    @rows,
     meaning => meaning.id,
     @columns,
     @query,
@@ -64,7 +67,7 @@ view DictionaryScreen(
         "expansion" => <div class="with-note">
           {meaning.expansion} <small class="muted">{meaning.note}</small>
         </div>
-        else => <span class="badge" class.primary={meaning.scope is :company}>
+        else => <span class="badge" class.primary={meaning.is_company_wide}>
           {meaning.used_by}
         </span>
       }
