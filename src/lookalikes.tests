@@ -150,3 +150,17 @@ test "letters can be saved with a subscript, and are the same as with the digit"
     expect firm.ann.open_tab("/dictionary/SO2").texts(css(".entry h3")) == ["SO₂ Sulphur dioxide"]
   })
 }
+
+// ## Contractions
+
+test "a shouted contraction is no acronym, but a possessive still is" {
+  play(() => {
+    tab = ann_reads("DON'T wait, and DON’T call. We CAN'T. Ask the DON.")
+    expect copy_of(tab)
+      == "DON'T wait, and DON’T call. We CAN'T. Ask the DON [Director of nursing]."
+    expect headings(tab) == ["Spelled out 1"]
+
+    tab.type("Memo", "The DON's PO")
+    expect copy_of(tab) == "The DON's [Director of nursing] PO [Purchase order]"
+  })
+}
