@@ -54,6 +54,22 @@ test "an unknown word has up to eight characters, and no more small letters than
   expect found("EBITDARM EBITDARMS E.B.I.T.D.A.R.M. SaaS XyzZy") == "EBITDARM E.B.I.T.D.A.R.M. SaaS"
 }
 
+test "a word that ends in N'T is ordinary text, whatever the dictionary has" (picks: [u8; 5]) {
+  stem = ["DON", "CAN", "WON", "ISN", "SHOULDN", "DoN", "ÉN", "B2N"][picks[0] % 8]
+  ending = ["'", "’"][picks[1] % 2] + ["T", "T", "t", "Ts", "TS"][picks[2] % 5]
+  gaps = [" ", "/", "-", ".", "&", ",", "'", "’", "—", "⚠\u{fe0f}"]
+  memo = "PO{gaps[picks[3] % 10]}{stem}{ending}{gaps[picks[4] % 10]}IT"
+  saved: List<Text> = ["PO", "IT", stem, "PO-{stem}", "PO/{stem}", "T-IT", "TS"]
+  expect keys_found(memo, saved) == ["PO", "IT"] and keys_found(memo, []) == ["PO", "IT"]
+
+  // No other apostrophe hides an acronym.
+  for after in ["'s", "’S", "'", "'Tis", " 'T"] {
+    expect keys_found("'{stem}{after}", saved) == [key_of(stem)]
+  }
+
+  expect keys_found("PO'T", saved) == ["PO"]
+}
+
 test "a time of day isn't an acronym" {
   expect found("by 5 PM, 9:30 A.M. or 11AM") == ""
   expect found("the PM, 2 PMs, the Q1 PM and the 2027 PM") == "PM PMs PM PM"
