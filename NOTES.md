@@ -72,6 +72,7 @@
 - In a memo or a meaning, a no-break hyphen is a hyphen, a curly apostrophe is an apostrophe, and it doesn't matter whether an accent was typed apart from its letter. A dash isn't a hyphen.
 - FY27 is looked up as FY, and HR/IT as HR and IT, unless the dictionary has the whole thing. A subscript number is never taken off, so PM₁₀ isn't PM. An & never parts two acronyms, so HR&IT is one, and a row of lone letters such as A/B/C is one too.
 - A word that isn't in the dictionary is listed as unexplained only if it has at most 8 characters, at least two capitals, no more small letters than capitals, and isn't a commonly shouted word such as URGENT.
+- A word that ends in N'T, with either apostrophe and in any case, is ordinary text, and so is its plural, such as DON'Ts. Other shouted contractions, such as WE'RE, are read as separate words.
 - Longer letters after a number, as in "3 PMs", "3 PM&R" or "3 P.M.O.", are an acronym and not a time. In "SOC-2 PM" the PM is taken for a time, but SOC-2 is still read whole.
 - An @ makes an email address if a letter or a digit that isn't Thai comes just before it, or if it's between other text and a dotted name. So @HR and cc:@HR hold an acronym, and PM@5 doesn't.
 - ℹ, Ⓜ, 🅰, 🅱, 🅾, 🅿 and a keycap such as 1️⃣ are emoji, and not letters or digits. Thai can still be a link's name, as in ที่.com/HR.

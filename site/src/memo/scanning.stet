@@ -48,10 +48,18 @@ fn mentions_in_chunk(chunk: Str, known: Set<Text>) -> List<Mention> {
 // that the D and the P of "R&D/P&L" no longer stand alone when its slash is reached.
 fn words_in(chunk: Str, known: Set<Text>) -> List<Span> {
   var words = runs_in(chunk, is_word_char)
+  words = merged(words, (left, right) => is_contraction(chunk[left.start..right.end]))
+  words.retain(word => not is_contraction(chunk[word.start..word.end]))
   words = merged(words, (left, right) => chunk[left.end..right.start] == "&")
   words = merged(words, (left, right) => is_pair(chunk[left.start..right.end], '.'))
   words = with_compounds(chunk, words, known)
   merged(words, (left, right) => is_pair(chunk[left.start..right.end], '/'))
+}
+
+// A shouted "DON'T", or a list of "DON'Ts", has nothing to do with a director of nursing.
+fn is_contraction(word: Str) -> Bool {
+  text = plain(word).upper_ascii()
+  text.ends_with("N'T") or text.ends_with("N'TS")
 }
 
 fn is_pair(text: Str, joiner: u8) -> Bool { text.has(joiner) and plain(text).char_count() == 3 }
