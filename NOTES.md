@@ -1,7 +1,7 @@
 # Notes
 
 ## Open questions
-- **Should an undo also remove meanings that someone else has approved?** The ticket has it take back all that the import added, but nobody except its editor may remove an approved meaning, and its author can withdraw one only until it's approved. Those rules are kept. So an approved or retired meaning stays unless the importer is its editor when she undoes, and she's told how many stay.
+None.
 
 ## Rules that must always hold
 ### Who may see and do what
@@ -49,6 +49,7 @@
 
 ### Undoing an import
 - Undoing an import never touches a meaning that the import didn't add.
+- An undo leaves what only an editor may remove. So an approved or retired meaning stays unless the importer is its editor when she undoes, and she's told how many stay.
 - Nobody can undo someone else's import.
 - Only a person's latest import that saved something can be undone, in one step, and only once. If she has imported another sheet since she was asked to confirm, nothing is removed.
 
@@ -71,7 +72,7 @@
 - Two meanings are the same if their words are, apart from case, spacing and hyphens. Their notes don't count.
 - In a memo or a meaning, a no-break hyphen is a hyphen, a curly apostrophe is an apostrophe, and it doesn't matter whether an accent was typed apart from its letter. A dash isn't a hyphen.
 - FY27 is looked up as FY, and HR/IT as HR and IT, unless the dictionary has the whole thing. A subscript number is never taken off, so PM₁₀ isn't PM. An & never parts two acronyms, so HR&IT is one, and a row of lone letters such as A/B/C is one too.
-- A word that isn't in the dictionary is listed as unexplained only if it has at most 8 characters, at least two capitals, no more small letters than capitals, and isn't a commonly shouted word such as URGENT.
+- A word that isn't in the dictionary is listed as unexplained only if it has at most 8 characters, at least two capitals, no more small letters than capitals, and isn't a commonly shouted word such as URGENT. Dots only join lone letters, so an unknown Ph.D. isn't listed.
 - A word that ends in N'T, with either apostrophe and in any case, is ordinary text, and so is its plural, such as DON'Ts. Other shouted contractions, such as WE'RE, are read as separate words.
 - Longer letters after a number, as in "3 PMs", "3 PM&R" or "3 P.M.O.", are an acronym and not a time. In "SOC-2 PM" the PM is taken for a time, but SOC-2 is still read whole.
 - An @ makes an email address if a letter or a digit that isn't Thai comes just before it, or if it's between other text and a dotted name. So @HR and cc:@HR hold an acronym, and PM@5 doesn't.
@@ -79,6 +80,7 @@
 - A dot after dotted letters stays with them, ahead of their meaning. That suits U.S., but also happens to an ASP.NET that ends a sentence.
 - An acronym is spelled out even if the memo's author has already done so.
 - A suggestion for FY27, CI/CD or MSc counts as waiting beside the FY, CI or MScs that it would explain, if it covers every appearance.
+- An old suggestion whose letters would now be refused can still be approved or reworded, and explains nothing.
 - An old suggestion with no letter or digit can't be approved, so beside a memo it isn't said to be waiting until it's reworded.
 - The Read screen doesn't wait to hear which suggestions are waiting. Until it has, the note on an unexplained acronym says that they haven't loaded.
 - If the reader isn't sure where a memo came from, every approved meaning is equally entitled. A company-wide memo gets only company-wide meanings.

@@ -10,7 +10,7 @@ The page downloads the whole approved dictionary and explains the memo in the br
 
 Open http://127.0.0.1:8081 and sign in. Add the departments, and then choose "Appoint editors". Mail, such as an invitation or a code to join, is printed in the terminal. This and `stet test` need Node 22.15 or later, and the tests of layout need Chromium.
 
-To read the code, start with src/state.stet, which has the data and its rules, src/access.stet, which says who may do what, site/src/memo/, which explains a memo, and src/import_plan.stet, which judges a sheet's rows. NOTES.md has the rules and the open questions.
+To read the code, start with src/state.stet, which has the data and its rules, src/access.stet, which says who may do what, site/src/memo/, which explains a memo, and src/import_plan.stet, which judges a sheet's rows. NOTES.md has the rules.
 
 ## Importing a spreadsheet
 
@@ -73,6 +73,10 @@ The notes beside a memo take longer to say what's waiting in a flood. With the l
 
 ## Other limits
 
+- An unexplained `Ph.D.` isn't listed, though `PhD` and `M.B.A.` are. Once it's in the dictionary, it's spelled out.
+- One department's `HR/IT` hides HR and IT in the others' memos, where they're written that way. It's then listed as unexplained, with that department's meaning as a hint.
+- Two ditto marks can hide a sheet's rows. A lone `"` begins a quoted cell, and the next one ends it, so the rows between them become part of that cell, and the preview doesn't say so.
+- About 60,000 of the largest approved meanings are too many to send to readers, who each download the whole dictionary.
 - A meaning needs a letter or a decimal digit, as Unicode counts them. So ½ or Ⅳ alone is refused, and the few invisible characters that it counts as letters, such as the Hangul filler U+3164, are accepted.
 - In the review queue and in your own suggestions, the cards after the first hundred are drawn only near the window, so a phone's Find doesn't see them all.
 - A memo with 20,000 acronyms may be slow to draw. Only its reader's tab waits.

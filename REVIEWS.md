@@ -1,5 +1,7 @@
 # Reviews
 
+The owner has settled the questions below as the app works today. The bugs have been fixed, apart from the unexplained `Ph.D.`, which README.md gives as a limit.
+
 ## 2027-01-08, at f0e5cae
 
 I read the code, and tried the built server by its calls and in Chromium.
