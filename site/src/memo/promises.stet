@@ -91,7 +91,11 @@ proof fn resolved_by_the_rule(
   claim warns_rightly(finding, key, all, own)
 
   entitled_by_the_rule(group, key, all, origin)
-  if own is some(scope) { entitled_by_the_rule(group, key, all, :from(scope)) }
+  if own is some(scope) {
+    entitled_by_the_rule(group, key, all, :from(scope))
+    prove every meaning in finding.clashes { is_entitled(meaning, key, all, :from(scope)) }
+    prove warns_rightly(finding, key, all, some(scope))
+  }
 }
 
 proof fn has_first_appearance(pieces: [Piece], key: Text) {
