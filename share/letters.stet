@@ -56,4 +56,6 @@ pub fn singular(word: Str) -> Str {
 }
 
 // Spellings that have the same key are the same acronym.
-pub fn key_of(word: Str) -> Text { unicode.upper(singular(with_plain_digits(plain(word)).replace(".", ""))) }
+pub fn key_of(word: Str) -> Text {
+  unicode.upper(singular(with_plain_digits(plain(word)).replace(".", "")))
+}

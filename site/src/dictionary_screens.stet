@@ -67,9 +67,7 @@ view DictionaryScreen(
         "expansion" => <div class="with-note">
           {meaning.expansion} <small class="muted">{meaning.note}</small>
         </div>
-        else => <span class="badge" class.primary={meaning.is_company_wide}>
-          {meaning.used_by}
-        </span>
+        else => <span class="badge" class.primary={meaning.is_company_wide}>{meaning.used_by}</span>
       }
     }
   </DataTable>

@@ -77,8 +77,7 @@ fn email_start(text: Str) -> Int? {
 // Whether the @ between these only calls on someone, as in "cc:@HR". Thai puts no space before one.
 fn is_handle(before: Str, after: Str) -> Bool {
   (name, _) = unicode.split_prefix_where(after, is_name_char)
-  has_mailbox =
-    last_char_is(before, c => is_alphanumeric(c) and unicode.script(c) is not :thai)
+  has_mailbox = last_char_is(before, c => is_alphanumeric(c) and unicode.script(c) is not :thai)
   not has_mailbox and not name.trim_suffix(".").has('.')
 }
 

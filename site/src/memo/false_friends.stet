@@ -30,7 +30,9 @@ pub view FalseFriends(index: Index) {
       <li class="card stack tight false-friend">
         <a class="letters" href="/dictionary/{friend.letters}">{friend.letters}</a>
         <Senses senses={friend.named}/>
-        if friend.unnamed > 0 { <p class="muted">"and {friend.unnamed.with_commas()} more"</p> }
+        if friend.unnamed > 0 {
+          <p class="muted">"and {friend.unnamed.with_commas()} more"</p>
+        }
       </li>
     }
   </ul>

@@ -1,4 +1,5 @@
-// An emoji such as ⚠️ ends in a mark, and so do words in many scripts. It's no accent on what follows.
+// An emoji such as ⚠️ ends in a mark, and so do words in many scripts. It's no accent on what
+// follows.
 import unicode
 import /share/letters { is_word_char }
 import /share/typography { is_emoji_part, is_mark }
@@ -25,8 +26,8 @@ pub fn without_stray_marks(text: Str) -> Text {
   cleaned
 }
 
-// A row of * is read as 👉 is. But a link's name may be in any script, so a mark on a letter is read
-// as more of that word.
+// A row of * is read as 👉 is. But a link's name may be in any script, so a mark on a letter is
+// read as more of that word.
 fn stand_in(c: Char, base: Char) -> Text {
   if unicode.is_word_char(base) and base.utf8_size() == c.utf8_size() { return "{base}" }
   "*".repeat(c.utf8_size())

@@ -84,7 +84,10 @@ pub type Sense = List<Meaning>
 // They're in the order in which they first appear.
 pub fn senses_of(all: [Meaning]) -> List<Sense> {
   var senses = Map<Text, Sense>()
-  for meaning in all { senses.get_or_insert(meaning_key(meaning.expansion), []).push(meaning) }
+  for meaning in all {
+    senses.get_or_insert(meaning_key(meaning.expansion), []).push(meaning)
+  }
+
   senses.values()
 }
 
