@@ -27,7 +27,7 @@ None.
 ### A memo
 - A pasted memo is never saved or shown to anyone else.
 - No number of waiting suggestions keeps anyone from reading a memo, or from opening the Dictionary screen.
-- The Read screen opens, and explains a memo, in a few seconds at most, however the meanings are spread among letters and departments.
+- Opening the Read screen, and explaining a short memo, each take a few seconds at most, however the meanings are spread among letters and departments.
 - Each acronym is spelled out at its first appearance, and only there. None of the memo's own text is lost or changed, its spaces included.
 - Nothing inside a time, a link or an email address is spelled out, warned about, listed or counted as a first appearance. README.md says what counts as one.
 - Changing an ordinary space to a no-break one never changes which acronyms are found.
@@ -68,7 +68,7 @@ None.
 - An acronym has up to 16 characters, with two capitals, or a capital and a digit. It may have &, /, - or . in it, but no mark straight after one of those, and no Thai mark.
 - Case, dots and a plural s don't tell acronyms apart, so PoC, P.O.C. and POCs are one. After a small letter, as in MScs, an s is a plural only in a memo, and only if the dictionary has just the word without it. "it" and "It" are never IT, but a shouted "DO IT NOW" has IT in it.
 - A subscript digit counts as that digit, in a memo, a search and saved letters, so CO₂ and CO2 are one acronym. A superscript is a footnote's mark, so PO² is PO.
-- The dictionary's search finds any part of a row, and also a whole acronym with other dots or a plural s, in any case. So "pos" finds both POS and PO, but "POS" doesn't find PO.
+- The dictionary's search finds any part of a row, and also a whole acronym with other dots or a plural's small s, even in small letters. So "pos" finds both POS and PO, but "POS" doesn't find PO.
 - Two meanings are the same if their words are, apart from case, spacing and hyphens. Their notes don't count.
 - In a memo or a meaning, a no-break hyphen is a hyphen, a curly apostrophe is an apostrophe, and it doesn't matter whether an accent was typed apart from its letter. A dash isn't a hyphen.
 - FY27 is looked up as FY, and HR/IT as HR and IT, unless the dictionary has the whole thing. A subscript number is never taken off, so PM₁₀ isn't PM. An & never parts two acronyms, so HR&IT is one, and a row of lone letters such as A/B/C is one too.

@@ -29,7 +29,8 @@ fn stocked_company() -> Company {
 
 // Returns the meanings that are found, in alphabetical order.
 fn search(tab: BrowserTab, typed: Str) -> List<Text> {
-  tab.type(css("input[type=search]"), typed)
+  tab.type(css("input[type=search]"), "")
+  tab.paste(css("input[type=search]"), typed)
   test_tabs.wait(1s)
   tab.texts(css("tbody .with-note")).sorted()
 }
