@@ -68,6 +68,30 @@ test "the preview shows and counts each outcome, can be narrowed, and saves noth
   })
 }
 
+test "a row with no department is for the importer's own, or company-wide if she has none" {
+  play(() => {
+    firm = Company()
+    (importer, outcome) =
+      each((firm.ann, "Sales Will wait"), (firm.admin, "Company-wide Will be approved"))
+    tab = importer.open_tab("/import")
+    tab.paste(cells_field, "Letters,Meaning\nGL,General ledger")
+    tab.click("Preview")
+    expect rows_in(tab) == ["2 GL General ledger {outcome}"]
+  })
+}
+
+test "a row with a subscript repeats, or ties with, a meaning that has the digit" {
+  play(() => {
+    firm = Company()
+    _ = suggested(firm.fay, "CO2", "Carbon dioxide", firm.finance)
+    tab = previewing(firm.fay, "Letters,Meaning\nCO₂,carbon-dioxide\nCO₂,Second change order")
+    expect rows_in(tab) == [
+      "2 CO₂ carbon-dioxide Finance Already there",
+      "3 CO₂ Second change order Finance Will be approved It will tie with another meaning.",
+    ]
+  })
+}
+
 test "a confirmed sheet explains memos, keeps its problems on screen, and isn't added twice" {
   play(() => {
     firm = company_with_po()

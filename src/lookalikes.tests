@@ -1,6 +1,6 @@
 // Text that looks like an acronym, or like part of one, and isn't.
 import test_tabs { BrowserTab, css }
-import server/scenarios
+import server/scenarios { wait }
 import ./company { Company, suggested }
 import ./dictionary
 import ./empty_meanings { returning }
@@ -162,5 +162,19 @@ test "a shouted contraction is no acronym, but a possessive still is" {
 
     tab.type("Memo", "The DON's PO")
     expect copy_of(tab) == "The DON's [Director of nursing] PO [Purchase order]"
+  })
+}
+
+test "a shouted WE'RE has WE in it, and Ph.D. is only found once it's in the dictionary" {
+  play(() => {
+    (firm, memo) = (Company(), "WE'RE hiring a Ph.D. with an M.B.A. DON'T wait.")
+    tab = reading(firm.ann, memo, "Finance")
+    expect copy_of(tab) == memo
+    expect tab.texts(css(".margin .unexplained strong")) == ["WE", "M.B.A"]
+
+    _ = suggested(firm.fay, "Ph.D.", "Doctorate", firm.finance)
+    wait(5s)
+    expect copy_of(tab) == "WE'RE hiring a Ph.D. [Doctorate] with an M.B.A. DON'T wait."
+    expect tab.texts(css(".margin .unexplained strong")) == ["WE", "M.B.A"]
   })
 }

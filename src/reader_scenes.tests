@@ -1,11 +1,12 @@
 // A reader pastes a memo into the real page.
-import calls { Seen }
+import calls { Edit, Seen }
 import test_server
 import test_tabs { BrowserTab, css }
 import server/scenarios { TestClient, becomes_true, checkpoint, count_writes_containing, wait }
 import ../share/meanings { Wording }
 import ./account { joined, sign_in_by_form }
 import ./company { Company, newest, suggested }
+import ./departments
 import ./main { play }
 import ./people
 import ./review
@@ -235,6 +236,21 @@ test "a newcomer gets warnings once she says which department she's in" {
   })
 }
 
+test "an open memo's warning follows the name of the reader's department" {
+  play(() => {
+    firm = Company()
+    _ = suggested(firm.fay, "PO", "Purchase order", firm.finance)
+    _ = suggested(firm.sam, "PO", "Product owner", firm.sales)
+    tab = reading(firm.ann, "Send the PO.", "Finance")
+    expect tab.texts(css(".margin .clashing h2")) == ["Different in Sales 1"]
+
+    _ = firm.admin.send(Server.departments.rename(firm.sales, Edit.of("Sales", "Commercial")))
+    expect becomes_true(5s, () => tab.is_visible("Different in Commercial 1"))
+    expect tab.texts(css(".margin .clashing li"))
+      == ["PO Commercial uses it for Product owner, but here it’s Purchase order."]
+  })
+}
+
 test "a reader explains a gap for the memo's department, and only its letters are saved" {
   play(() => {
     ann = Company().ann
@@ -304,6 +320,19 @@ test "before anything is pasted, the letters with the most meanings are shown" {
   })
 }
 
+test "before anything is pasted, six acronyms are shown, and equals go by their letters" {
+  play(() => {
+    firm = Company()
+    for letters in ["FF", "EE", "DD", "ZZ", "CC", "BB", "AA"] {
+      for n in 1..=2 { _ = suggested(firm.fay, letters, "Item {n}", firm.finance) }
+    }
+
+    _ = suggested(firm.fay, "ZZ", "Item 3", firm.finance)
+    expect firm.ann.open_tab("/").texts(css(".false-friend a"))
+      == ["ZZ", "AA", "BB", "CC", "DD", "EE"]
+  })
+}
+
 test "before anything is pasted, five of an acronym's meanings are named, and the rest counted" {
   play(() => {
     (firm, (count, rest)) = (Company(), each((5, ""), (6, " and 1 more"), (8, " and 3 more")))
@@ -323,6 +352,20 @@ test "a meaning that two departments share is shown once, with its note" {
     _ = firm.sam.send(Server.suggestions.add("FY", wording, [firm.sales]))
     tab = reading(firm.ann, "FY27", "I’m not sure")
     expect tab.texts(css(".margin li")) == ["FY Financial year Finance Sales April to March."]
+  })
+}
+
+test "a shared meaning is one side of a tie, in its first wording, with each who uses it" {
+  play(() => {
+    firm = Company()
+    _ = suggested(firm.fay, "POS", "Point of sale", firm.finance)
+    _ = suggested(firm.sam, "POS", "point-of-sale", firm.sales)
+    _ = suggested(firm.admin, "POS", "Position", "company")
+    tab = reading(firm.ann, "The POS", "I’m not sure")
+    expect copy_of(tab) == "The POS [either Point of sale or Position]"
+    expect tab.texts(css(".margin h2")) == ["Could mean either 1"]
+    expect tab.texts(css(".margin .tied p"))
+      == ["Point of sale Finance Sales", "Position Company-wide"]
   })
 }
 

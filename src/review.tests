@@ -1,6 +1,6 @@
 import tasks
 import test_tabs { css, role }
-import server/scenarios { anonymous, becomes_true }
+import server/scenarios { anonymous, becomes_true, wait }
 import ./company { Company, hired, newest, suggested }
 import ./main { play }
 import ./people { Placement, id_of }
@@ -30,6 +30,21 @@ test "an editor sees only her own department's suggestions, and works through th
       5s,
       () => ann.texts(css(".entry .status")) == ["Declined", "Waiting", "Approved"],
     )
+  })
+}
+
+test "the latest twenty decisions are listed, newest first" with test_tabs {
+  play(() => {
+    firm = Company()
+    for n in 1..=21 {
+      entry = suggested(firm.ann, "GL", "Item {n}", firm.finance)
+      wait(1m)
+      firm.fay.send(Server.review.approve(Seen.of(entry)))
+    }
+
+    tab = firm.fay.open_tab("/review")
+    tab.click("Recently decided")
+    expect tab.texts(css(".entry h3")) == List.filled_by(20, i => "GL Item {21 - i}")
   })
 }
 

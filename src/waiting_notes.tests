@@ -4,7 +4,7 @@ import test_tabs { BrowserTab, css }
 import server/scenarios { becomes_true, wait }
 import ./company { Company, suggested }
 import ./main { play }
-import ./reader_scenes { choose, memo_in, reading }
+import ./reader_scenes { choose, copy_of, memo_in, reading }
 import ./review
 
 with scenarios, test_tabs
@@ -52,6 +52,16 @@ test "another department's meaning is a hint, and its suggestion isn't mentioned
 fn gaps_saying(tab: BrowserTab, text: Str) -> List<Text> {
   notes = tab.texts(css(".margin .unexplained li")).filter(note => note.contains(text))
   notes.map(note => Text(note.cut(' ').0))
+}
+
+test "a suggestion with a subscript is waiting beside its digit, and not beside the bare letters" {
+  play(() => {
+    (firm, memo) = (Company(), "⚠\u{fe0f}SO2 and SO")
+    _ = suggested(firm.ann, "SO₂", "Sulphur dioxide", firm.finance)
+    tab = reading(firm.ann, memo, "Finance")
+    expect copy_of(tab) == memo
+    expect gaps_saying(tab, waiting) == ["SO2"] and gaps_saying(tab, nobody) == ["SO"]
+  })
 }
 
 // This has no rule of its own. It approves the suggestion, and sees which acronyms that explains.
