@@ -1,5 +1,6 @@
 // What some letters stand for, and who uses them that way.
 import unicode
+import ./characters { is_meaningful }
 import ./typography { plain }
 
 pub type Scope = company | department(id: Text)
@@ -25,7 +26,7 @@ pub type Expansion = Text
 // This isn't part of `Expansion`, since earlier releases saved meanings that fail it.
 pub fn says_something(expansion: Str) -> Bool {
   for c in expansion.chars {
-    if unicode.is_letter(c) or unicode.is_digit(c) { return true }
+    if is_meaningful(c) { return true }
   }
 
   false

@@ -3,7 +3,8 @@
 import fields
 import text_search
 import unicode
-import ../../share/letters { count_chars, is_digit, key_of }
+import ../../share/characters { is_digit_or_subscript }
+import ../../share/letters { count_chars, key_of }
 import ../../share/meanings { Meaning }
 import ../../share/typography { with_plain_digits }
 
@@ -32,7 +33,7 @@ pub fn rows_of(all: [Meaning], other_spellings: Map<Text, Text>) -> List<Row> {
 pub fn other_spellings(all: [Meaning], search: Str) -> Map<Text, Text> {
   var found = Map<Text, Text>()
   for word in unicode.words(search) {
-    (keys, has_digit) = (keys_meant_by(word), count_chars(word, is_digit) > 0)
+    (keys, has_digit) = (keys_meant_by(word), count_chars(word, is_digit_or_subscript) > 0)
     for meaning in all {
       is_respelled =
         keys.has(loose_key(meaning.letters)) and not text_search.contains(meaning.letters, word)

@@ -1,7 +1,7 @@
 // Spelling out part of a link or an email address would break it.
 import unicode
-import /share/letters { is_word_char }
-import /share/typography { is_hyphen, is_mark, is_subscript, plain }
+import /share/characters { can_end_mailbox, is_acronym_char, is_address_char, is_hyphen, is_mark }
+import /share/typography { plain }
 import ./spans { Span, blank_out, first_char_is, last_char_is, runs_in }
 
 // Blanks out each address, from its start to the next white space, < or >.
@@ -29,7 +29,7 @@ fn link_start(text: Str) -> Int? {
   for (at, c) in unicode.char_indices(text) {
     is_link = match c {
       ':' => text[at..].starts_with("://")
-      '.' => ends_with_www(text[..at]) and first_char_is(text[at + 1..], is_alphanumeric)
+      '.' => ends_with_www(text[..at]) and first_char_is(text[at + 1..], is_address_char)
       '/' => ends_with_dotted_name(text[..at])
       else => false
     }
@@ -40,22 +40,22 @@ fn link_start(text: Str) -> Int? {
   none
 }
 
+// "Awww" is another word, but Thai or Chinese may run straight into a "www".
 fn ends_with_www(text: Str) -> Bool {
-  unicode.split_suffix_where(text, is_word_char).1.equals_no_case_ascii("www")
+  unicode.split_suffix_where(text, is_acronym_char).1.equals_no_case_ascii("www")
 }
 
 // Its last part has to be two or more small letters, so "H.R./PO" is no link.
 fn ends_with_dotted_name(text: Str) -> Bool {
   (earlier, last_part) = unicode.split_suffix_where(text, c => unicode.is_lower(c) or is_mark(c))
   stem = earlier.strip_suffix(".") else return false
-  plain(last_part).char_count() >= 2 and last_char_is(stem, is_alphanumeric)
+  plain(last_part).char_count() >= 2 and last_char_is(stem, is_address_char)
 }
 
-// An address may be in any script, unlike an acronym.
-fn is_alphanumeric(c: Char) -> Bool { unicode.is_word_char(c) or is_subscript(c) }
-
+// Says how far a name reaches. It stops at a script with no capitals, which may be the prose
+// between an acronym and an address, as in "HR请看www.example.com".
 fn is_name_char(c: Char) -> Bool {
-  is_word_char(c) or is_hyphen(c) or c is '.' | '_' | '+' | '&'
+  is_acronym_char(c) or is_hyphen(c) or c is '.' | '_' | '+' | '&'
 }
 
 // Where the scheme or the dotted name at the end of the text begins. An ellipsis is no part of one.
@@ -74,11 +74,10 @@ fn email_start(text: Str) -> Int? {
   none
 }
 
-// Whether the @ between these only calls on someone, as in "cc:@HR". Thai puts no space before one.
+// Whether the @ between these only calls on someone, as in "cc:@HR".
 fn is_handle(before: Str, after: Str) -> Bool {
   (name, _) = unicode.split_prefix_where(after, is_name_char)
-  has_mailbox = last_char_is(before, c => is_alphanumeric(c) and unicode.script(c) is not :thai)
-  not has_mailbox and not name.trim_suffix(".").has('.')
+  not last_char_is(before, can_end_mailbox) and not name.trim_suffix(".").has('.')
 }
 
 // The position after the last ( or [ that's still open at the end of the text.

@@ -1,8 +1,7 @@
 // Finds the acronyms in a memo.
 import unicode
-import /share/letters {
-  count_chars, is_acronym, is_joiner, is_word_char, key_of, max_letters, singular,
-}
+import /share/characters { is_acronym_char, is_plain_digit }
+import /share/letters { count_chars, is_acronym, key_of, max_letters, singular }
 import /share/typography { plain }
 import ./addresses { without_addresses }
 import ./marks { without_stray_marks }
@@ -15,6 +14,9 @@ pub data Mention { start: Int, end: Int, letters: Text }
 
 // `known` has the keys that are in the dictionary.
 pub fn mentions_in(memo: Str, known: Set<Text>) -> List<Mention> {
+  // Each pass overwrites what isn't prose, byte for byte, so positions stay those of the memo.
+  // Marks go first, since the other two look at what comes just before an address or a time.
+  // Times go last, or blanking the PM of "example.com/5PM/HR" would cut that link in two.
   prose = without_times(without_addresses(without_stray_marks(memo)))
   var mentions = List<Mention>()
   for chunk in runs_in(prose, c => not c.is_space()) {
@@ -47,7 +49,7 @@ fn mentions_in_chunk(chunk: Str, known: Set<Text>) -> List<Mention> {
 // Splits at punctuation, but keeps "FP&A", "U.S" and "A/B" whole. The tightest bonds go first, so
 // that the D and the P of "R&D/P&L" no longer stand alone when its slash is reached.
 fn words_in(chunk: Str, known: Set<Text>) -> List<Span> {
-  var words = runs_in(chunk, is_word_char)
+  var words = runs_in(chunk, is_acronym_char)
   words = merged(words, (left, right) => is_contraction(chunk[left.start..right.end]))
   words.retain(word => not is_contraction(chunk[word.start..word.end]))
   words = merged(words, (left, right) => chunk[left.end..right.start] == "&")
@@ -115,7 +117,7 @@ fn guess(chunk: Str, word: Span, known: Set<Text>) -> Mention? {
 // Takes the year off "FY27" and the serial number off "PO10442". One digit, as in "EC2", stays,
 // and so does a subscript, as in "PM₁₀".
 fn without_number(word: Str) -> Str {
-  (stem, number) = unicode.split_suffix_where(word, c => c.is_digit())
+  (stem, number) = unicode.split_suffix_where(word, is_plain_digit)
   if number.size >= 2 { stem } else { word }
 }
 
@@ -141,7 +143,7 @@ fn ending_size(word: Str, rest: Str) -> Int {
   if word.has('.') and rest.starts_with(".") { return 1 }
   for possessive in ["'s", "’s"] {
     after = rest.strip_prefix(possessive) else continue
-    if unicode.split_prefix_where(after, is_word_char).0.is_empty() { return possessive.size }
+    if unicode.split_prefix_where(after, is_acronym_char).0.is_empty() { return possessive.size }
   }
 
   0

@@ -90,6 +90,11 @@ test "links and addresses are left alone" {
   expect found("MAILTO:HR.www.PO@example.com FP&A.example.com/HR") == ""
 }
 
+test "a time inside a link doesn't end it, and text with no spaces doesn't begin one early" {
+  expect found("example.com/5PM/HR") == ""
+  expect found("HR请看www.example.com/PO") == "HR"
+}
+
 test "a link is left alone, however its hyphens and accents were typed" {
   expect found(each("HR\u{2011}portal.example.com/forms", "example.que\u{301}bec/HR")) == ""
   expect found(unicode.nfd("SOCÉÉÉÉ\u{2010}ÉÉÉÉÉSOCSOC.ss/")) == ""
