@@ -1,4 +1,4 @@
-import sim
+import ./sample_text { all_emoji, all_with, with_some_lowered }
 
 test "acronyms come in many shapes" {
   expect is_acronym(
@@ -35,33 +35,6 @@ test "nothing else makes two acronyms the same" {
   }
 }
 
-// Every character beyond ASCII that Unicode gives this property.
-pub fn all_with(property: Str) -> List<Text> {
-  ranges = unicode.property_ranges(property) else panic("Unicode has no {property}")
-  var found = List<Text>()
-  for range in ranges.chunks(2) {
-    for code in max(range[0], 0x80)..=range[1] {
-      found.push("{Char.of(code) else panic("{code} is no character")}")
-    }
-  }
-
-  found
-}
-
-// Each emoji by itself and in both styles, the keycaps, and one of each other kind of sequence.
-pub fn all_emoji() -> List<Text> {
-  var all: List<Text> = [
-    "🇹🇭",
-    "👍🏽",
-    "🏃\u{200d}♀\u{fe0f}",
-    "🏴\u{e0067}\u{e0062}\u{e0077}\u{e006c}\u{e0073}\u{e007f}",
-  ]
-
-  for emoji in all_with("Emoji") { all.append([emoji, "{emoji}\u{fe0f}", "{emoji}\u{fe0e}"]) }
-  for c in "0123456789#*".chars { all.append(["{c}\u{fe0f}\u{20e3}", "{c}\u{20e3}"]) }
-  all
-}
-
 test "no acronym holds an emoji, or its invisible mark" {
   for emoji in all_emoji() + ["\u{fe0f}", "\u{fe0e}"] {
     for word in ["{emoji}PO", "P{emoji}O", "PO{emoji}"] { expect not is_acronym(word) }
@@ -74,21 +47,6 @@ test "an acronym's marks are on its letters" {
   }
 
   for letter in all_with("Uppercase_Letter") { expect is_acronym(unicode.nfd("{letter}{letter}")) }
-}
-
-// Writes some of the text's digits as subscripts.
-pub fn with_some_lowered(text: Str) -> Text {
-  lowered = ["₀", "₁", "₂", "₃", "₄", "₅", "₆", "₇", "₈", "₉"]
-  var written = ""
-  for c in text.chars {
-    if c.to_digit(10) is some(digit) and Sim.below(2) == 0 {
-      written.add(lowered[digit])
-    } else {
-      written.push_char(c)
-    }
-  }
-
-  written
 }
 
 test "a subscript is its digit in saved letters" (picks: [(u8, u8); 4]) {

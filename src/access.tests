@@ -2,16 +2,19 @@ import calls { Seen }
 import server/access_test { Customer }
 import server/scenarios { TestClient, anonymous }
 import server/two_worlds
-import ./account { joined, signed_in }
+import ./account
 import ./batches
-import ./importing { import_sheet }
+import ./departments { Department }
+import ./importing
 import ./listing { Shown }
 import ./main { play }
-import ./people { invited }
+import ./people
 import ./review
 import ./undoing { Offer, Tally }
-import ./company { Company, hired, newest, suggested, suggestion }
-import ./departments { Department }
+import ./support/accounts { invited, joined, signed_in }
+import ./support/company { Company, hired }
+import ./support/entries { newest, suggested, suggestion }
+import ./support/sheets { import_sheet }
 
 // This finds each export by itself, and fails if a member can use what isn't theirs.
 test "each route keeps users apart" with scenarios {

@@ -2,21 +2,17 @@
 import calls { Seen }
 import test_tabs { BrowserTab, css }
 import server/scenarios { anonymous, checkpoint, wait }
-import ./account { mailed_code, signed_in }
-import ./batches { all_waiting, anns, company_with_queue, reword_ar }
-import ./company { hired, suggested }
-import ./importing { import_sheet, saved_by, sheet_of }
 import ./main { play }
 import ./people
 import ./reset
 import ./suggestions
+import ./support/accounts { mailed_code, signed_in }
+import ./support/company { hired }
+import ./support/entries { saved_by, suggested }
+import ./support/queue { all_waiting, anns, company_with_queue, reword_ar, tick_from_menu }
+import ./support/sheets { import_sheet, sheet_of }
 
 with scenarios, test_tabs
-
-pub fn tick_from_menu(tab: BrowserTab, item: Str) {
-  tab.click("Tick")
-  tab.click(item)
-}
 
 fn tick(tab: BrowserTab, expansion: Str) { tab.click("Tick {expansion} for Finance") }
 fn queue_in(tab: BrowserTab) -> List<Text> { tab.texts(css(".entry h3")) }

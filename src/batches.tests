@@ -1,49 +1,16 @@
-import calls { Edit, ExportCall, Seen }
+import calls { ExportCall }
 import tasks
-import server/scenarios { TestClient, anonymous }
-import ../share/meanings { Wording }
-import ./company { Company, hired, newest, suggested }
-import ./importing { import_sheet, saved_by, sheet_of }
+import server/scenarios { anonymous }
 import ./main { play }
 import ./suggestions
+import ./support/company { hired }
+import ./support/entries { saved_by }
+import ./support/queue { all_waiting, anns, company_with_queue, faults_of, reword_ar }
 
 with scenarios
 
-// Ann has GL, AR and QB waiting for Finance, and AE for Sales.
-pub fn company_with_queue() -> Company {
-  firm = Company()
-  rows: List<Text> = [
-    "GL,General ledger",
-    "AR,Annual report",
-    "QB,Quarterly bonus",
-    "AE,Account executive,Sales",
-  ]
-  import_sheet(firm.ann, sheet_of(rows), firm.finance)
-  firm
-}
-
-pub const all_waiting: List<Text> = [
-  "GL Finance waiting", "AR Finance waiting", "QB Finance waiting", "AE Sales waiting",
-]
-
-pub fn anns(firm: Company, letters: [Str]) -> List<Shown> {
-  own = firm.ann.send(Server.suggestions.mine()).reversed().map(it => it.entry)
-  own.filter(it => letters.has(it.letters))
-}
-
-pub fn reword_ar(firm: Company) {
-  entry = copy anns(firm, ["AR"])[0]
-  change = Edit.of(entry.wording, Wording { expansion: "Accounts receivable" })
-  _ = firm.ann.send(Server.suggestions.reword(entry.id, change))
-}
-
 fn each_decision(ticked: List<Shown>) -> ExportCall<()> {
   each(Server.batches.approve(ticked), Server.batches.decline(ticked, "No."))
-}
-
-pub fn faults_of(editor: TestClient, call: ExportCall<()>) -> List<Text> {
-  editor.send(call) catch refusal { return (refusal.others else []).map(it => it.message) }
-  panic("it wasn't refused")
 }
 
 test "just those that were ticked are decided, in the editor's name" {

@@ -3,14 +3,16 @@ import calls { Seen }
 import tasks
 import test_tabs { BrowserTab, css }
 import server/scenarios { TestClient, anonymous, kill, start, wait }
-import ./company { Company, hired, newest, suggested, suggestion }
 import ./departments
 import ./dictionary
 import ./listing { Shown }
 import ./main { play }
-import ./people { Backlog, id_of, invited }
-import ./reader_scenes { memo_in, reading }
+import ./people { Backlog }
 import ./review
+import ./support/accounts { id_of, invited }
+import ./support/company { Company, hired }
+import ./support/entries { newest, suggested, suggestion }
+import ./support/reader { memo_in, reading }
 
 with scenarios
 

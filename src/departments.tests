@@ -1,9 +1,10 @@
 import test_tabs { css }
 import server/scenarios
-import ./account { joined, signed_in }
-import ./company { Company, suggested }
 import ./main { play }
 import ./review
+import ./support/accounts { joined, signed_in }
+import ./support/company { Company }
+import ./support/entries { suggested }
 
 with scenarios
 

@@ -1,9 +1,10 @@
 import calls { Seen }
-import test_tabs { css, role }
+import test_tabs { css }
 import server/scenarios { anonymous }
-import ./company { Company, suggested }
 import ./main { play }
 import ./review
+import ./support/company { Company }
+import ./support/entries { suggested }
 
 with scenarios
 

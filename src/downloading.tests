@@ -4,15 +4,17 @@ import csv
 import test_tabs { css }
 import server/scenarios
 import ../share/meanings { Wording }
-import ./company { Company, suggested }
 import ./departments
 import ./dictionary
-import ./account { signed_in }
-import ./people { Placement, id_of }
-import ./importing { import_sheet }
+import ./importing
 import ./main { play }
+import ./people { Placement }
 import ./review
 import ./suggestions
+import ./support/accounts { id_of, signed_in }
+import ./support/company { Company }
+import ./support/entries { suggested }
+import ./support/sheets { import_sheet }
 
 with scenarios, test_tabs
 

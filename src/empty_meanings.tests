@@ -1,19 +1,22 @@
 // A meaning has to say something.
-import test_tabs { css }
-import server/scenarios { TestClient, anonymous, becomes_true, checkpoint }
-import ./account { mailed_code, signed_in }
-import ./batches { faults_of }
-import ./company { Company, newest, suggested }
-import ./main { play, play_with }
-import ./reader_scenes { memo_in, reading }
-import ./reset
-import ./suggestions { fill_in }
+import test_tabs
+import server/scenarios { becomes_true }
 import ../share/meanings
-import ./review
 import ../share/sheet
+import ./account
+import ./batches
 import ./dictionary
-import ./importing { import_sheet, saved_by, two_rows }
-import ./undoing { undo_call }
+import ./importing
+import ./main { play, play_with }
+import ./review
+import ./suggestions
+import ./undoing
+import ./support/accounts { returning }
+import ./support/company { Company }
+import ./support/entries { fill_in, newest, saved_by, suggested }
+import ./support/queue { faults_of }
+import ./support/reader { memo_in, reading }
+import ./support/sheets { import_sheet, two_rows, undo_call }
 
 with scenarios
 
@@ -61,14 +64,6 @@ const old_state_1: [u8] = embed "../test/old_data/state.1"
 
 fn play_on_old_data(scene: fn()) {
   play_with([], files: [("data/state.0", old_state_0), ("data/state.1", old_state_1)], scene)
-}
-
-// A scene can't check a password that was saved outside it, so they choose a new one.
-pub fn returning(name: Str) -> TestClient {
-  since = checkpoint()
-  anonymous().send(Server.reset.send_link("{name}@example.com"))
-  anonymous().send(Server.reset.set_password(mailed_code(name, since), "a-password"))
-  signed_in(name)
 }
 
 test "an empty meaning that was approved stays until it's retired, and can't come back"

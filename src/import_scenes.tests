@@ -1,30 +1,15 @@
 // The import screen, against the real server.
-import test_tabs { BrowserTab, css, role }
-import server/scenarios { TestClient, kill, start, wait }
-import ./company { Company, suggested }
+import test_tabs { BrowserTab, css }
+import server/scenarios { kill, start, wait }
 import ./departments
-import ./importing { company_with_po, mixed_sheet, saved_by, two_rows, unseat_fay }
-import ./main { play }
-import ./reader_scenes { memo_in, reading }
 import ./dictionary
+import ./main { play }
+import ./support/company { Company, company_with_po, unseat_fay }
+import ./support/entries { saved_by, suggested }
+import ./support/reader { memo_in, reading }
+import ./support/sheets { cells_field, importing_for_finance, mixed_sheet, previewing, two_rows }
 
 with scenarios, test_tabs
-
-const cells_field = "Paste a spreadsheet’s cells"
-
-fn importing_for_finance(importer: TestClient) -> BrowserTab {
-  tab = importer.open_tab("/dictionary")
-  tab.click("Import")
-  tab.type("For rows that have no department", "Finance")
-  tab
-}
-
-pub fn previewing(importer: TestClient, text: Str) -> BrowserTab {
-  tab = importing_for_finance(importer)
-  tab.paste(cells_field, text)
-  tab.click("Preview")
-  tab
-}
 
 fn choose_file(tab: BrowserTab, bytes: [u8]) {
   tab.add_file("glossary.csv", "text/csv", bytes)

@@ -1,38 +1,14 @@
-import calls { Edit, ExportCall, Seen }
+import calls { Edit }
 import tasks
 import server/scenarios { TestClient, anonymous }
-import ./company { Company, hired, suggested }
 import ./departments { Department }
 import ./main { play }
-import ./people { Placement, id_of }
 import ./review
-import ./suggestions
+import ./support/company { Company, company_with_po, hired, unseat_fay }
+import ./support/entries { saved_by, suggested }
+import ./support/sheets { confirmation, import_sheet, mixed_sheet, sheet_of, two_rows }
 
 with scenarios
-
-// Finance has PO approved.
-pub fn company_with_po() -> Company {
-  firm = Company()
-  _ = suggested(firm.fay, "PO", "Purchase order", firm.finance)
-  firm
-}
-
-// Has a row of every kind but one that was turned down.
-pub const mixed_sheet = """
-  Department|Letters|Meaning|Owner
-  Finance|GL|General ledger|Fay
-  |P.O.|purchase-order|
-  |||
-  sales|AE|Account executive|
-  Company-wide|HR|Human resources|
-  Finance|GLs|general ledger|
-  Legal|NDA|Non-disclosure agreement|
-  Finance|Capex|Capital expenditure|
-  Finance|AR|???|
-  Finance|PO|Postal order|
-  """.replace("|", "\t")
-
-pub fn sheet_of(rows: [Text]) -> Text { "Letters,Meaning,Department,Note\n{rows.join("\n")}" }
 
 // Each row's number, and its problem or its outcome.
 fn outcomes(importer: TestClient, text: Str, scope_id: Str) -> List<Text> {
@@ -141,31 +117,6 @@ test "what was turned down counts only where the importer may see it" {
 }
 
 // ## Confirming
-
-// Previews the sheet, and returns the call that would confirm it.
-pub fn confirmation(importer: TestClient, text: Str, scope_id: Str) -> ExportCall<()> {
-  lines = importer.send(Server.importing.preview(text, scope_id)).lines
-  Server.importing.confirm(Seen.of(lines), scope_id)
-}
-
-pub fn import_sheet(importer: TestClient, text: Str, scope_id: Str) {
-  importer.send(confirmation(importer, text, scope_id))
-}
-
-// What's in this person's name, oldest first.
-pub fn saved_by(author: TestClient) -> List<Text> {
-  author.send(Server.suggestions.mine()).reversed().map(it => {
-    "{it.entry.letters} {it.used_by} {it.entry.status.name} {it.editor else ""}".trim()
-  })
-}
-
-pub fn unseat_fay(firm: Company) {
-  was = Placement { department_id: firm.finance, is_editor: true }
-  change = Edit.of(was, Placement { ..was, is_editor: false })
-  _ = firm.admin.send(Server.people.place(id_of(firm.admin, "Fay"), change))
-}
-
-pub const two_rows = sheet_of(["GL,General ledger", "AR,Annual report"])
 
 test "confirming saves ordinary meanings in the importer's name, and only once" {
   play(() => {

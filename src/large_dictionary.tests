@@ -3,16 +3,16 @@ import calls { Edit }
 import test_tabs { css }
 import server/scenarios { TestClient, becomes_true }
 import ../share/meanings { Wording }
-import ./account { signed_in }
-import ./company { suggestion }
 import ./departments
-import ./batch_scenes { tick_from_menu }
-import ./import_scenes { previewing }
-import ./importing { company_with_po, import_sheet, sheet_of }
 import ./main { play }
-import ./people { Placement, id_of }
-import ./reader_scenes { choose, copy_of, memo_in, reading }
+import ./people { Placement }
 import ./suggestions
+import ./support/accounts { id_of, signed_in }
+import ./support/company { company_with_po }
+import ./support/entries { suggestion }
+import ./support/queue { tick_from_menu }
+import ./support/reader { choose, copy_of, memo_in, reading }
+import ./support/sheets { import_sheet, previewing, sheet_of }
 
 with scenarios, test_tabs
 

@@ -1,13 +1,15 @@
 // Text that looks like an acronym, or like part of one, and isn't.
 import test_tabs { BrowserTab, css }
 import server/scenarios { wait }
-import ./company { Company, suggested }
 import ./dictionary
-import ./empty_meanings { returning }
-import ./importing { sheet_of }
+import ./importing
 import ./main { play, play_with }
-import ./reader_scenes { copy_of, reading }
-import ./suggestions { fill_in }
+import ./suggestions
+import ./support/accounts { returning }
+import ./support/company { Company }
+import ./support/entries { fill_in, suggested }
+import ./support/reader { copy_of, reading }
+import ./support/sheets { sheet_of }
 
 with scenarios, test_tabs
 

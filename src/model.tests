@@ -4,14 +4,16 @@ import calls { Edit, Seen }
 import server/scenarios { Reply, TestClient, kill, start }
 import ../share/meanings { Wording }
 import ./batches
-import ./company { Company, newest, suggestion }
 import ./dictionary
-import ./importing { sheet_of }
+import ./importing
 import ./listing { Shown }
 import ./main { play }
 import ./review
 import ./suggestions
 import ./undoing { Tally }
+import ./support/company { Company }
+import ./support/entries { newest, suggestion }
+import ./support/sheets { sheet_of }
 
 with scenarios
 

@@ -2,15 +2,17 @@
 import calls { Edit, Seen }
 import test_server
 import test_tabs { BrowserTab, css }
-import server/scenarios { TestClient, becomes_true, checkpoint, count_writes_containing, wait }
+import server/scenarios { becomes_true, checkpoint, count_writes_containing, wait }
 import ../share/meanings { Wording }
-import ./account { joined, sign_in_by_form }
-import ./company { Company, newest, suggested }
 import ./departments
 import ./main { play }
 import ./people
 import ./review
 import ./suggestions
+import ./support/accounts { id_of, joined, sign_in_by_form }
+import ./support/company { Company }
+import ./support/entries { newest, suggested }
+import ./support/reader { choose, copy_of, memo_in, reading }
 
 with scenarios, test_tabs
 
@@ -26,17 +28,6 @@ fn stocked_company() -> Company {
   _ = suggested(firm.ann, "GL", "General ledger", firm.finance)
   firm
 }
-
-pub fn reading(reader: TestClient, memo: Str, source: Str) -> BrowserTab {
-  tab = reader.open_tab("/")
-  tab.paste("Memo", memo)
-  choose(tab, source)
-  tab
-}
-
-pub fn choose(tab: BrowserTab, source: Str) { tab.click(css(".sources button", text: source)) }
-
-pub fn memo_in(tab: BrowserTab) -> Text { tab.texts(css(".memo-text")).join("") }
 
 test "a memo is explained by where it came from, and can be copied" {
   play(() => {
@@ -145,7 +136,7 @@ test "the next person at a browser doesn't find the memo" {
       tab.click("Account")
       tab.click("Sign out")
     } else {
-      firm.admin.send(Server.people.set_disabled(people.id_of(firm.admin, "Ann"), true))
+      firm.admin.send(Server.people.set_disabled(id_of(firm.admin, "Ann"), true))
       expect becomes_true(1m, () => tab.is_visible("Your session has ended."))
     }
 
@@ -420,11 +411,6 @@ fn reading_email(email: Str) -> BrowserTab {
   _ = suggested(firm.admin, "PM", "Project manager", "company")
   _ = suggested(firm.fay, "PO", "Purchase order", firm.finance)
   reading(firm.ann, email, "Finance")
-}
-
-pub fn copy_of(tab: BrowserTab) -> Text? {
-  tab.click("Copy")
-  tab.copied()
 }
 
 test "the times in an email are left alone" {

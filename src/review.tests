@@ -1,10 +1,12 @@
 import tasks
 import test_tabs { css, role }
 import server/scenarios { anonymous, becomes_true, wait }
-import ./company { Company, hired, newest, suggested }
-import ./main { play }
-import ./people { Placement, id_of }
 import ./dictionary
+import ./main { play }
+import ./people { Placement }
+import ./support/accounts { id_of }
+import ./support/company { Company, hired }
+import ./support/entries { newest, suggested }
 
 with scenarios
 

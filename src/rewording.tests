@@ -5,12 +5,13 @@ import test_tabs { BrowserTab, css }
 import server/scenarios { becomes_true }
 import ../share/meanings { Wording }
 import ../share/sheet
-import ./company { Company, newest }
 import ./dictionary
-import ./importing { import_sheet, sheet_of }
 import ./main { play }
-import ./reader_scenes { copy_of, reading }
 import ./suggestions
+import ./support/company { Company }
+import ./support/entries { newest }
+import ./support/reader { copy_of, reading }
+import ./support/sheets { import_sheet, sheet_of }
 
 with scenarios, test_tabs
 

@@ -3,10 +3,11 @@ import sim
 import test_tabs { BrowserTab, css }
 import unicode
 import server/scenarios
-import ../share/letters { with_some_lowered }
-import ./company { Company, suggested }
-import ./importing { import_sheet, sheet_of }
+import ../share/sample_text { with_some_lowered }
 import ./main { play }
+import ./support/company { Company }
+import ./support/entries { suggested }
+import ./support/sheets { import_sheet, sheet_of }
 
 with scenarios, test_tabs
 

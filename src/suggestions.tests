@@ -1,23 +1,12 @@
 import tasks
-import test_tabs { BrowserTab, css, role }
+import test_tabs { css, role }
 import server/scenarios { anonymous, kill, start, wait }
-import ./company { Company, newest, suggested, suggestion }
 import ./main { play }
 import ./review
+import ./support/company { Company }
+import ./support/entries { fill_in, newest, suggested, suggestion }
 
 with scenarios
-
-pub fn fill_in(tab: BrowserTab, letters: Str, expansion: Str, users: [Str]) {
-  tab.click("Suggest a meaning")
-  tab.type("Letters", letters)
-  tab.type("Stands for", expansion)
-  for name in users {
-    tab.type("Used by", name)
-    tab.click(role(:option, name))
-  }
-
-  tab.focus("Stands for")
-}
 
 test "a suggestion waits for each department, except one that its author edits" with test_tabs {
   play(() => {

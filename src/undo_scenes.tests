@@ -1,13 +1,12 @@
 // Undoing an import from its two screens, against the real server.
 import test_tabs { BrowserTab, css, open_tab }
 import server/scenarios { TestClient, becomes_true, kill, start, wait }
-import ./account { sign_in_by_form }
-import ./company { Company, hired }
-import ./import_scenes { previewing }
-import ./importing { company_with_po, import_sheet, saved_by, sheet_of, two_rows }
 import ./main { play }
-import ./reader_scenes { memo_in, reading }
-import ./undoing { approve_for_finance, sheet_with }
+import ./support/accounts { sign_in_by_form }
+import ./support/company { Company, company_with_po, hired }
+import ./support/entries { approve_for_finance, saved_by }
+import ./support/reader { memo_in, reading }
+import ./support/sheets { cells_field, import_sheet, previewing, sheet_of, sheet_with, two_rows }
 
 with scenarios, test_tabs
 
@@ -72,7 +71,7 @@ test "an editor's approved meanings go with no reason, and her sheet can be impo
     expect firm.sam.open_tab("/review").is_visible("Nothing is waiting for you.")
 
     tab.click("Import another sheet")
-    tab.paste("Paste a spreadsheet’s cells", text)
+    tab.paste(cells_field, text)
     tab.click("Preview")
     expect tab.texts(css("tbody .status"))
       == ["Will be approved", "Will be approved", "Already there", "Will wait"]

@@ -1,38 +1,21 @@
-import calls { Edit, ExportCall, Seen }
+import calls { Edit, Seen }
 import tasks
 import server/scenarios { TestClient, anonymous, kill, start }
 import ../share/meanings { Wording }
-import ./company { Company, hired, suggested }
-import ./importing { confirmation, import_sheet, saved_by, sheet_of, two_rows, unseat_fay }
+import ./importing
 import ./listing { Shown }
 import ./main { play }
-import ./people { Placement, id_of }
+import ./people { Placement }
 import ./review
 import ./suggestions
+import ./support/accounts { id_of }
+import ./support/company { Company, hired, unseat_fay }
+import ./support/entries { approve_for_finance, own, saved_by, suggested }
+import ./support/sheets { confirmation, import_sheet, offered, sheet_with, two_rows, undo_call }
 
 with scenarios
 
-pub fn sheet_with(letters: [Str]) -> Text { sheet_of(letters.map(it => "{it},Words for {it}")) }
-
-fn offered(importer: TestClient) -> Offer {
-  importer.send(Server.undoing.offer()) else panic("no undo is offered")
-}
-
 fn is_offered(importer: TestClient) -> Bool { importer.send(Server.undoing.offer()) is not none }
-
-// Asks for the offer, and returns the call that would confirm it.
-pub fn undo_call(importer: TestClient) -> ExportCall<Tally> {
-  Server.undoing.undo(offered(importer))
-}
-
-fn own(author: TestClient, letters: Str) -> Shown {
-  found = author.send(Server.suggestions.mine()).filter(it => it.entry.letters == letters)
-  copy found[0].entry
-}
-
-pub fn approve_for_finance(firm: Company, author: TestClient, letters: Str) {
-  firm.fay.send(Server.review.approve(Seen.of(own(author, letters))))
-}
 
 fn turn_down_for_finance(firm: Company, author: TestClient, letters: Str) {
   firm.fay.send(Server.review.turn_down(Seen.of(own(author, letters)), "No."))

@@ -2,10 +2,11 @@
 import calls { Seen }
 import test_tabs { BrowserTab, css }
 import server/scenarios { becomes_true, wait }
-import ./company { Company, suggested }
 import ./main { play }
-import ./reader_scenes { choose, copy_of, memo_in, reading }
 import ./review
+import ./support/company { Company }
+import ./support/entries { suggested }
+import ./support/reader { choose, copy_of, memo_in, reading }
 
 with scenarios, test_tabs
 

@@ -2,7 +2,7 @@
 // Each acronym that ought to be found is written «so».
 import sim
 import unicode
-import /share/letters { all_emoji, all_with }
+import /share/sample_text { all_emoji, all_with }
 import ./scanning { mentions_in }
 
 fn unmarked(text: Str) -> Text { text.replace("«", "").replace("»", "") }

@@ -1,5 +1,5 @@
 import sim
-import /share/letters { with_some_lowered }
+import /share/sample_text { with_some_lowered }
 
 fn known() -> Set<Text> {
   keys: List<Text> = ["PO", "IT", "CI", "CI/CD", "FP", "Q3", "FY", "DEVOPS", "NOTE", "SOC-2"]

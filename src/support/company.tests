@@ -1,12 +1,10 @@
 // A small company for scenes to start from.
-import calls { Edit, ExportCall }
+import calls { Edit }
 import server/scenarios { TestClient }
-import ../share/meanings { Wording }
-import ./account { signed_in }
-import ./departments
-import ./listing { Listed, Shown }
-import ./people { Placement, invited }
-import ./suggestions
+import ../departments
+import ../people { Placement }
+import ./accounts { id_of, invited, signed_in }
+import ./entries { suggested }
 
 // Fay edits Finance and Sam edits Sales, where Ann works. `finance` and `sales` are ids.
 pub data Company {
@@ -40,14 +38,15 @@ pub fn hired(
   client
 }
 
-pub fn suggestion(letters: Str, expansion: Str, scope_ids: List<Text>) -> ExportCall<List<Text>> {
-  Server.suggestions.add(letters, Wording { expansion }, scope_ids)
+pub fn unseat_fay(firm: Company) {
+  was = Placement { department_id: firm.finance, is_editor: true }
+  change = Edit.of(was, Placement { ..was, is_editor: false })
+  _ = firm.admin.send(Server.people.place(id_of(firm.admin, "Fay"), change))
 }
 
-// It's approved at once if its author is the scope's editor.
-pub fn suggested(author: TestClient, letters: Str, expansion: Str, scope_id: Str) -> Shown {
-  _ = author.send(suggestion(letters, expansion, [scope_id]))
-  newest(author).entry
+// Finance has PO approved.
+pub fn company_with_po() -> Company {
+  firm = Company()
+  _ = suggested(firm.fay, "PO", "Purchase order", firm.finance)
+  firm
 }
-
-pub fn newest(author: TestClient) -> Listed { copy author.send(Server.suggestions.mine())[0] }
