@@ -8,8 +8,8 @@ import ./reset
 import ./suggestions
 import ./support/accounts { mailed_code, signed_in }
 import ./support/company { hired }
-import ./support/entries { saved_by, suggested }
-import ./support/queue { all_waiting, anns, company_with_queue, reword_ar, tick_from_menu }
+import ./support/entries { own, rewording, saved_by, suggested }
+import ./support/queue { all_waiting, company_with_queue, tick_from_menu }
 import ./support/sheets { import_sheet, sheet_of }
 
 with scenarios, test_tabs
@@ -23,7 +23,7 @@ test "a batch is refused if one has changed, and leaves out one that came later"
     bo = hired(firm.admin, "Bo", firm.sales)
     tab = firm.fay.open_tab("/review")
     tick_from_menu(tab, "All from Ann (3)")
-    reword_ar(firm)
+    _ = firm.ann.send(rewording(own(firm.ann, "AR"), "Accounts receivable"))
     wait(5s)
     tab.click("Approve 3 ticked")
     expect tab.texts(css(".batch-refusal :is(strong, li)"))
@@ -47,8 +47,8 @@ test "a batch is refused if one has changed, and leaves out one that came later"
     tab.type("Reason", "Not ours")
     tab.click("Decline them")
     expect tab.is_visible("Nothing is waiting for you.")
-    for (author, own, other) in [(firm.ann, "QB", "TM"), (bo, "TM", "QB")] {
-      page = author.open_tab("/dictionary/{own}")
+    for (author, theirs, other) in [(firm.ann, "QB", "TM"), (bo, "TM", "QB")] {
+      page = author.open_tab("/dictionary/{theirs}")
       expect page.texts(css(".reason")) == ["Fay: “Not ours”"]
       page.visit("/dictionary/{other}")
       expect page.is_visible("Nobody has explained {other} yet.")
@@ -91,7 +91,7 @@ test "after a refusal she can tick the rest again, even if one has left the queu
     expect tab.is_visible("Approve General ledger for Finance")
     tick_from_menu(tab, "All (3)")
     expect not tab.is_visible("Approve General ledger for Finance")
-    firm.ann.send(Server.suggestions.remove(Seen.of(anns(firm, ["QB"])[0])))
+    firm.ann.send(Server.suggestions.remove(Seen.of(own(firm.ann, "QB"))))
     wait(5s)
     tab.click("Decline ticked")
     tab.type("Reason", "No.")
@@ -119,7 +119,7 @@ test "on a phone the buttons and a refusal stay in view, however far down she ha
     tab = firm.fay.open_tab("/review")
     tab.resize(320, 700)
     tick(tab, "Annual report")
-    reword_ar(firm)
+    _ = firm.ann.send(rewording(own(firm.ann, "AR"), "Accounts receivable"))
     tick(tab, "Meaning 8")
     wait(5s)
     tab.click("Approve 2 ticked")

@@ -1,5 +1,5 @@
 // Downloading the dictionary as a spreadsheet.
-import calls { Edit, Seen }
+import calls { Seen }
 import csv
 import test_tabs { css }
 import server/scenarios
@@ -8,11 +8,10 @@ import ./departments
 import ./dictionary
 import ./importing
 import ./main { play }
-import ./people { Placement }
 import ./review
 import ./suggestions
-import ./support/accounts { id_of, signed_in }
-import ./support/company { Company }
+import ./support/accounts { signed_in }
+import ./support/company { Company, seat }
 import ./support/entries { suggested }
 import ./support/sheets { import_sheet }
 
@@ -70,11 +69,7 @@ test "importing the download gives back the same meanings" {
   play(() => {
     admin = signed_in("admin")
     finance = admin.send(Server.departments.add("Finance"))
-    seat = Edit.of(
-      Placement { department_id: none, is_editor: false },
-      Placement { department_id: finance, is_editor: true },
-    )
-    _ = admin.send(Server.people.place(id_of(admin, "admin"), seat))
+    seat(admin, "admin", finance, is_editor: true)
     import_sheet(admin, text, finance)
     meanings = admin.send(Server.dictionary.glossary()).meanings
     expect meanings.map(it => "{it.letters}|{it.expansion}|{it.used_by}|{it.note}") == [

@@ -1,14 +1,12 @@
 // The real page, with a dictionary as large as a big company's.
-import calls { Edit }
 import test_tabs { css }
 import server/scenarios { TestClient, becomes_true }
 import ../share/meanings { Wording }
 import ./departments
 import ./main { play }
-import ./people { Placement }
 import ./suggestions
-import ./support/accounts { id_of, signed_in }
-import ./support/company { company_with_po }
+import ./support/accounts { signed_in }
+import ./support/company { company_with_po, seat }
 import ./support/entries { suggestion }
 import ./support/queue { tick_from_menu }
 import ./support/reader { choose, copy_of, memo_in, reading }
@@ -22,12 +20,9 @@ const team_count = 50
 // edits each team in turn, and is returned as a reader who belongs to the last.
 fn reader_in_large_company(others_each: Int) -> TestClient {
   admin = signed_in("admin")
-  admin_id = id_of(admin, "admin")
-  var seat = Placement { department_id: none, is_editor: false }
   for team in 0..team_count {
     id = admin.send(Server.departments.add("Team {team}"))
-    move = Edit.of(seat, Placement { department_id: id, is_editor: true })
-    seat = admin.send(Server.people.place(admin_id, move))
+    seat(admin, "admin", id, is_editor: true)
     _ = admin.send(suggestion("PM", "Manager of project {team}", [id]))
     for n in 0..others_each {
       wording = Wording { expansion: "Term {n} of team {team}", note: "A note. ".repeat(50) }

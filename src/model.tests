@@ -1,8 +1,7 @@
 // Plays generated steps on the real server and on a plain list, which is written from NOTES.md.
 // The proofs say what can't be saved. This says that each fair request does just what was asked.
-import calls { Edit, Seen }
+import calls { Seen }
 import server/scenarios { Reply, TestClient, kill, start }
-import ../share/meanings { Wording }
 import ./batches
 import ./dictionary
 import ./importing
@@ -12,7 +11,7 @@ import ./review
 import ./suggestions
 import ./undoing { Tally }
 import ./support/company { Company }
-import ./support/entries { newest, suggestion }
+import ./support/entries { newest, rewording, suggestion }
 import ./support/sheets { sheet_of }
 
 with scenarios
@@ -227,10 +226,7 @@ fn send(client: TestClient, entry: Shown, change: Change) -> Reply {
     :approve => client.post_call(Server.review.approve(Seen.of(entry)))
     :turn_down => client.post_call(Server.review.turn_down(Seen.of(entry), "No."))
     :remove => client.post_call(Server.suggestions.remove(Seen.of(entry)))
-    :reword(words) => {
-      rewording = Edit.of(entry.wording, Wording { expansion: words.text })
-      client.post_call(Server.suggestions.reword(entry.id, rewording))
-    }
+    :reword(words) => client.post_call(rewording(entry, words.text))
   }
 }
 

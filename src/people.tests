@@ -4,7 +4,7 @@ import ./departments
 import ./main { play }
 import ./reset
 import ./support/accounts { id_of, invited, mailed_code, signed_in }
-import ./support/company { Company }
+import ./support/company { Company, seat }
 
 test "an admin invites another, demotes them, and disables them" with scenarios, test_tabs {
   play(() => {
@@ -124,9 +124,7 @@ test "a withdrawn invitation ends its link, and frees its seat" with scenarios {
     legal = admin.send(Server.departments.add("Legal"))
     admin.send(Server.people.invite("Lee", "lee@example.com", :member))
     (id, code) = (id_of(admin, "Lee"), mailed_code("Lee", since))
-    nowhere = Placement { department_id: none, is_editor: false }
-    seat = Placement { department_id: legal, is_editor: true }
-    _ = admin.send(Server.people.place(id, Edit.of(nowhere, seat)))
+    seat(admin, "Lee", legal, is_editor: true)
 
     admin.send(Server.people.withdraw(id))
     expect anonymous().send(Server.reset.set_password(code, "a-password")) fails e

@@ -3,10 +3,10 @@ import test_tabs { css, role }
 import server/scenarios { anonymous, becomes_true, wait }
 import ./dictionary
 import ./main { play }
-import ./people { Placement }
+import ./people
 import ./support/accounts { id_of }
-import ./support/company { Company, hired }
-import ./support/entries { newest, suggested }
+import ./support/company { Company, hired, seat }
+import ./support/entries { newest, rewording, suggested }
 
 with scenarios
 
@@ -190,9 +190,7 @@ test "an approval that arrives after its editor has been moved is refused" with 
     tab.set_network(:late_request(2s))
     tab.click("Approve Purchase order for Finance")
 
-    was = Placement { department_id: firm.finance, is_editor: true }
-    move = calls.Edit.of(was, Placement { ..was, department_id: firm.sales })
-    _ = firm.admin.send(Server.people.place(id_of(firm.admin, "Fay"), move))
+    seat(firm.admin, "Fay", firm.sales, is_editor: true)
     expect becomes_true(5s, () => tab.is_visible("Only its own editor can decide."))
     expect newest(firm.ann).entry.status is :waiting
   })
@@ -209,11 +207,10 @@ test "an editor who has left can't use what she had open" {
       firm.admin.send(Server.people.set_disabled(id_of(firm.admin, "Fay"), true))
     }
 
-    rewording = calls.Edit.of(entry.wording, entry.wording)
     reply = match each("approve", "decline", "reword", "read") {
       "approve" => firm.fay.post_call(Server.review.approve(Seen.of(entry)))
       "decline" => firm.fay.post_call(Server.review.turn_down(Seen.of(entry), "No."))
-      "reword" => firm.fay.post_call(Server.suggestions.reword(entry.id, rewording))
+      "reword" => firm.fay.post_call(rewording(entry, "Purchase order"))
       else => firm.fay.post_call(Server.dictionary.look_up("PO"))
     }
 

@@ -1,5 +1,4 @@
 // Rewording a meaning that has a line break, which only a sheet can give it.
-import calls { Edit }
 import csv
 import test_tabs { BrowserTab, css }
 import server/scenarios { becomes_true }
@@ -7,9 +6,8 @@ import ../share/meanings { Wording }
 import ../share/sheet
 import ./dictionary
 import ./main { play }
-import ./suggestions
 import ./support/company { Company }
-import ./support/entries { newest }
+import ./support/entries { newest, rewording }
 import ./support/reader { copy_of, reading }
 import ./support/sheets { import_sheet, sheet_of }
 
@@ -21,20 +19,20 @@ fn after_import(firm: Company, expansion: Str) -> BrowserTab {
   firm.fay.open_tab("/dictionary/T&E")
 }
 
-fn reword(tab: BrowserTab) { tab.click(css(".entry button", text: "Reword")) }
+fn open_form(tab: BrowserTab) { tab.click(css(".entry button", text: "Reword")) }
 
 test "the form shows a line break as a space, and keeps it if only the note is changed" {
   play(() => {
     firm = Company()
     tab = after_import(firm, "Travel and\nentertainment")
-    reword(tab)
+    open_form(tab)
     tab.type("Note (optional)", "Claimed monthly")
     tab.click("Save")
     download = sheet.write(firm.fay.send(Server.dictionary.glossary()).meanings)
     expect csv.rows(download, ',')[1]
       == ["T&E", "Travel and\nentertainment", "Finance", "Claimed monthly"]
 
-    reword(tab)
+    open_form(tab)
     expect tab.value("Stands for") == "Travel and entertainment"
     tab.type("Stands for", "{tab.value("Stands for")} costs")
     tab.click("Save")
@@ -62,7 +60,7 @@ test "the form saves what it showed and what was typed, and leaves a field that 
     firm = Company()
     import_sheet(firm.fay, sheet_of(["T&E,\"{saved}\",,\"{saved}\""]), firm.finance)
     tab = firm.fay.open_tab("/dictionary/T&E")
-    reword(tab)
+    open_form(tab)
     expect tab.value("Stands for") == shown
 
     if changes_words {
@@ -85,7 +83,7 @@ test "a slip that's put right leaves the line break, and a refusal is shown at t
   play(() => {
     firm = Company()
     tab = after_import(firm, "Travel and\nentertainment")
-    reword(tab)
+    open_form(tab)
     tab.type("Stands for", "x".repeat(121))
     tab.click("Save")
     expect tab.is_visible("Say what it stands for, in up to 120 characters.")
@@ -102,12 +100,10 @@ test "someone else's new words come into an open form, and outlast a change to i
   play(() => {
     firm = Company()
     tab = after_import(firm, "Travel and\nentertainment")
-    reword(tab)
+    open_form(tab)
     tab.type("Note (optional)", "Claimed monthly")
 
-    entry = newest(firm.fay).entry
-    change = Edit.of(entry.wording, Wording { expansion: "Travel and\nexpenses" })
-    _ = firm.fay.send(Server.suggestions.reword(entry.id, change))
+    _ = firm.fay.send(rewording(newest(firm.fay).entry, "Travel and\nexpenses"))
     expect becomes_true(5s, () => tab.value("Stands for") == "Travel and expenses")
 
     // The first press is stopped, to point out the change.

@@ -4,7 +4,7 @@ import server/scenarios { anonymous, kill, start, wait }
 import ./main { play }
 import ./review
 import ./support/company { Company }
-import ./support/entries { fill_in, newest, suggested, suggestion }
+import ./support/entries { fill_in, newest, rewording, suggested, suggestion }
 
 with scenarios
 
@@ -79,10 +79,6 @@ test "a stranger can't suggest anything" {
   play(() => {
     expect anonymous().send(suggestion("PO", "Spam", ["company"])) fails e and e.kind is :signed_out
   })
-}
-
-fn rewording(entry: Shown, expansion: Str) -> calls.ExportCall<Wording> {
-  Server.suggestions.reword(entry.id, Edit.of(entry.wording, Wording { expansion }))
 }
 
 test "an author rewords a declined suggestion, and then withdraws it" with test_tabs {

@@ -1,16 +1,12 @@
-import calls { Edit, Seen }
+import calls { Seen }
 import tasks
 import server/scenarios { TestClient, anonymous, kill, start }
-import ../share/meanings { Wording }
 import ./importing
-import ./listing { Shown }
 import ./main { play }
-import ./people { Placement }
 import ./review
 import ./suggestions
-import ./support/accounts { id_of }
-import ./support/company { Company, hired, unseat_fay }
-import ./support/entries { approve_for_finance, own, saved_by, suggested }
+import ./support/company { Company, hired, seat, unseat_fay }
+import ./support/entries { approve_for_finance, own, rewording, saved_by, suggested }
 import ./support/sheets { confirmation, import_sheet, offered, sheet_with, two_rows, undo_call }
 
 with scenarios
@@ -21,17 +17,12 @@ fn turn_down_for_finance(firm: Company, author: TestClient, letters: Str) {
   firm.fay.send(Server.review.turn_down(Seen.of(own(author, letters)), "No."))
 }
 
-fn reword(person: TestClient, entry: Shown) {
-  change = Edit.of(entry.wording, Wording { expansion: "Other words" })
-  _ = person.send(Server.suggestions.reword(entry.id, change))
-}
-
 test "a reworded meaning goes, and one that the form added stays, even in the same words" {
   play(() => {
     firm = Company()
     import_sheet(firm.ann, sheet_with(["GL", "AR", "QB"]), firm.finance)
     _ = suggested(firm.ann, "TM", "Team meeting", firm.finance)
-    reword(each(firm.ann, firm.fay), own(firm.ann, "AR"))
+    _ = each(firm.ann, firm.fay).send(rewording(own(firm.ann, "AR"), "Other words"))
     firm.ann.send(Server.suggestions.remove(Seen.of(own(firm.ann, "QB"))))
     _ = suggested(firm.ann, "QB", "Words for QB", firm.finance)
 
@@ -150,11 +141,7 @@ test "nothing is removed if more would go than she was told" {
   play(() => {
     firm = company_with_decisions()
     call = undo_call(firm.ann)
-    promotion = Edit.of(
-      Placement { department_id: firm.sales, is_editor: false },
-      Placement { department_id: firm.finance, is_editor: true },
-    )
-    _ = firm.admin.send(Server.people.place(id_of(firm.admin, "Ann"), promotion))
+    seat(firm.admin, "Ann", firm.finance, is_editor: true)
     expect firm.ann.send(call) fails e and e.message.contains("more meanings would go")
     expect firm.ann.send(undo_call(firm.ann)) == Tally { going: 4, staying: 0 }
   })

@@ -4,7 +4,7 @@ import server/scenarios {
   Checkpoint, Reply, TestClient, anonymous, as_user, becomes_true, checkpoint, last_as_reply,
 }
 import ../account
-import ../people
+import ../people { Person }
 import ../reset
 import ../roles { Role }
 
@@ -49,11 +49,13 @@ pub fn invited(name: Str, role: Role = :member) -> (TestClient, Text) {
   (signed_in(name), id_of(admin, name))
 }
 
-pub fn id_of(admin: TestClient, name: Str) -> Text {
+pub fn person_named(admin: TestClient, name: Str) -> Person {
   everyone = admin.send(Server.people.list())
-  copy (everyone.first_where(it => it.email == "{name.lower_ascii()}@example.com")
-    else panic("not listed")).id
+  everyone.first_where(it => it.email == "{name.lower_ascii()}@example.com")
+    else panic("not listed")
 }
+
+pub fn id_of(admin: TestClient, name: Str) -> Text { person_named(admin, name).id }
 
 // A scene can't check a password that was saved outside it, so they choose a new one.
 pub fn returning(name: Str) -> TestClient {

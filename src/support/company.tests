@@ -3,7 +3,7 @@ import calls { Edit }
 import server/scenarios { TestClient }
 import ../departments
 import ../people { Placement }
-import ./accounts { id_of, invited, signed_in }
+import ./accounts { invited, person_named, signed_in }
 import ./entries { suggested }
 
 // Fay edits Finance and Sam edits Sales, where Ann works. `finance` and `sales` are ids.
@@ -32,17 +32,19 @@ pub fn hired(
   department_id: Str,
   is_editor: Bool = false,
 ) -> TestClient {
-  (client, id) = invited(name)
-  nowhere = Placement { department_id: none, is_editor: false }
-  _ = admin.send(Server.people.place(id, Edit.of(nowhere, Placement { department_id, is_editor })))
+  (client, _) = invited(name)
+  seat(admin, name, department_id, is_editor: is_editor)
   client
 }
 
-pub fn unseat_fay(firm: Company) {
-  was = Placement { department_id: firm.finance, is_editor: true }
-  change = Edit.of(was, Placement { ..was, is_editor: false })
-  _ = firm.admin.send(Server.people.place(id_of(firm.admin, "Fay"), change))
+// Puts someone in a department, wherever they were before.
+pub fn seat(admin: TestClient, name: Str, department_id: Str, is_editor: Bool = false) {
+  person = person_named(admin, name)
+  change = Edit.of(person.placement, Placement { department_id, is_editor })
+  _ = admin.send(Server.people.place(person.id, change))
 }
+
+pub fn unseat_fay(firm: Company) { seat(firm.admin, "Fay", firm.finance, is_editor: false) }
 
 // Finance has PO approved.
 pub fn company_with_po() -> Company {

@@ -1,5 +1,5 @@
 // Suggesting meanings, and reading back what's in someone's name.
-import calls { ExportCall, Seen }
+import calls { Edit, ExportCall, Seen }
 import test_tabs { BrowserTab, role }
 import server/scenarios { TestClient }
 import ../../share/meanings { Wording }
@@ -27,9 +27,16 @@ pub fn saved_by(author: TestClient) -> List<Text> {
   })
 }
 
-pub fn own(author: TestClient, letters: Str) -> Shown {
-  found = author.send(Server.suggestions.mine()).filter(it => it.entry.letters == letters)
-  copy found[0].entry
+// This person's entries that have any of these letters, oldest first.
+pub fn all_own(author: TestClient, letters: [Str]) -> List<Shown> {
+  entries = author.send(Server.suggestions.mine()).reversed().map(it => it.entry)
+  entries.filter(it => letters.has(it.letters))
+}
+
+pub fn own(author: TestClient, letters: Str) -> Shown { all_own(author, [letters])[0] }
+
+pub fn rewording(entry: Shown, expansion: Str) -> ExportCall<Wording> {
+  Server.suggestions.reword(entry.id, Edit.of(entry.wording, Wording { expansion }))
 }
 
 pub fn approve_for_finance(firm: Company, author: TestClient, letters: Str) {

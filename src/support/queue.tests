@@ -1,10 +1,7 @@
 // An editor's queue, for scenes that decide several suggestions together.
-import calls { Edit, ExportCall }
+import calls { ExportCall }
 import test_tabs { BrowserTab }
 import server/scenarios { TestClient }
-import ../../share/meanings { Wording }
-import ../listing { Shown }
-import ../suggestions
 import ./company { Company }
 import ./sheets { import_sheet, sheet_of }
 
@@ -24,17 +21,6 @@ pub fn company_with_queue() -> Company {
 pub const all_waiting: List<Text> = [
   "GL Finance waiting", "AR Finance waiting", "QB Finance waiting", "AE Sales waiting",
 ]
-
-pub fn anns(firm: Company, letters: [Str]) -> List<Shown> {
-  own = firm.ann.send(Server.suggestions.mine()).reversed().map(it => it.entry)
-  own.filter(it => letters.has(it.letters))
-}
-
-pub fn reword_ar(firm: Company) {
-  entry = copy anns(firm, ["AR"])[0]
-  change = Edit.of(entry.wording, Wording { expansion: "Accounts receivable" })
-  _ = firm.ann.send(Server.suggestions.reword(entry.id, change))
-}
 
 pub fn faults_of(editor: TestClient, call: ExportCall<()>) -> List<Text> {
   editor.send(call) catch refusal { return (refusal.others else []).map(it => it.message) }
