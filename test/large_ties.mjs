@@ -3,6 +3,7 @@
 // screen within five seconds, and explains a memo within ten.
 import assert from "node:assert"
 import { skipWithoutChromium, withTab } from "./support/browser.mjs"
+import { importSheet, seat } from "./support/company.mjs"
 import { password, site, withServer } from "./support/server.mjs"
 
 skipWithoutChromium()
@@ -13,19 +14,13 @@ const numbered = (count, itemFor) => Array.from({ length: count }, (_, n) => ite
 async function annReads(sheets, memo, source) {
   let shown
   await withServer(async (admin, { invited }) => {
-    async function place(name, now) {
-      const { id, placement } = (await admin("people/list")).find(person => person.name == name)
-      await admin("people/place", { id, change: { was: placement, now } })
-    }
-
     await invited("Ann")
     const fay = await invited("Fay")
     for (const [name, rows] of Object.entries(sheets)) {
       const scope_id = await admin("departments/add", { name })
-      if (name == "Sales") await place("Ann", { department_id: scope_id, is_editor: false })
-      await place("Fay", { department_id: scope_id, is_editor: true })
-      const { lines } = await fay("importing/preview", { text: ["Letters,Meaning", ...rows].join("\n"), scope_id })
-      await fay("importing/confirm", { seen: lines, scope_id })
+      if (name == "Sales") await seat(admin, "Ann", scope_id)
+      await seat(admin, "Fay", scope_id, { is_editor: true })
+      await importSheet(fay, ["Letters,Meaning", ...rows].join("\n"), scope_id)
     }
 
     await withTab(async ({ send, run, drawnWithin }) => {

@@ -1,7 +1,8 @@
 #!/usr/bin/env node
 // However one person's suggestions are spread, they mustn't keep anyone from reading or reviewing.
 import assert from "node:assert"
-import { repeat, withServer } from "./support/server.mjs"
+import { addTeams, seat } from "./support/company.mjs"
+import { repeat, timed, withServer } from "./support/server.mjs"
 
 const count = 10_000, atLimit = /400 .*at most 10,000 meanings/
 
@@ -10,12 +11,6 @@ const slowestMs = 8000
 
 // The largest wording is about 2 KB. A reply mustn't grow faster than the rows do either.
 const mostBytesPerRow = 6000
-
-async function addDepartments(call, departments) {
-  const ids = []
-  for (let n = 0; n < departments; n++) ids.push(await call("departments/add", { name: `Team ${n}` }))
-  return ids
-}
 
 // Each wording is different, and as large as one can be.
 function suggest(call, n, letters, scope_ids) {
@@ -27,31 +22,28 @@ function suggest(call, n, letters, scope_ids) {
 // she adds to it after that is approved at once, and so is what's company-wide.
 async function suggestAndRead({ departments, acronyms, approved = 0, companyWide = 0 }) {
   await withServer(async call => {
-    const scope_ids = await addDepartments(call, departments)
+    const scope_ids = await addTeams(call, departments)
     const waiting = count - approved - companyWide, each = waiting / departments
     await repeat(each, n => suggest(call, n, `PO${n % acronyms}`, scope_ids))
 
-    const [admin] = await call("people/list")
-    const seat = { department_id: scope_ids[0], is_editor: true }
-    await call("people/place", { id: admin.id, change: { was: admin.placement, now: seat } })
+    await seat(call, "Admin", scope_ids[0], { is_editor: true })
     await repeat(approved, n => suggest(call, each + n, `PO${n % acronyms}`, [scope_ids[0]]))
     await repeat(companyWide, n => suggest(call, each + n, `PO${n % acronyms}`, ["company"]))
 
-    async function quickly(name, args) {
-      const start = performance.now(), reply = await call(name, args), ms = Math.round(performance.now() - start)
-      assert(ms < slowestMs, `${name} took ${ms} ms`)
-      const bytes = Buffer.byteLength(JSON.stringify(reply))
+    // Checks the reply's size as well as its time.
+    async function measured(name, args) {
+      const reply = await timed(call, slowestMs)(name, args), bytes = Buffer.byteLength(JSON.stringify(reply))
       assert(bytes < count * mostBytesPerRow, `${name} sent ${bytes} bytes`)
       return reply
     }
 
-    assert.equal((await quickly("review/desk")).waiting.length, each)
-    assert.equal(await quickly("review/waiting_count"), each)
-    assert.equal((await quickly("departments/summaries"))[0].waiting, each)
-    assert.equal((await quickly("dictionary/glossary")).meanings.length, count - waiting)
-    assert.equal((await quickly("dictionary/awaited")).flatMap(([, keys]) => keys).length, departments * acronyms)
-    assert.equal((await quickly("dictionary/look_up", { letters: "PO0" })).length, count / acronyms)
-    assert.equal((await quickly("suggestions/mine")).length, count)
+    assert.equal((await measured("review/desk")).waiting.length, each)
+    assert.equal(await measured("review/waiting_count"), each)
+    assert.equal((await measured("departments/summaries"))[0].waiting, each)
+    assert.equal((await measured("dictionary/glossary")).meanings.length, count - waiting)
+    assert.equal((await measured("dictionary/awaited")).flatMap(([, keys]) => keys).length, departments * acronyms)
+    assert.equal((await measured("dictionary/look_up", { letters: "PO0" })).length, count / acronyms)
+    assert.equal((await measured("suggestions/mine")).length, count)
   })
 }
 
@@ -64,7 +56,7 @@ await suggestAndRead({ departments: 1, acronyms: 100, approved: 1000, companyWid
 
 // Someone who goes on and on is stopped at their limit.
 await withServer(async call => {
-  const scope_ids = await addDepartments(call, 50)
+  const scope_ids = await addTeams(call, 50)
   await repeat(1500, n => suggest(call, n, `PO${n}`, scope_ids).catch(error => assert.match(error.message, atLimit)))
   assert.equal((await call("suggestions/mine")).length, count)
 })

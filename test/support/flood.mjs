@@ -1,6 +1,7 @@
 // Fills a company with waiting suggestions, and checks that its readers aren't held up by them.
 import assert from "node:assert"
-import { repeat, withServer } from "./server.mjs"
+import { addTeams, withCompany } from "./company.mjs"
+import { repeat, timed } from "./server.mjs"
 
 // All that the Read, Dictionary and Departments screens wait for.
 const screenQueries = [
@@ -13,8 +14,7 @@ const slowestMs = 2000
 async function screensFor(call) {
   const replies = []
   for (const name of screenQueries) {
-    const start = performance.now(), reply = await call(name), ms = Math.round(performance.now() - start)
-    assert(ms < slowestMs, `${name} took ${ms} ms`)
+    const reply = await timed(call, slowestMs)(name)
     replies.push(name == "departments/summaries" ? reply.map(({ waiting, is_in_use, ...rest }) => rest) : reply)
   }
   return replies
@@ -24,18 +24,11 @@ async function screensFor(call) {
 export const longLetters = n => [...n.toString(16).padStart(16, "0")]
   .map(digit => String.fromCodePoint(0x10400 + parseInt(digit, 16))).join("")
 
-// Fay edits Finance, which has PO approved. Each of `members` saves 10,000 of the largest suggestions,
-// for all the departments at once, and `lettersFor` gives each one's letters. Then `steps` goes on.
+// Each of `members` saves 10,000 of the largest suggestions, for all the departments at once, and
+// `lettersFor` gives each one's letters. Then `steps` goes on.
 export function withFlood({ members, departments, lettersFor }, steps = () => {}) {
-  return withServer(async (admin, { invited, restart }) => {
-    const scope_ids = [await admin("departments/add", { name: "Finance" })]
-    for (let n = 1; n < departments; n++) scope_ids.push(await admin("departments/add", { name: `Team ${n}` }))
-
-    const fay = await invited("Fay"), ann = await invited("Ann")
-    const { id, placement } = (await admin("people/list")).find(person => person.name == "Fay")
-    await admin("people/place", { id, change: { was: placement, now: { department_id: scope_ids[0], is_editor: true } } })
-    await fay("suggestions/add", { letters: "PO", wording: { expansion: "Purchase order" }, scope_ids: [scope_ids[0]] })
-
+  return withCompany(async ({ admin, fay, ann, finance, invited, restart }) => {
+    const scope_ids = [finance, ...await addTeams(admin, departments - 1)]
     const before = await screensFor(ann), each = 10_000 / departments
     for (let member = 0; member < members; member++) {
       const call = await invited(`Member${member}`)

@@ -65,6 +65,13 @@ export async function withServer(steps) {
   }
 }
 
+// Returns a client like `call`, which fails if a reply takes `slowestMs` or more.
+export const timed = (call, slowestMs) => async (name, args) => {
+  const start = performance.now(), reply = await call(name, args), ms = Math.round(performance.now() - start)
+  assert(ms < slowestMs, `${name} took ${ms} ms`)
+  return reply
+}
+
 // Calls `step` with each number below `count`, ten at a time.
 export async function repeat(count, step) {
   for (let first = 0; first < count; first += 10) {
