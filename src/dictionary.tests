@@ -8,8 +8,7 @@ import ./support/entries { suggested }
 
 with scenarios
 
-// Has an entry of each status.
-fn stocked_company() -> Company {
+fn company_with_each_status() -> Company {
   firm = Company()
   _ = suggested(firm.sam, "PO", "Product owner", firm.sales)
   _ = suggested(firm.fay, "PO", "Purchase order", firm.finance)
@@ -27,7 +26,7 @@ fn stocked_company() -> Company {
 
 test "the dictionary lists just the approved meanings, and can be searched" with test_tabs {
   play(() => {
-    tab = stocked_company().ann.open_tab("/dictionary")
+    tab = company_with_each_status().ann.open_tab("/dictionary")
     expect tab.texts(css("tbody tr")) == [
       "CI/CD Continuous delivery Company-wide",
       "PO Product owner Sales",
@@ -45,7 +44,7 @@ test "the dictionary lists just the approved meanings, and can be searched" with
 
 test "an acronym's page hides other people's declined suggestions, and all reasons" with test_tabs {
   play(() => {
-    firm = stocked_company()
+    firm = company_with_each_status()
     sam = firm.sam.open_tab("/dictionary/po")
     expect sam.texts(css("main h2, main h3")) == [
       "In use",

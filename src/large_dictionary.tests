@@ -9,7 +9,7 @@ import ./support/accounts { signed_in }
 import ./support/company { company_with_po, seat }
 import ./support/entries { suggestion }
 import ./support/queue { tick_from_menu }
-import ./support/reader { choose, copy_of, memo_in, reading }
+import ./support/reader { choose, copy_of, headings, memo_in, reading }
 import ./support/sheets { import_sheet, previewing, sheet_of }
 
 with scenarios, test_tabs
@@ -73,7 +73,7 @@ test "the page works with five thousand meanings" {
 
     choose(tab, "I’m not sure")
     tab.paste("Memo", memo)
-    expect copy_of(tab) == spelled_out and tab.texts(css(".margin h2")) == ["Spelled out 500"]
+    expect copy_of(tab) == spelled_out and headings(tab) == ["Spelled out 500"]
 
     tab.type("Memo", "GL")
     _ = reader.send(suggestion("GL", "General ledger", ["company"]))

@@ -11,7 +11,7 @@ import ./support/sheets { import_sheet, sheet_of }
 
 with scenarios, test_tabs
 
-fn stocked_company() -> Company {
+fn company_with_spellings() -> Company {
   firm = Company()
   for (letters, expansion) in [
     ("U.S.", "United States"),
@@ -38,7 +38,7 @@ fn search(tab: BrowserTab, typed: Str) -> List<Text> {
 
 test "an acronym is found with other dots, in the plural, in small letters or with a subscript" {
   play(() => {
-    firm = stocked_company()
+    firm = company_with_spellings()
     tab = firm.ann.open_tab("/dictionary")
     expect search(tab, "US") == ["United States"]
     expect search(tab, "PhD") == ["Doctorate"] and search(tab, "phd") == ["Doctorate"]

@@ -52,3 +52,38 @@ pub fn company_with_po() -> Company {
   _ = suggested(firm.fay, "PO", "Purchase order", firm.finance)
   firm
 }
+
+// Finance and Sales disagree on PR and HR, and only Sales has AE. Finance has a tie for AR, and Ann's
+// GL is waiting there.
+pub fn company_with_clashes() -> Company {
+  firm = Company()
+  _ = suggested(firm.admin, "PR", "Public relations", "company")
+  _ = suggested(firm.admin, "HR", "Human resources", "company")
+  _ = suggested(firm.fay, "PR", "Purchase request", firm.finance)
+  _ = suggested(firm.fay, "AR", "Accounts receivable", firm.finance)
+  _ = suggested(firm.fay, "AR", "Annual report", firm.finance)
+  _ = suggested(firm.sam, "HR", "Hit rate", firm.sales)
+  _ = suggested(firm.sam, "AE", "Account executive", firm.sales)
+  _ = suggested(firm.ann, "GL", "General ledger", firm.finance)
+  firm
+}
+
+// Its letters can be mistaken for part of a formula, a time, a link or a shouted word.
+pub fn company_with_lookalikes() -> Company {
+  firm = Company()
+  for (letters, expansion) in [
+    ("PO", "Purchase order"),
+    ("CO", "Change order"),
+    ("CO2", "Carbon dioxide"),
+    ("SO", "Sales order"),
+    ("DON", "Director of nursing"),
+  ] {
+    _ = suggested(firm.fay, letters, expansion, firm.finance)
+  }
+
+  _ = suggested(firm.sam, "PO", "Product owner", firm.sales)
+  _ = suggested(firm.sam, "CO", "Commercial officer", firm.sales)
+  _ = suggested(firm.admin, "HR", "Human resources", "company")
+  _ = suggested(firm.admin, "PM", "Project manager", "company")
+  firm
+}

@@ -17,3 +17,6 @@ pub fn copy_of(tab: BrowserTab) -> Text? {
   tab.click("Copy")
   tab.copied()
 }
+
+// The headings of the notes beside the memo, each with its count.
+pub fn headings(tab: BrowserTab) -> List<Text> { tab.texts(css(".margin h2")) }

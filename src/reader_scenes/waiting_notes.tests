@@ -1,12 +1,13 @@
 // When the note on an unexplained acronym says that a suggestion is waiting.
 import calls { Seen }
+import test_server
 import test_tabs { BrowserTab, css }
 import server/scenarios { becomes_true, wait }
-import ./main { play }
-import ./review
-import ./support/company { Company }
-import ./support/entries { suggested }
-import ./support/reader { choose, copy_of, memo_in, reading }
+import ../main { play }
+import ../review
+import ../support/company { Company, company_with_clashes }
+import ../support/entries { suggested }
+import ../support/reader { choose, copy_of, memo_in, reading }
 
 with scenarios, test_tabs
 
@@ -46,6 +47,49 @@ test "another department's meaning is a hint, and its suggestion isn't mentioned
     _ = suggested(firm.ann, "AE", "Area expert", firm.sales)
     expect reading(firm.ann, "Ask the AE.", "Finance").texts(css(".margin .unexplained li"))
       == ["AE Only explained elsewhere: Explain Account executive Sales"]
+  })
+}
+
+test "another department's meaning isn't passed off as the suggestion that's waiting" {
+  play(() => {
+    firm = company_with_clashes()
+    _ = suggested(firm.ann, "AE", "Accrued expense", firm.finance)
+    expect reading(firm.fay, "AE", "Finance").texts(css(".margin li")) == [
+      "AE A suggestion is waiting for approval. Only explained elsewhere: Explain Account executive Sales",
+    ]
+  })
+}
+
+test "a note on a gap says each thing that's true of it, and no other" {
+  play(() => {
+    (firm, is_waiting, has_hint) = (Company(), each(false, true), each(false, true))
+    if is_waiting { _ = suggested(firm.ann, "AE", "Accrued expense", "company") }
+    if has_hint {
+      _ = suggested(firm.sam, "AE", "Account executive", firm.sales)
+    }
+
+    tab = reading(firm.fay, "AE", each("Finance", "Company-wide"))
+    note = tab.texts(css(".margin .unexplained li")).join("")
+    expect note.contains("waiting for approval") == is_waiting
+    expect note.contains("Account executive") == has_hint
+    expect note.contains("Only explained elsewhere") == has_hint
+    expect note.contains("Nobody has explained") == not (is_waiting or has_hint)
+  })
+}
+
+test "a memo is read even if the waiting suggestions can't be fetched" {
+  play(() => {
+    tab = company_with_clashes().ann.open_tab("/dictionary")
+    tab.set_network(:lost_request(test_server.every_time), only: "/dictionary/awaited")
+    tab.click("Read")
+    tab.paste("Memo", "PR GL AE")
+    choose(tab, "Finance")
+    expect memo_in(tab) == "PR [Purchase request] GL AE"
+    expect tab.texts(css(".gap p"))
+      == ["Suggestions haven’t loaded.", "Suggestions haven’t loaded. Only explained elsewhere:"]
+
+    tab.set_network(:ok)
+    expect becomes_true(1m, () => tab.is_visible("A suggestion is waiting for approval."))
   })
 }
 
