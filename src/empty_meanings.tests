@@ -1,22 +1,19 @@
 // A meaning has to say something.
 import test_tabs
 import server/scenarios { becomes_true }
-import ../share/meanings
 import ../share/sheet
 import ./account
 import ./batches
 import ./dictionary
 import ./importing
-import ./main { play, play_with }
+import ./main { play }
 import ./review
 import ./suggestions
-import ./undoing
-import ./support/accounts { returning }
 import ./support/company { Company }
-import ./support/entries { fill_in, newest, saved_by, suggested }
+import ./support/entries { fill_in, newest, suggested }
+import ./support/old_data { play_on_old_empty_meanings, returning }
 import ./support/queue { faults_of }
 import ./support/reader { memo_in, reading }
-import ./support/sheets { import_sheet, two_rows, undo_call }
 
 with scenarios
 
@@ -57,18 +54,11 @@ test "one letter or digit is enough, in any script" {
   })
 }
 
-// An earlier release saved these. Fay edits Finance, which has "-" approved for AR. Ann has
-// suggested "-" for GL there.
-const old_state_0: [u8] = embed "../test/old_data/state.0"
-const old_state_1: [u8] = embed "../test/old_data/state.1"
-
-fn play_on_old_data(scene: fn()) {
-  play_with([], files: [("data/state.0", old_state_0), ("data/state.1", old_state_1)], scene)
-}
+// ## Those that an earlier release saved
 
 test "an empty meaning that was approved stays until it's retired, and can't come back"
     with test_tabs {
-  play_on_old_data(() => {
+  play_on_old_empty_meanings(() => {
     (fay, ann) = (returning("fay"), returning("ann"))
     expect memo_in(reading(ann, "Send the AR.", "Finance")) == "Send the AR [-]."
 
@@ -87,7 +77,7 @@ test "an empty meaning that was approved stays until it's retired, and can't com
 
 test "an empty suggestion can't be approved, and isn't awaited, until it's reworded"
     with test_tabs {
-  play_on_old_data(() => {
+  play_on_old_empty_meanings(() => {
     (fay, ann) = (returning("fay"), returning("ann"))
     (tab, memo) = (fay.open_tab("/review"), reading(ann, "GL", "Finance"))
     tab.click("Approve - for Finance")
@@ -103,24 +93,11 @@ test "an empty suggestion can't be approved, and isn't awaited, until it's rewor
   })
 }
 
-test "an earlier release's data has no import to undo, and an undo leaves its meanings" {
-  play_on_old_data(() => {
-    ann = returning("ann")
-    expect ann.send(Server.undoing.offer()) is none
-
-    import_sheet(ann, two_rows, "company")
-    _ = ann.send(undo_call(ann))
-    expect saved_by(ann) == ["GL Finance waiting"]
-  })
-}
-
 test "an empty suggestion stops a batch's approval, and an empty meaning isn't imported" {
-  play_on_old_data(() => {
+  play_on_old_empty_meanings(() => {
     (fay, ann) = (returning("fay"), returning("ann"))
     finance = fay.send(Server.account.me()).department_id else panic("she edits Finance")
-    _ = ann.send(Server.suggestions.add("QB", meanings.Wording { expansion: "Quarterly bonus" }, [
-      finance,
-    ]))
+    _ = suggested(ann, "QB", "Quarterly bonus", finance)
     ticked = fay.send(Server.review.desk()).waiting.map(it => it.listed.entry)
     expect faults_of(fay, Server.batches.approve(ticked)) == ["GL, “-”: {refusal}"]
     expect newest(ann).entry.status is :waiting

@@ -1,17 +1,76 @@
-// Rewording a meaning that has a line break, which only a sheet can give it.
+// Rewording a meaning.
+import calls { Seen }
 import csv
 import test_tabs { BrowserTab, css }
-import server/scenarios { becomes_true }
+import server/scenarios { becomes_true, wait }
 import ../share/meanings { Wording }
 import ../share/sheet
 import ./dictionary
 import ./main { play }
+import ./review
+import ./suggestions
 import ./support/company { Company }
-import ./support/entries { newest, rewording }
+import ./support/entries { newest, rewording, suggested, suggestion }
 import ./support/reader { copy_of, reading }
 import ./support/sheets { import_sheet, sheet_of }
 
 with scenarios, test_tabs
+
+test "an author rewords a declined suggestion, and then withdraws it" {
+  play(() => {
+    firm = Company()
+    entry = suggested(firm.ann, "PO", "Post office", firm.finance)
+    firm.fay.send(Server.review.turn_down(Seen.of(entry), "Not here."))
+    tab = firm.ann.open_tab("/suggestions")
+    tab.click("Reword Post office for Finance")
+    tab.type("Stands for", "Purchase order")
+    tab.click("Suggest it again")
+    expect tab.texts(css(".entry .status")) == ["Waiting"] and newest(firm.ann).reason is none
+
+    tab.click("Withdraw Purchase order for Finance")
+    tab.click("Withdraw it")
+    expect tab.has_text(css(".empty"), "You haven’t suggested anything yet.")
+    expect firm.fay.send(Server.review.approve(Seen.of(entry))) fails e
+      and e.message == "That meaning has been removed."
+  })
+}
+
+test "an author can't slip other words past an editor, before her approval or after it" {
+  play(() => {
+    firm = Company()
+    entry = suggested(firm.ann, "PO", "Purchase order", firm.finance)
+    tab = firm.fay.open_tab("/review")
+    tab.hide()
+    _ = firm.ann.send(rewording(entry, "Pay off"))
+    expect firm.fay.send(Server.review.approve(Seen.of(entry))) fails e
+      and e.code == "changed_elsewhere"
+
+    tab.show()
+    wait(2s)
+    tab.click("Approve Pay off for Finance")
+    expect tab.has_text(css("body"), "has changed since")
+      and newest(firm.ann).entry.status is :waiting
+    tab.click("Approve Pay off for Finance")
+    expect firm.ann.send(rewording(newest(firm.ann).entry, "Pay out")) fails e
+      and e.message == "Only its editor can change it."
+  })
+}
+
+test "an editor's rewording stays approved, and leaves another department's entry alone" {
+  play(() => {
+    firm = Company()
+    _ = firm.fay.send(suggestion("PO", "Purchase ordr", [firm.sales, firm.finance]))
+    entry = newest(firm.fay).entry
+    _ = firm.fay.send(rewording(entry, "Purchase order"))
+    entries = firm.fay.send(Server.suggestions.mine())
+      .map(it => "{it.entry.status.name}: {it.entry.wording.expansion}")
+    expect entries == ["approved: Purchase order", "waiting: Purchase ordr"]
+    expect firm.fay.send(rewording(entry, "From a stale form")) fails e
+      and e.code == "changed_elsewhere"
+  })
+}
+
+// ## A line break, which only a sheet can give a meaning
 
 // Fay imports the meaning, and opens its page.
 fn after_import(firm: Company, expansion: Str) -> BrowserTab {

@@ -3,11 +3,11 @@ import test_tabs { css }
 import server/scenarios
 import ./dictionary
 import ./importing
-import ./main { play, play_with }
+import ./main { play }
 import ./suggestions
-import ./support/accounts { returning }
 import ./support/company { Company, company_with_lookalikes }
 import ./support/entries { fill_in }
+import ./support/old_data { play_on_old_marked_letters, returning }
 import ./support/reader { copy_of, reading }
 import ./support/sheets { sheet_of }
 
@@ -44,13 +44,8 @@ test "letters that begin with an emoji's invisible mark are refused, in the form
   })
 }
 
-// An earlier release saved these. Fay edits Finance, which has PO approved as "Purchase order". It
-// also has "Postal order" with U+FE0F before the PO, and one each with 🅿️, 1️⃣ and two Thai marks.
-const old_state_0: [u8] = embed "../test/old_data/marked_letters/state.0"
-const old_state_1: [u8] = embed "../test/old_data/marked_letters/state.1"
-
 test "such letters that were already saved stay out of memos, and can be retired" {
-  play_with([], files: [("data/state.0", old_state_0), ("data/state.1", old_state_1)], () => {
+  play_on_old_marked_letters(() => {
     (fay, ann) = (returning("fay"), returning("ann"))
     expect ann.send(Server.dictionary.glossary()).meanings.size == 5
     memo = reading(ann, "", "Finance")

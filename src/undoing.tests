@@ -7,6 +7,7 @@ import ./review
 import ./suggestions
 import ./support/company { Company, hired, seat, unseat_fay }
 import ./support/entries { approve_for_finance, own, rewording, saved_by, suggested }
+import ./support/old_data { play_on_old_empty_meanings, returning }
 import ./support/sheets { confirmation, import_sheet, offered, sheet_with, two_rows, undo_call }
 
 with scenarios
@@ -81,6 +82,17 @@ test "nobody can undo someone else's import" {
     expect anonymous().send(bos) fails e and e.kind is :signed_out
     expect saved_by(bo) == ["TM Finance waiting"]
     expect bo.send(bos) == Tally { going: 1, staying: 0 }
+  })
+}
+
+test "an earlier release's data has no import to undo, and an undo leaves its meanings" {
+  play_on_old_empty_meanings(() => {
+    ann = returning("ann")
+    expect ann.send(Server.undoing.offer()) is none
+
+    import_sheet(ann, two_rows, "company")
+    _ = ann.send(undo_call(ann))
+    expect saved_by(ann) == ["GL Finance waiting"]
   })
 }
 

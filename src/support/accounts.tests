@@ -54,11 +54,3 @@ pub fn person_named(admin: TestClient, name: Str) -> Person {
 }
 
 pub fn id_of(admin: TestClient, name: Str) -> Text { person_named(admin, name).id }
-
-// A scene can't check a password that was saved outside it, so they choose a new one.
-pub fn returning(name: Str) -> TestClient {
-  since = checkpoint()
-  anonymous().send(Server.reset.send_link("{name}@example.com"))
-  anonymous().send(Server.reset.set_password(mailed_code(name, since), "a-password"))
-  signed_in(name)
-}
