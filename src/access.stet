@@ -64,10 +64,23 @@ pub fn entries_with_key(db: State, caller: Caller, key: Str) -> List<(Text, Entr
   rows.filter(((_, saved)) => may_see(db, caller, saved))
 }
 
-// Says nothing of a declined suggestion that the caller couldn't look up.
-pub fn was_turned_down(db: State, caller: Caller, identity: Identity) -> Bool {
+// Whether this meaning has been retired, or declined where the caller could look that up.
+pub fn sees_turned_down(db: State, caller: Caller, identity: Identity) -> Bool {
+  claim result == sees_turned_down_spec(db, caller, identity)
+
   rows = db.entries.all_with_key(it => it.turned_down, identity).to_list()
   rows.any(((_, saved)) => may_see(db, caller, saved))
+}
+
+// This never runs. It mustn't ask `may_see` or an index, or one slip would change both.
+pub spec fn sees_turned_down_spec(db: State, caller: Caller, identity: Identity) -> Bool {
+  any id: Text {
+    db.entries.row(id) is some(saved)
+      and saved.identity() == identity
+      and (saved.status is :retired
+        or (saved.status is :declined
+          and (saved.author_id == caller.id or is_editor(db, caller, saved.scope))))
+  }
 }
 
 fn may_see(db: State, caller: Caller, saved: Entry) -> Bool {

@@ -48,6 +48,12 @@ pub fn identity_of(letters: Str, scope: Scope, expansion: Str) -> Identity {
 
 pub fn Entry.identity(self) -> Identity { identity_of(@letters, @scope, @wording.expansion) }
 
+// Letters within a department, or within the company: their key and the scope's id. Approved
+// meanings tie if they have the same slot.
+pub type Slot = (Text, Text)
+
+pub fn slot_of(letters: Str, scope: Scope) -> Slot { (key_of(letters), scope.id()) }
+
 pub data EntryIndexes {
   letters: store.Index<Text>,
   scope: store.Index<Text>,
@@ -56,9 +62,9 @@ pub data EntryIndexes {
   waiting_in: store.Index<Text>,
   waiting_from: store.Index<Text>,
   author: store.Index<Text>,
-  identity: store.Index<Identity>,
+  approved_or_waiting: store.Index<Identity>,
   turned_down: store.Index<Identity>,
-  approved_as: store.Index<(Text, Text)>,  // by its letters' key and its scope's id
+  approved_as: store.Index<Slot>,
 }
 
 pub EntryIndexes is store.Indexes<Text, Entry> {
@@ -70,8 +76,8 @@ pub EntryIndexes is store.Indexes<Text, Entry> {
     if entry.status is :waiting { @waiting_in.add(entry.scope.id()) }
     if entry.status is :waiting { @waiting_from.add(entry.author_id) }
     @author.add(entry.author_id)
-    if not entry.status.is_turned_down() { @identity.add(entry.identity()) }
+    if not entry.status.is_turned_down() { @approved_or_waiting.add(entry.identity()) }
     if entry.status.is_turned_down() { @turned_down.add(entry.identity()) }
-    if entry.status is :approved { @approved_as.add((key_of(entry.letters), entry.scope.id())) }
+    if entry.status is :approved { @approved_as.add(slot_of(entry.letters, entry.scope)) }
   }
 }

@@ -4,7 +4,7 @@ import ../share/letters { Letters, key_of }
 import ../share/meanings { Expansion, Note, Scope, company_wide, says_something }
 import ../share/sheet { Row }
 import ./access { Caller }
-import ./entry { Identity, identity_of }
+import ./entry { Identity, Slot, identity_of, slot_of }
 import ./state { State }
 
 pub type Outcome = problem | already_there | turned_down | approved | waiting
@@ -65,7 +65,7 @@ fn judged(db: State, caller: Caller, rows: [Row], scopes: Map<Text, Scope>) -> L
       added.has(identity) == any j in 0..done { adds(lines[j], identity) }
     }
 
-    invariant every identity in turned_down { is_turned_down(db, caller, identity) }
+    invariant every identity in turned_down { access.sees_turned_down_spec(db, caller, identity) }
     invariant every i, line in lines {
       line.row == rows[i]
         and line.scope == scopes.get(unicode.name_key(line.row.department))
@@ -76,9 +76,9 @@ fn judged(db: State, caller: Caller, rows: [Row], scopes: Map<Text, Scope>) -> L
     problem = problem_in(row)
     if problem is none and scope is some(place) {
       identity = identity_of(row.letters, place, row.meaning)
-      outcome: Outcome = if added.has(identity) or has_meaning(db, identity) {
+      outcome: Outcome = if added.has(identity) or is_already_there(db, identity) {
         :already_there
-      } else if turned_down.has(identity) or has_turned_down(db, caller, identity) {
+      } else if turned_down.has(identity) or access.sees_turned_down(db, caller, identity) {
         turned_down.add(identity)
         :turned_down
       } else {
@@ -95,16 +95,10 @@ fn judged(db: State, caller: Caller, rows: [Row], scopes: Map<Text, Scope>) -> L
   lines
 }
 
-fn has_meaning(db: State, identity: Identity) -> Bool {
-  claim result == is_there(db, identity)
+fn is_already_there(db: State, identity: Identity) -> Bool {
+  claim result == is_already_there_spec(db, identity)
 
-  db.entries.count_by(it => it.identity, identity) > 0
-}
-
-fn has_turned_down(db: State, caller: Caller, identity: Identity) -> Bool {
-  claim result == is_turned_down(db, caller, identity)
-
-  access.was_turned_down(db, caller, identity)
+  db.entries.count_by(it => it.approved_or_waiting, identity) > 0
 }
 
 // The keys are from `unicode.name_key`.
@@ -136,12 +130,10 @@ fn problem_in(row: Row) -> Problem? {
   none
 }
 
-// Meanings tie if they're approved with the same letters' key and scope's id.
-type Slot = (Text, Text)
-
+// Only a line that will be approved can tie.
 fn Line.slot(self) -> Slot? {
   if @outcome is not :approved { return none }
-  (key_of(@row.letters), (try @scope).id())
+  slot_of(@row.letters, try @scope)
 }
 
 fn with_ties_marked(db: State, lines: [Line]) -> List<Line> {
@@ -153,7 +145,7 @@ fn with_ties_marked(db: State, lines: [Line]) -> List<Line> {
   shared = repeats_in(slots)
   List.filled_by(lines.size, i => Line {
     ..lines[i],
-    is_tie: slots[i] is some(slot) and (shared.has(slot) or is_taken(db, slot)),
+    is_tie: slots[i] is some(slot) and (shared.has(slot) or has_approved(db, slot)),
   })
 }
 
@@ -183,13 +175,14 @@ fn repeats_in(slots: [Slot?]) -> Set<Slot> {
   repeats
 }
 
-fn is_taken(db: State, slot: Slot) -> Bool {
-  claim result == has_approved(db, slot)
+fn has_approved(db: State, slot: Slot) -> Bool {
+  claim result == has_approved_spec(db, slot)
 
   db.entries.count_by(it => it.approved_as, slot) > 0
 }
 
 // ## What the claims mean
+// None of these runs. One whose name ends in _spec says what its namesake has to return.
 
 // The first outcome that fits the line at `at`.
 pub spec fn outcome_due(db: State, caller: Caller, lines: [Line], at: Int) -> Outcome {
@@ -200,8 +193,11 @@ pub spec fn outcome_due(db: State, caller: Caller, lines: [Line], at: Int) -> Ou
   if problem_in(row) is not none { return :problem }
 
   identity = identity_of(row.letters, scope, row.meaning)
-  if is_there(db, identity) or any j in 0..at { adds(lines[j], identity) } { return :already_there }
-  if is_turned_down(db, caller, identity) { return :turned_down }
+  if is_already_there_spec(db, identity) or any j in 0..at { adds(lines[j], identity) } {
+    return :already_there
+  }
+
+  if access.sees_turned_down_spec(db, caller, identity) { return :turned_down }
   if access.is_editor(db, caller, scope) { :approved } else { :waiting }
 }
 
@@ -210,10 +206,10 @@ spec fn will_tie(db: State, lines: [Line], at: Int) -> Bool {
   require 0 <= at < lines.size
 
   slot = lines[at].slot() else return false
-  has_approved(db, slot) or any j in 0..lines.size { j != at and lines[j].slot() == slot }
+  has_approved_spec(db, slot) or any j in 0..lines.size { j != at and lines[j].slot() == slot }
 }
 
-spec fn has_approved(db: State, slot: Slot) -> Bool {
+spec fn has_approved_spec(db: State, slot: Slot) -> Bool {
   any id: Text {
     db.entries.row(id) is some(saved)
       and saved.status is :approved
@@ -221,7 +217,7 @@ spec fn has_approved(db: State, slot: Slot) -> Bool {
   }
 }
 
-pub spec fn is_there(db: State, identity: Identity) -> Bool {
+pub spec fn is_already_there_spec(db: State, identity: Identity) -> Bool {
   any id: Text {
     db.entries.row(id) is some(saved)
       and saved.identity() == identity
@@ -229,21 +225,11 @@ pub spec fn is_there(db: State, identity: Identity) -> Bool {
   }
 }
 
-pub spec fn is_turned_down(db: State, caller: Caller, identity: Identity) -> Bool {
-  any id: Text {
-    db.entries.row(id) is some(saved)
-      and saved.identity() == identity
-      and (saved.status is :retired
-        or (saved.status is :declined
-          and (saved.author_id == caller.id or access.is_editor(db, caller, saved.scope))))
-  }
-}
-
 // Whether the meaning of each line that was to be saved is now approved or waiting.
 pub spec fn are_there(db: State, lines: [Line]) -> Bool {
   every line in lines {
     if line.outcome.is_saved() and line.scope is some(scope) {
-      is_there(db, identity_of(line.row.letters, scope, line.row.meaning))
+      is_already_there_spec(db, identity_of(line.row.letters, scope, line.row.meaning))
     }
   }
 }

@@ -2,9 +2,9 @@
 // this code.
 import calls { Seen }
 import server/backend { Tx, User }
-import ./access { Caller }
+import ./access { Caller, sees_turned_down_spec }
 import ./entry { Identity }
-import ./import_plan { Line, are_there, is_there, is_turned_down, outcome_due }
+import ./import_plan { Line, are_there, is_already_there_spec, outcome_due }
 import ./importing
 import ./state { State }
 
@@ -24,11 +24,13 @@ pub fn second_import_adds_nothing(
 
   spec caller = Caller.reading(user)
   prove every identity: Identity {
-    if is_there(old db, identity) { is_there(db, identity) }
+    if is_already_there_spec(old db, identity) { is_already_there_spec(db, identity) }
   }
 
   prove every identity: Identity {
-    if is_turned_down(old db, caller, identity) { is_turned_down(db, caller, identity) }
+    if sees_turned_down_spec(old db, caller, identity) {
+      sees_turned_down_spec(db, caller, identity)
+    }
   }
 
   second = importing.preview(user, db, text, scope_id) catch _ { return proof_only(false) }
@@ -58,11 +60,13 @@ proof fn stays_out(
   require first[at].outcome == outcome_due(before, caller, first, at)
   require second[at].outcome == outcome_due(after, caller, second, at)
   require every identity: Identity {
-    if is_there(before, identity) { is_there(after, identity) }
+    if is_already_there_spec(before, identity) { is_already_there_spec(after, identity) }
   }
 
   require every identity: Identity {
-    if is_turned_down(before, caller, identity) { is_turned_down(after, caller, identity) }
+    if sees_turned_down_spec(before, caller, identity) {
+      sees_turned_down_spec(after, caller, identity)
+    }
   }
 
   require are_there(after, first)

@@ -2,11 +2,10 @@
 import calls { Seen }
 import server/backend { Tx, User }
 import server/private_rows { Private }
-import ../share/letters { key_of }
 import ../share/meanings { Scope, meaning_key }
 import ./access { Caller }
 import ./account
-import ./entry { Entry, Feedback, Reason }
+import ./entry { Entry, Feedback, Reason, Slot, slot_of }
 import ./listing { Listed, Shown }
 import ./state { State }
 import ./suggestions
@@ -63,8 +62,8 @@ fn authors_of(db: State, rows: [(Text, Entry)]) -> List<Author> {
   })
 }
 
-// Approved expansions, by their letters' key and their scope's id, and then by their own key.
-type Approved = Map<(Text, Text), Map<Text, Text>>
+// Approved expansions, by their slot and then by their own key.
+type Approved = Map<Slot, Map<Text, Text>>
 
 // Covers these scopes and the company. It's gathered once, since many suggestions may share
 // letters.
@@ -73,7 +72,7 @@ fn approved_for(db: State, scopes: [Scope]) -> Approved {
   for scope_id in Set.of(scopes.map(scope => scope.id()) + [Scope.company.id()]) {
     for saved in db.entries.all_with_key(it => it.scope, scope_id).values() {
       if saved.status is not :approved { continue }
-      edit expansions = approved.get_or_insert((key_of(saved.letters), scope_id), Map())
+      edit expansions = approved.get_or_insert(slot_of(saved.letters, saved.scope), Map())
       expansions[meaning_key(saved.wording.expansion)] = saved.wording.expansion
     }
   }
@@ -95,7 +94,7 @@ fn with_rivals(listed: Listed, approved: Approved) -> Proposal {
 }
 
 fn rivals_in(scope: Scope, entry: Shown, approved: Approved) -> Rivals {
-  expansions = approved.get((key_of(entry.letters), scope.id())) else return Rivals {}
+  expansions = approved.get(slot_of(entry.letters, scope)) else return Rivals {}
   own_key = meaning_key(entry.wording.expansion)
   var named = List<Text>()
   for key, expansion in expansions {

@@ -169,7 +169,8 @@ pub State is saved_state.Stored {
     // take two saved wordings for the same one.
     no_twins = entries.all_changes(before.entries, (_, _, saved) => {
       entry = saved else return true
-      entry.status.is_turned_down() or entries.count_by(it => it.identity, entry.identity()) == 1
+      entry.status.is_turned_down()
+        or entries.count_by(it => it.approved_or_waiting, entry.identity()) == 1
     })
 
     tx.guard_rule("a department isn't given a meaning that it has", no_twins)

@@ -85,7 +85,7 @@ pub fn check_says_something(entry: Entry) {
 }
 
 pub fn check_not_duplicate(db: State, id: Str, entry: Entry) {
-  alike = db.entries.all_with_key(it => it.identity, entry.identity()).to_list()
+  alike = db.entries.all_with_key(it => it.approved_or_waiting, entry.identity()).to_list()
   (_, twin) = alike.first_where(((other_id, _)) => other_id != id) else return
 
   progress = if twin.status is :approved { "approved" } else { "suggested" }

@@ -1,6 +1,8 @@
 // Ways for a scene to get someone who is signed in.
 import test_tabs { BrowserTab }
-import server/scenarios { Checkpoint, Reply, TestClient, anonymous, as_user, becomes_true, checkpoint, last_as_reply }
+import server/scenarios {
+  Checkpoint, Reply, TestClient, anonymous, as_user, becomes_true, checkpoint, last_as_reply,
+}
 import ../account
 import ../people { Person }
 import ../reset

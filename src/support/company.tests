@@ -53,8 +53,8 @@ pub fn company_with_po() -> Company {
   firm
 }
 
-// Finance and Sales disagree on PR and HR, and only Sales has AE. Finance has a tie for AR, and Ann's
-// GL is waiting there.
+// Finance and Sales disagree on PR and HR, and only Sales has AE. Finance has a tie for AR, and
+// Ann's GL is waiting there.
 pub fn company_with_clashes() -> Company {
   firm = Company()
   _ = suggested(firm.admin, "PR", "Public relations", "company")

@@ -7,8 +7,8 @@ import ./accounts { mailed_code, signed_in }
 const empty_meanings = embed "../../test/old_data/empty_meanings/"
 const marked_letters = embed "../../test/old_data/marked_letters/"
 
-// Fay edits Finance, which has "-" approved for AR. Ann has suggested "-" for GL there. That release
-// kept no record of imports.
+// Fay edits Finance, which has "-" approved for AR. Ann has suggested "-" for GL there. That
+// release kept no record of imports.
 pub fn play_on_old_empty_meanings(scene: fn()) { play_on(empty_meanings, scene) }
 
 // Fay edits Finance, which has PO approved as "Purchase order". It also has "Postal order" with
