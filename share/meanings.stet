@@ -19,8 +19,12 @@ pub fn Scope.from_id(id: Str) -> Scope {
 
 pub const company_wide = "Company-wide"
 
+// A type's message can't have a hole, so `Expansion` and `Note` also write these out.
+pub const max_expansion_chars = 120
+pub const max_note_chars = 400
+
 pub type Expansion = Text
-  where not unicode.trim(it).is_empty() and it.char_count() <= 120,
+  where not unicode.trim(it).is_empty() and it.char_count() <= max_expansion_chars,
     "Say what it stands for, in up to 120 characters."
 
 // This isn't part of `Expansion`, since earlier releases saved meanings that fail it.
@@ -32,7 +36,9 @@ pub fn says_something(expansion: Str) -> Bool {
   false
 }
 
-pub type Note = Text where it.char_count() <= 400, "Keep the note to 400 characters."
+pub const says_nothing_message = "A meaning needs at least one letter or digit."
+
+pub type Note = Text where it.char_count() <= max_note_chars, "Keep the note to 400 characters."
 
 pub data Wording { expansion: Expansion, note: Note = "" }
 

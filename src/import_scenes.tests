@@ -7,7 +7,9 @@ import ./main { play }
 import ./support/company { Company, company_with_po, unseat_fay }
 import ./support/entries { saved_by, suggested }
 import ./support/reader { memo_in, reading }
-import ./support/sheets { cells_field, importing_for_finance, mixed_sheet, previewing, two_rows }
+import ./support/sheets {
+  cells_field, importing_for_finance, mixed_sheet, previewing, sheet_of, two_rows,
+}
 
 with scenarios, test_tabs
 
@@ -74,6 +76,17 @@ test "a row with a subscript repeats, or ties with, a meaning that has the digit
       "2 CO₂ carbon-dioxide Finance Already there",
       "3 CO₂ Second change order Finance Will be approved It will tie with another meaning.",
     ]
+  })
+}
+
+test "a meaning or a note that's too long is a problem, which gives the limit" {
+  play(() => {
+    tab = previewing(Company().fay, sheet_of([
+      "AA,{"x".repeat(121)}",
+      "BB,Fine,,{"x".repeat(401)}",
+    ]))
+    expect tab.texts(css("tbody .status + small"))
+      == ["A meaning can have up to 120 characters.", "A note can have up to 400 characters."]
   })
 }
 

@@ -2,7 +2,7 @@
 import calls { Edit, Seen }
 import server/backend { Tx, User }
 import ../share/letters { Letters }
-import ../share/meanings { Scope, Wording, says_something }
+import ../share/meanings { Scope, Wording, says_nothing_message, says_something }
 import ./access { Caller }
 import ./entry { Entry }
 import ./listing { Listed, Shown }
@@ -80,7 +80,7 @@ export mutation remove(edit db: State, edit tx: Tx, seen: Seen<Shown>) {
 
 pub fn check_says_something(entry: Entry) {
   if not says_something(entry.wording.expansion) {
-    fail calls.invalid("A meaning needs at least one letter or digit.", field: "expansion")
+    fail calls.invalid(says_nothing_message, field: "expansion")
   }
 }
 

@@ -1,7 +1,9 @@
 // A sheet's rows, with what becomes of each.
 import fields
 import extra/data_table
-import ../../share/meanings { company_wide }
+import ../../share/meanings {
+  company_wide, max_expansion_chars, max_note_chars, says_nothing_message,
+}
 import ../../src/departments { Department }
 import ../../src/import_plan { Line, Outcome, Problem }
 
@@ -20,13 +22,13 @@ table tone_of(outcome: Outcome) -> Literal? {
   else      => none
 }
 
-table reason_for(problem: Problem) -> Str {
+table remark_on(problem: Problem) -> Text {
   :extra_text         => "It has text beyond the last column."
   :not_an_acronym     => "Letters needs one acronym with its capitals, such as PO, P&L, SaaS or Q3."
   :no_meaning         => "It has no meaning."
-  :long_meaning       => "A meaning can have up to 120 characters."
-  :empty_meaning      => "A meaning needs at least one letter or digit."
-  :long_note          => "A note can have up to 400 characters."
+  :long_meaning       => "A meaning can have up to {max_expansion_chars} characters."
+  :empty_meaning      => says_nothing_message
+  :long_note          => "A note can have up to {max_note_chars} characters."
   :no_such_department => "There’s no such department."
 }
 
@@ -56,7 +58,7 @@ fn shown(line: Line, choices: [Department]) -> ShownRow {
     },
     outcome: line.outcome,
     remark: if line.problem is some(problem) {
-      reason_for(problem)
+      remark_on(problem)
     } else if line.is_tie {
       "It will tie with another meaning."
     } else {
