@@ -3,6 +3,7 @@ import calls { Seen }
 import server/backend { Tx, User }
 import server/private_rows { Private }
 import ../share/meanings { Scope, meaning_key }
+import ../share/shortlist { Shortlist }
 import ./access { Caller }
 import ./account
 import ./entry { Entry, Feedback, Reason, Slot, slot_of }
@@ -14,7 +15,7 @@ import ./suggestions
 pub data Proposal { listed: Listed, ties_with: Rivals, overrides: Rivals }
 
 // Only the first few are named, or a queue would grow as its suggestions times their rivals.
-pub data Rivals { named: List<Text> = [], unnamed: Int = 0 }
+pub type Rivals = Shortlist<Text>
 
 const most_named = 3
 
@@ -103,7 +104,7 @@ fn rivals_in(scope: Scope, entry: Shown, approved: Approved) -> Rivals {
   }
 
   total = if expansions.has(own_key) { expansions.size - 1 } else { expansions.size }
-  Rivals { named, unnamed: total - named.size }
+  shortlist.of(named, total)
 }
 
 // This also brings back a meaning that was declined or retired.

@@ -1,4 +1,5 @@
 // Until a memo is pasted, the reader is shown the letters that are likeliest to mislead.
+import /share/shortlist { Shortlist }
 import ./margin { Senses }
 import ./reading { Index }
 import ./resolving { Sense, senses_of }
@@ -6,17 +7,22 @@ import ./resolving { Sense, senses_of }
 const most_shown = 6
 const most_named = 5
 
-data FalseFriend { key letters: Text, named: List<Sense>, unnamed: Int }
+data FalseFriend { key letters: Text, senses: Shortlist<Sense> }
 
-// Those with the most meanings come first.
+// Those with the most meanings come first. Each has its letters as its first meaning spells them.
 fn most_ambiguous(index: Index) -> List<FalseFriend> {
-  var groups = index.map((_, all) => senses_of(all)).filter(senses => senses.size > 1)
-  groups.sort_by(senses => (-Int(senses.size), senses[0][0].letters[..]))
-  groups.truncate(most_shown)
-  groups.map(senses => {
-    named = senses[..min(senses.size, most_named)]
-    FalseFriend { letters: senses[0][0].letters, named, unnamed: senses.size - named.size }
-  })
+  var friends = List<FalseFriend>()
+  for _, all in index {
+    var senses = senses_of(all)
+    total = senses.size
+    if total < 2 { continue }
+    senses.truncate(most_named)
+    friends.push(FalseFriend { letters: all[0].letters, senses: shortlist.of(senses, total) })
+  }
+
+  friends.sort_by(friend => (-friend.senses.total(), friend.letters[..]))
+  friends.truncate(most_shown)
+  friends
 }
 
 pub view FalseFriends(index: Index) {
@@ -29,9 +35,9 @@ pub view FalseFriends(index: Index) {
     for friend in @friends {
       <li class="card stack tight false-friend">
         <a class="letters" href="/dictionary/{friend.letters}">{friend.letters}</a>
-        <Senses senses={friend.named}/>
-        if friend.unnamed > 0 {
-          <p class="muted">"and {friend.unnamed.with_commas()} more"</p>
+        <Senses senses={friend.senses.named}/>
+        if friend.senses.unnamed > 0 {
+          <p class="muted">"and {friend.senses.unnamed.with_commas()} more"</p>
         }
       </li>
     }

@@ -64,13 +64,13 @@ view Warning(finding: Finding, own_name: Str) {
 view Meanings(all: [Meaning]) { <Senses senses={senses_of(all)}/> }
 
 pub view Senses(senses: [Sense]) {
-  for sharers in senses key sharers[0].id {
+  for sense in senses {
     <p>
-      "{sharers[0].expansion} "
+      "{sense.expansion} "
       <span class="badges">
-        for sharer in sharers { <span class="badge">{sharer.used_by}</span> }
+        for sharer in sense.sharers { <span class="badge">{sharer.used_by}</span> }
       </span>
-      for note in Set.of(sharers.map(sharer => sharer.note)) if not note.is_empty() {
+      for note in Set.of(sense.sharers.map(sharer => sharer.note)) if not note.is_empty() {
         <small>{note}</small>
       }
     </p>

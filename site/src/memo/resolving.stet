@@ -49,12 +49,19 @@ pub fn clashes(all: [Meaning], origin: Origin, own: Scope) -> List<Meaning> {
   entitled(all, :from(own)).filter(meaning => not meant.has(meaning_key(meaning.expansion)))
 }
 
-// Keeps one of each meaning that several departments share.
-pub fn without_repeats(all: [Meaning]) -> List<Meaning> {
-  claim every meaning in result { all.has(meaning) }
+// One meaning, however many departments have it. `expansion` is the first of their wordings.
+pub data Sense { key expansion: Text, sharers: List<Meaning> }
+
+// Groups the meanings that say the same, in the order in which they first appear. The memo's text,
+// its notes and the cards all go by this, so they agree.
+pub fn senses_of(all: [Meaning]) -> List<Sense> {
+  claim every sense in result {
+    any meaning in all { meaning.expansion == sense.expansion }
+  }
+
   claim every meaning in all {
-    any kept in result {
-      meaning_key(kept.expansion) == meaning_key(meaning.expansion)
+    any sense in result {
+      meaning_key(sense.expansion) == meaning_key(meaning.expansion)
     }
   }
 
@@ -64,31 +71,33 @@ pub fn without_repeats(all: [Meaning]) -> List<Meaning> {
     }
   }
 
-  var different = List<Meaning>(), seen = Set<Text>()
-  for meaning in all {
-    invariant every known: Text {
-      seen.has(known) == any kept in different { meaning_key(kept.expansion) == known }
+  claim every sense in result {
+    sense.sharers == all.filter(it => meaning_key(it.expansion) == meaning_key(sense.expansion))
+  }
+
+  var senses = List<Sense>(), places = Map<Text, Int>()
+  for done, meaning in all {
+    invariant every known, at in places {
+      0 <= at < senses.size and meaning_key(senses[at].expansion) == known
+    }
+
+    invariant every at, sense in senses { places.get(meaning_key(sense.expansion)) == at }
+    invariant every i in 0..done { places.has(meaning_key(all[i].expansion)) }
+    invariant every sense in senses {
+      sense.sharers
+        == all[..done].filter(it => meaning_key(it.expansion) == meaning_key(sense.expansion))
     }
 
     key = meaning_key(meaning.expansion)
-    if not seen.has(key) { different.push(meaning) }
-    seen.add(key)
+    if places.get(key) is some(at) {
+      senses[at].sharers.push(meaning)
+    } else {
+      places[key] = senses.size
+      senses.push(Sense { expansion: meaning.expansion, sharers: [meaning] })
+    }
   }
 
-  different
-}
-
-// One meaning, as each department that shares it has it.
-pub type Sense = List<Meaning>
-
-// They're in the order in which they first appear.
-pub fn senses_of(all: [Meaning]) -> List<Sense> {
-  var senses = Map<Text, Sense>()
-  for meaning in all {
-    senses.get_or_insert(meaning_key(meaning.expansion), []).push(meaning)
-  }
-
-  senses.values()
+  senses
 }
 
 // All that a reader is told about one acronym. `hints` has other departments' meanings, if none
@@ -127,7 +136,7 @@ pub fn Finding.outcome(self) -> Outcome {
     any b in @applies { meaning_key(a.expansion) != meaning_key(b.expansion) }
   }
 
-  match without_repeats(@applies).size {
+  match senses_of(@applies).size {
     0 => :unexplained
     1 => :clear
     else => :tied
@@ -144,24 +153,25 @@ pub fn Finding.spelled_out(self) -> Text? {
   claim if @outcome() is :tied {
     result is some(words)
       and words.bytes
-        == "either ".bytes + without_repeats(@applies).map(it => it.expansion.bytes).join(" or ")
+        == "either ".bytes + senses_of(@applies).map(it => it.expansion.bytes).join(" or ")
   }
 
   // Whatever the wording, the reader can see every meaning that applies.
   claim if result is some(words) { tells_all(words.bytes, self) }
 
-  words = without_repeats(@applies).map(meaning => meaning.expansion).join(" or ")
-  spec parts = without_repeats(@applies).map(meaning => meaning.expansion.bytes)
-  prove every i, kept in without_repeats(@applies) {
-    words.contains(kept.expansion) and ("either ".bytes + words.bytes).contains(kept.expansion)
+  senses = senses_of(@applies)
+  words = senses.map(sense => sense.expansion).join(" or ")
+  spec parts = senses.map(sense => sense.expansion.bytes)
+  prove every i, sense in senses {
+    words.contains(sense.expansion) and ("either ".bytes + words.bytes).contains(sense.expansion)
   } by {
     kept_by_join(parts, " or ", i)
   }
 
-  match @outcome() {
-    :unexplained => none
-    :clear => words
-    :tied => "either {words}"
+  match senses.size {
+    0 => none
+    1 => words
+    else => "either {words}"
   }
 }
 
