@@ -87,7 +87,7 @@ The notes beside a memo take longer to say what's waiting in a flood. With the l
 
 A proof is about the calls that return, so none rules out a panic or says how long something takes. Those about the server trust Stet's store and its sign-in. That only an admin can make someone an admin, or disable an account, is only tested.
 
-**Proved for every change that the server can make,** in src/state.stet:
+**Proved for every change that the server can make,** in src/state_rules.stet and src/state.stet:
 - Only a department's own editor can approve its meanings, or change or remove an approved one. For company-wide meanings that's an admin.
 - Nobody but its author or its editor can change or remove a suggestion, except that an admin can remove one that's waiting if its author is disabled.
 - Only an admin can appoint, move or unseat an editor, move or rename someone else, or change the list of departments.
