@@ -8,9 +8,9 @@ None.
 - A **visitor** sees nothing but the forms for signing in and joining. Only staff can join, who are those that are invited or can read mail at the company's domain.
 - A **member** reads memos and the dictionary, chooses their own department, and suggests meanings for any departments. They can reword or withdraw a suggestion of their own until it's approved.
 - An **editor** is a member who also approves, declines, rewords and retires meanings, and only her own department's. Nobody else can change or remove one that's approved. Each approval shows who gave it.
-- An **admin** keeps the list of departments, manages accounts, and is the editor of the company-wide meanings. Only an admin can appoint an editor, so nobody becomes one by changing departments. She can appoint herself, but apart from clearing up, being an admin gives no say over a department's meanings.
+- An **admin** keeps the list of departments, manages accounts, is alone in seeing other people's email addresses, and is the editor of the company-wide meanings. Only an admin can appoint an editor, so nobody becomes one by changing departments. She can appoint herself, but apart from clearing up, being an admin gives no say over a department's meanings.
 - **Clearing up** withdraws all of one account's waiting suggestions, in every department, and removes nothing else. Only an admin can do it, and only while the account is disabled. Disabling an account removes nothing by itself.
-- Only a meaning's author and its editors can see it once it's **declined**, or read why it was declined or retired. To anyone else a declined one isn't there: an import takes no account of it, and whoever acts on it is told that it has been removed. Every member can see waiting and retired meanings.
+- Only a meaning's author and its editors can see it once it's **declined**, or read why it was declined or retired. Only its editor can give that reason, and only she or the author can erase it. To anyone else a declined one isn't there: an import takes no account of it, and whoever acts on it is told that it has been removed. Every member can see waiting and retired meanings.
 
 ### The dictionary
 - A meaning never moves to another department, to other letters or into another person's name.
@@ -18,7 +18,7 @@ None.
 - A department that has people or meanings can't be removed.
 - A meaning with no letter or digit, in any script, can't be suggested, reworded to or approved. Its note doesn't count.
 - New letters can't begin with a mark, or hold an emoji or its invisible mark.
-- What an earlier release saved stays, even if it would now be refused, and can be reworded, turned down or removed.
+- What an earlier release saved stays, even if it would now be refused, and can be reworded, turned down or removed like any other.
   - Letters that would be refused can be approved, but match nothing in a memo.
   - A suggestion with no letter or digit isn't said to be waiting beside a memo until it's reworded.
   - Both kinds are problems in a sheet, even one that was downloaded.
