@@ -43,10 +43,15 @@ pub fn sign_in_by_form(tab: BrowserTab, name: Str, password: Str) {
 
 // Returns someone whom the admin has invited, and their account's id.
 pub fn invited(name: Str, role: Role = :member) -> (TestClient, Text) {
-  (admin, since) = (signed_in("admin"), checkpoint())
+  admin = signed_in("admin")
+  (invited_by(admin, name, role), id_of(admin, name))
+}
+
+pub fn invited_by(admin: TestClient, name: Str, role: Role = :member) -> TestClient {
+  since = checkpoint()
   admin.send(Server.people.invite(name, "{name.lower_ascii()}@example.com", role))
   anonymous().send(Server.reset.set_password(mailed_code(name, since), "a-password"))
-  (signed_in(name), id_of(admin, name))
+  signed_in(name)
 }
 
 pub fn person_named(admin: TestClient, name: Str) -> Person {

@@ -3,7 +3,7 @@ import calls { Edit }
 import server/scenarios { TestClient }
 import ../departments
 import ../people { Placement }
-import ./accounts { invited, person_named, signed_in }
+import ./accounts { invited_by, person_named, signed_in }
 import ./entries { suggested }
 
 // Fay edits Finance and Sam edits Sales, where Ann works. `finance` and `sales` are ids.
@@ -32,7 +32,7 @@ pub fn hired(
   department_id: Str,
   is_editor: Bool = false,
 ) -> TestClient {
-  (client, _) = invited(name)
+  client = invited_by(admin, name)
   seat(admin, name, department_id, is_editor: is_editor)
   client
 }
